@@ -1,0 +1,57 @@
+// A rectangle of square cells, which are numbered row by row.
+
+import ./cells { Edge, Link, max_cells }
+import ./problem { Problem }
+
+// Which opposite sides of a grid are joined. Nothing flows through a side that isn't.
+pub table Wrap | joins_x: Bool | joins_y: Bool {
+  neither      | false         | false
+  x            | true          | false
+  y            | false         | true
+  both         | true          | true
+}
+
+pub type Grid {
+  pub readonly width: Size,
+  pub readonly height: Size,
+  pub readonly spacing: F64,
+  wrap: Wrap,
+}
+
+pub fn Grid.new(width: Int, height: Int, wrap: Wrap, spacing: F64) -> Grid fails Problem {
+  if width < 1 or height < 1 or width > max_cells / height { fail :bad_grid_size(width, height) }
+  if not (spacing > 0.0 and F64.smallest_normal() <= spacing * spacing <= F64.max_value()) {
+    fail :bad_spacing(spacing)
+  }
+
+  Grid { width, height, spacing, wrap }
+}
+
+pub fn Grid.areas(self) -> List<F64> { List.filled(@width * @height, @spacing * @spacing) }
+
+// Returns the cell in the next column, or none at a closed side.
+pub fn Grid.east_of(self, cell: Size) -> Size? {
+  if (cell + 1) % @width != 0 { return cell + 1 }
+  if @wrap.joins_x { cell + 1 - @width } else { none }
+}
+
+// Returns the cell in the next row, or none at a closed side.
+pub fn Grid.south_of(self, cell: Size) -> Size? {
+  if cell + @width < @width * @height { return cell + @width }
+  if @wrap.joins_y { cell % @width } else { none }
+}
+
+// A wrapped grid that's two cells across has two edges between them, since they share two sides.
+pub fn Grid.edges(self) -> List<Edge> {
+  var edges = List<Edge>()
+  for a in 0..@width * @height {
+    if @east_of(a) is some(b) and b != a { edges.push(Edge { a, b }) }
+    if @south_of(a) is some(b) and b != a { edges.push(Edge { a, b }) }
+  }
+
+  edges
+}
+
+pub fn Grid.links(self) -> List<Link> {
+  @edges().map(edge => Link { a: edge.a, b: edge.b, conductance: 1.0 })
+}
