@@ -1,0 +1,53 @@
+import ./grid { Wrap }
+
+fn slopes_of(surface: Surface, rates: [F64], amounts: [F64]) -> List<F64> {
+  var slopes = List.filled(amounts.size, 0.0)
+  Spreading.new(surface, rates).write_slopes(amounts, edit slopes)
+  slopes
+}
+
+test "a peak flows to the four cells beside it" {
+  amounts = [0.0, 0.0, 0.0, 0.0, 1.0, 0.0, 0.0, 0.0, 0.0]
+  slopes = slopes_of(Surface.grid(3, 3, spacing: 0.5), [2.0; 9], amounts)
+  expect slopes == [0.0, 8.0, 0.0, 8.0, -32.0, 8.0, 0.0, 8.0, 0.0]
+}
+
+test "unequal rates meet at their harmonic mean, and a rate of 0 is a wall" {
+  expect slopes_of(Surface.grid(3, 1), [3.0, 1.0, 0.0], [1.0, 0.0, 9.0]) == [-1.5, 1.5, 0.0]
+}
+
+test "the longest step is set by the cell that drains fastest" {
+  expect Spreading.new(Surface.grid(4, 1), [0.0, 2.0, 2.0, 2.0]).longest_step == 0.9 / 4.0
+  expect Spreading.new(Surface.grid(2, 1), [0.0, 0.0]).longest_step == F64.infinity()
+}
+
+type Side = Int where 1 <= it <= 6
+
+// This is the textbook's five-point formula, in terms of columns and rows.
+fn plain_slope(width: Int, wrap: Wrap, rates: [F64], amounts: [F64], cell: Int) -> F64 {
+  height = amounts.size / width
+  var slope = 0.0
+  for (dx, dy) in [(1, 0), (-1, 0), (0, 1), (0, -1)] {
+    var x = cell % width + dx, y = cell / width + dy
+    if wrap is :x | :both { x = x.floor_mod(width) }
+    if wrap is :y | :both { y = y.floor_mod(height) }
+    if not (0 <= x < width and 0 <= y < height) { continue }
+    other = y * width + x
+    slope += (amounts[other] - amounts[cell]) * 2.0 / (1.0 / rates[cell] + 1.0 / rates[other])
+  }
+
+  slope
+}
+
+test "a grid's slopes are the textbook's" (
+  width: Side,
+  height: Side,
+  wrap: Wrap,
+  cells: [(u8, u8); 36],
+) {
+  rates = cells[..width * height].map(cell => F64(cell.0))
+  amounts = cells[..width * height].map(cell => F64(cell.1))
+  for cell, slope in slopes_of(Surface.grid(width, height, wrap, 2.0), rates, amounts) {
+    expect slope.is_near(plain_slope(width, wrap, rates, amounts, cell) / 4.0, 1e-9)
+  }
+}
