@@ -1,0 +1,26 @@
+// The amounts of the two substances, which are called u and v.
+
+pub type Which = u | v
+
+pub data Pair<T> { u: T, v: T }
+
+pub fn Pair.of(self, which: Which) -> read T {
+  match which {
+    :u => @u
+    :v => @v
+  }
+}
+
+// Each substance's amount in each cell.
+pub type Amounts = Pair<List<F64>>
+
+pub spec fn all_valid(amounts: [F64]) -> Bool {
+  every amount in amounts { amount >= 0.0 and amount.is_finite() }
+}
+
+// Returns the first cell whose number is negative, infinite or NaN.
+pub fn find_invalid(numbers: [F64]) -> Size? {
+  claim (result is none) == all_valid(numbers)
+
+  numbers.find_where(number => not (0.0 <= number <= F64.max_value()))
+}
