@@ -1,0 +1,58 @@
+// Chooses the length of each time step from what the last one did. Every rule here compares like
+// with like, so none depends on the caller's units.
+
+import ./amounts { Pair }
+import ./stepper { Motion }
+
+// A step's estimated error may be this fraction of a substance's largest amount.
+pub type Accuracy = F64 where 1e-12 <= it <= 1.0
+
+const most_growth = 1.25
+const most_shrinking = 0.5
+
+// Steps aim at this fraction of the length that the accuracy allows, so that few are retried.
+const accuracy_margin = 0.9
+
+// Bend over change is the step's length times the rate of whatever moves most, and Heun's method is
+// only stable while that's under 2. Going by accuracy alone, steps would hover at that limit, and
+// keep up a jitter that never settles.
+const most_bend_per_change = 0.5
+
+// A bend of less than this fraction of the amounts may be nothing but rounding.
+const rounding = 8.0 * F64.epsilon()
+
+// A substance that starts from nothing has no amount to measure its error against, so it borrows
+// this fraction of the other's.
+const borrowed_scale = 1e-9
+
+// Returns a first guess: the time in which the largest amount could change by the accuracy.
+pub fn first_step(largest_amount: F64, fastest_slope: F64, accuracy: Accuracy) -> F64 {
+  step = accuracy * largest_amount / fastest_slope
+  if step > 0.0 and step.is_finite() { step } else { 1.0 }
+}
+
+pub fn is_accurate(motion: Pair<Motion>, accuracy: Accuracy) -> Bool { error(motion) <= accuracy }
+
+// Returns the step to try next, after one of length `taken` succeeded. That's less than `planned`
+// if a budget of time cut it short, which is no reason to slow down.
+pub fn next_step(planned: F64, taken: F64, motion: Pair<Motion>, accuracy: Accuracy) -> F64 {
+  var factor = min(most_growth, accuracy_margin * (accuracy / error(motion)).sqrt())
+  bend = relative(motion, each => each.bend)
+  if bend > rounding {
+    factor = min(factor, most_bend_per_change * relative(motion, each => each.change) / bend)
+  }
+
+  if factor >= 1.0 { max(planned, taken * factor) } else { taken * max(factor, most_shrinking) }
+}
+
+// Returns how far the step ended from where Euler's method would have.
+fn error(motion: Pair<Motion>) -> F64 { 0.5 * relative(motion, each => each.bend) }
+
+// Returns the larger of the two substances' measures, each as a fraction of its amount.
+fn relative(motion: Pair<Motion>, measure: fn(Motion) -> F64) -> F64 {
+  least = max(borrowed_scale * max(motion.u.amount, motion.v.amount), F64.smallest_normal())
+  max(
+    measure(motion.u) / max(motion.u.amount, least),
+    measure(motion.v) / max(motion.v.amount, least),
+  )
+}

@@ -1,0 +1,37 @@
+fn motion_of_u(change: F64, bend: F64) -> Pair<Motion> {
+  Pair {
+    u: Motion { amount: 2.0, change, bend },
+    v: Motion { amount: 0.0, change: 0.0, bend: 0.0 },
+  }
+}
+
+test "accuracy is measured against the substance's own amount" {
+  expect is_accurate(motion_of_u(1.0, 0.0039), 1e-3)
+  expect not is_accurate(motion_of_u(1.0, 0.0041), 1e-3)
+
+  scarce = Motion { amount: 1e-4, change: 1e-5, bend: 1e-6 }
+  expect not is_accurate(Pair { ..motion_of_u(0.0, 0.0), v: scarce }, 1e-3)
+}
+
+test "steps grow while all is smooth, or nothing moves" {
+  expect next_step(4.0, 4.0, motion_of_u(0.1, 1e-6), 1e-3) == 5.0
+  expect next_step(4.0, 4.0, motion_of_u(0.0, 0.0), 1e-3) == 5.0
+  expect next_step(4.0, 4.0, motion_of_u(1e-16, 2e-16), 1e-3) == 5.0
+}
+
+test "steps shrink near the limit of accuracy" {
+  expect next_step(4.0, 4.0, motion_of_u(1.0, 0.004), 1e-3).is_near(3.6, 1e-12)
+}
+
+test "steps shrink when the amounts jitter, however little" {
+  expect next_step(4.0, 4.0, motion_of_u(1e-12, 2e-12), 1e-3) == 2.0
+}
+
+test "a step that a budget cut short doesn't slow the next" {
+  expect next_step(4.0, 0.01, motion_of_u(0.1, 1e-6), 1e-3) == 4.0
+}
+
+test "the first step is positive and finite, whatever the slopes" {
+  step = first_step(each(0.0, 1.0, 1e308), each(0.0, 1e-300, 1.0, F64.infinity(), F64.nan()), 1e-3)
+  expect step > 0.0 and step.is_finite()
+}

@@ -1,0 +1,63 @@
+// Decides when a substance has stopped changing.
+//
+// A small slope isn't enough, since a pattern starts as faint ripples that grow very slowly. What
+// marks a finished pattern is balance: spreading and reaction are both at work, and they cancel.
+
+import ./amounts { Amounts, Pair }
+import ./spreading { Spreading }
+
+// How far from canceling a settled substance's spreading and reaction may be, as a fraction of the
+// spreading.
+pub type Imbalance = F64 where 0.0 <= it < 1.0
+
+// A change of less than this fraction of a substance's peak amount counts as none.
+const negligible = 1e-12
+
+// Rounding alone can leave a slope that's worth this fraction of the amount in each step.
+const rounding_per_step = 64.0 * F64.epsilon()
+
+// What a substance is doing at one moment. Each field is the largest over all the cells, or NaN if
+// one of them is.
+pub data Activity {
+  amount: F64 = 0.0,
+  // The slope from spreading alone.
+  spreading: F64 = 0.0,
+  // The slope from spreading and reaction together.
+  net: F64 = 0.0,
+}
+
+pub fn measure(
+  spreading: Pair<Spreading>,
+  reaction: pure fn(Int, F64, F64) -> (F64, F64),
+  amounts: Amounts,
+) -> Pair<Activity> {
+  var u_slopes = List.filled(amounts.u.size, 0.0), v_slopes = List.filled(amounts.v.size, 0.0)
+  spreading.u.write_slopes(amounts.u, edit u_slopes)
+  spreading.v.write_slopes(amounts.v, edit v_slopes)
+
+  var u = Activity {}, v = Activity {}
+  for cell in 0..amounts.u.size {
+    (u_reaction, v_reaction) = reaction(cell, amounts.u[cell], amounts.v[cell])
+    u.include(amounts.u[cell], u_slopes[cell], u_reaction)
+    v.include(amounts.v[cell], v_slopes[cell], v_reaction)
+  }
+
+  Pair { u, v }
+}
+
+fn Activity.include(edit self, amount: F64, spreading: F64, reaction: F64) {
+  @amount = max(@amount, amount)
+  @spreading = max(@spreading, spreading.abs())
+  @net = max(@net, (spreading + reaction).abs())
+}
+
+// Whether the substance holds a steady pattern.
+pub fn Activity.is_balanced(self, imbalance: Imbalance) -> Bool {
+  @net.is_finite() and @net <= imbalance * @spreading
+}
+
+// Whether the substance would stay as it is if the run went on for as long again. This is how one
+// settles that's uniform, has died out or doesn't spread. The peak is the most that there has been.
+pub fn Activity.is_at_rest(self, peak: F64, time: F64, steps: Size) -> Bool {
+  @net * time <= peak * (negligible + rounding_per_step * F64(steps))
+}
