@@ -2,10 +2,11 @@
 // with like, so none depends on the caller's units.
 
 import ./amounts { Pair }
+import ./settling { Activity }
 import ./stepper { Motion }
 
 // A step's estimated error may be this fraction of a substance's largest amount.
-pub type Accuracy = F64 where 1e-12 <= it <= 1.0
+pub type Accuracy = F64 where 1e-10 <= it <= 1.0
 
 const most_growth = 1.25
 const most_shrinking = 0.5
@@ -25,10 +26,10 @@ const rounding = 8.0 * F64.epsilon()
 // this fraction of the other's.
 const borrowed_scale = 1e-9
 
-// Returns a first guess: the time in which the largest amount could change by the accuracy.
-pub fn first_step(largest_amount: F64, fastest_slope: F64, accuracy: Accuracy) -> F64 {
-  step = accuracy * largest_amount / fastest_slope
-  if step > 0.0 and step.is_finite() { step } else { 1.0 }
+// Returns a first guess: the time in which either substance could change by the accuracy.
+pub fn first_step(activity: Pair<Activity>, accuracy: Accuracy) -> F64 {
+  guesses = [activity.u, activity.v].map(each => accuracy * each.amount / each.net)
+  guesses.filter(step => step > 0.0 and step.is_finite()).min() else 1.0
 }
 
 pub fn is_accurate(motion: Pair<Motion>, accuracy: Accuracy) -> Bool { error(motion) <= accuracy }
@@ -50,9 +51,10 @@ fn error(motion: Pair<Motion>) -> F64 { 0.5 * relative(motion, each => each.bend
 
 // Returns the larger of the two substances' measures, each as a fraction of its amount.
 fn relative(motion: Pair<Motion>, measure: fn(Motion) -> F64) -> F64 {
-  least = max(borrowed_scale * max(motion.u.amount, motion.v.amount), F64.smallest_normal())
-  max(
-    measure(motion.u) / max(motion.u.amount, least),
-    measure(motion.v) / max(motion.v.amount, least),
-  )
+  max(measure(motion.u) / scale(motion.u, motion.v), measure(motion.v) / scale(motion.v, motion.u))
+}
+
+fn scale(own: Motion, other: Motion) -> F64 {
+  least = if own.before > 0.0 { own.before } else { borrowed_scale * other.after }
+  max(max(least, own.after), F64.smallest_normal())
 }

@@ -1,7 +1,7 @@
 fn motion_of_u(change: F64, bend: F64) -> Pair<Motion> {
   Pair {
-    u: Motion { amount: 2.0, change, bend },
-    v: Motion { amount: 0.0, change: 0.0, bend: 0.0 },
+    u: Motion { before: 2.0, after: 2.0, change, bend },
+    v: Motion { before: 0.0, after: 0.0, change: 0.0, bend: 0.0 },
   }
 }
 
@@ -9,7 +9,7 @@ test "accuracy is measured against the substance's own amount" {
   expect is_accurate(motion_of_u(1.0, 0.0039), 1e-3)
   expect not is_accurate(motion_of_u(1.0, 0.0041), 1e-3)
 
-  scarce = Motion { amount: 1e-4, change: 1e-5, bend: 1e-6 }
+  scarce = Motion { before: 1e-30, after: 1e-30, change: 1e-31, bend: 1e-32 }
   expect not is_accurate(Pair { ..motion_of_u(0.0, 0.0), v: scarce }, 1e-3)
 }
 
@@ -32,6 +32,7 @@ test "a step that a budget cut short doesn't slow the next" {
 }
 
 test "the first step is positive and finite, whatever the slopes" {
-  step = first_step(each(0.0, 1.0, 1e308), each(0.0, 1e-300, 1.0, F64.infinity(), F64.nan()), 1e-3)
+  (amount, net) = (each(0.0, 1.0, 1e308), each(0.0, 1e-300, 1.0, F64.infinity(), F64.nan()))
+  step = first_step(Pair { u: Activity { amount, net }, v: Activity {} }, 1e-3)
   expect step > 0.0 and step.is_finite()
 }

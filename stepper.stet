@@ -20,8 +20,9 @@ Refusal is Shown {
 
 // What a step did to one substance. Each field is the largest over all the cells.
 pub data Motion {
-  // The amount, before or after the step.
-  amount: F64,
+  // The amounts at the step's two ends.
+  before: F64,
+  after: F64,
   // The change in the first Euler step.
   change: F64,
   // The difference between the changes in the two Euler steps.
@@ -72,16 +73,17 @@ fn euler_step(
 }
 
 fn go_halfway(start: [F64], middle: [F64], edit end: [F64]) -> Motion {
-  var amount = 0.0, change = 0.0, bend = 0.0
+  var before = 0.0, after = 0.0, change = 0.0, bend = 0.0
   for cell in 0..end.size {
     (first, second) = (middle[cell] - start[cell], end[cell] - middle[cell])
     end[cell] = start[cell] + 0.5 * (end[cell] - start[cell])
-    amount = max(amount, max(start[cell], end[cell]))
+    before = max(before, start[cell])
+    after = max(after, end[cell])
     change = max(change, first.abs())
     bend = max(bend, (second - first).abs())
   }
 
-  Motion { amount, change, bend }
+  Motion { before, after, change, bend }
 }
 
 fn check(amounts: Amounts) fails Refusal {

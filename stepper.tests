@@ -12,8 +12,8 @@ fn step_with(step: F64, reaction: pure fn(Int, F64, F64) -> (F64, F64)) -> (Amou
 test "a step of decay matches the first three terms of the exponential" {
   (end, motion) = step_with(0.5, (_, u, _) => (-u, 0.0))
   expect end == Amounts { u: [0.625, 1.25], v: [4.0, 0.0] }
-  expect motion.u == Motion { amount: 2.0, change: 1.0, bend: 0.5 }
-  expect motion.v == Motion { amount: 4.0, change: 0.0, bend: 0.0 }
+  expect motion.u == Motion { before: 2.0, after: 1.25, change: 1.0, bend: 0.5 }
+  expect motion.v == Motion { before: 4.0, after: 4.0, change: 0.0, bend: 0.0 }
 }
 
 test "a step that makes a bad amount says where" {

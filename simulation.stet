@@ -1,0 +1,127 @@
+// Runs two substances forward in time.
+
+import ./amounts { Amounts, Pair, all_valid }
+import ./pace { Accuracy }
+import ./problem { Problem }
+import ./settling { Imbalance }
+import ./spreading { Spreading }
+import ./stepper { Refusal, Stepper }
+import ./substance { Substance }
+import ./surface { Surface }
+
+// Looking costs nearly as much as a step does.
+const steps_between_looks = 16
+
+// A step is refused once it has been halved this often, or is too short to move the clock.
+const most_halvings = 200
+
+pub data Tolerances { accuracy: Accuracy = 1e-3, imbalance: Imbalance = 1e-3 }
+
+pub type Timespan = F64 where 0.0 <= it <= F64.max_value()
+
+// How much further one call may go. A step that's retried counts once.
+pub data Budget { steps: Size = 100_000, time: Timespan = F64.max_value() }
+
+pub type Ending = settled | out_of_steps | out_of_time
+
+pub type Simulation {
+  pub readonly surface: Surface,
+  pub readonly amounts: Amounts,
+  pub readonly time: F64 = 0.0,
+  pub readonly steps: Size = 0,
+  // How often a step was tried again at half its length.
+  pub readonly retries: Size = 0,
+  spreading: Pair<Spreading>,
+  tolerances: Tolerances,
+  // The largest amount of each substance that any look has seen.
+  peaks: Pair<F64> = Pair { u: 0.0, v: 0.0 },
+  planned_step: F64? = none,
+}
+  claim all_valid(@amounts.u) and all_valid(@amounts.v)
+
+pub fn Simulation.new(
+  take surface: Surface,
+  take u: Substance,
+  take v: Substance,
+  tolerances: Tolerances = Tolerances {},
+) -> Simulation fails Problem {
+  spreading = Pair { u: u.prepare(:u, surface), v: v.prepare(:v, surface) }
+  Simulation { surface, amounts: Pair { u: u.amounts, v: v.amounts }, spreading, tolerances }
+}
+
+// Takes steps until the amounts settle or the budget ends. It can be called again to go on.
+//
+// `reaction(cell, u, v)` returns how fast the reaction changes u and v in a cell that has those
+// amounts. If a step is refused, the simulation stays as the last good step left it.
+pub fn Simulation.advance(
+  edit self,
+  reaction: pure fn(Int, F64, F64) -> (F64, F64),
+  budget: Budget = Budget {},
+) -> Ending fails Refusal {
+  last_step = Int(@steps) + budget.steps
+  end_time = min(@time + budget.time, F64.max_value())
+  var stepper = Stepper.new(@surface.cell_count())
+  loop {
+    if @steps % steps_between_looks == 0 and @look(reaction) { return :settled }
+    if @time >= end_time { return :out_of_time }
+    if @steps >= last_step { return :out_of_steps }
+    @take_step(reaction, edit stepper, end_time)
+  }
+}
+
+// Returns true if both substances have settled.
+fn Simulation.look(edit self, reaction: pure fn(Int, F64, F64) -> (F64, F64)) -> Bool {
+  Pair { u, v } = settling.measure(@spreading, reaction, @amounts)
+  @peaks = Pair { u: max(@peaks.u, u.amount), v: max(@peaks.v, v.amount) }
+
+  // At the start no time has passed, so look as far ahead as the first step would go.
+  ahead = max(@time, @next_step(reaction))
+  [(u, @peaks.u), (v, @peaks.v)].all(
+    ((activity, peak)) => activity.is_balanced(@tolerances.imbalance)
+      or activity.is_at_rest(peak, ahead, @steps)
+  )
+}
+
+// Returns the length of step to try first.
+fn Simulation.next_step(self, reaction: pure fn(Int, F64, F64) -> (F64, F64)) -> F64 {
+  planned = @planned_step else {
+    pace.first_step(settling.measure(@spreading, reaction, @amounts), @tolerances.accuracy)
+  }
+
+  min(planned, min(@spreading.u.longest_step, @spreading.v.longest_step))
+}
+
+fn Simulation.take_step(
+  edit self,
+  reaction: pure fn(Int, F64, F64) -> (F64, F64),
+  edit stepper: Stepper,
+  end_time: F64,
+) fails Refusal {
+  // The smallest step that moves the clock always gets a try, so that a refusal has its reason.
+  var planned = max(@next_step(reaction), @time * F64.epsilon()), refusal = Refusal.too_fast
+  for halvings in 0..=most_halvings {
+    if @time + planned == @time { break }
+    is_last = planned >= end_time - @time
+    step = if is_last { end_time - @time } else { planned }
+    motion = stepper.try_step(@spreading, reaction, @amounts, step) catch reason {
+      (refusal, planned) = (reason, 0.5 * step)
+      continue
+    }
+
+    if not pace.is_accurate(motion, @tolerances.accuracy) {
+      (refusal, planned) = (Refusal.too_fast, 0.5 * step)
+      continue
+    }
+
+    swap(edit @amounts, edit stepper.end)
+    @time = if is_last { end_time } else { min(@time + step, end_time) }
+    @steps += 1
+    @retries += halvings
+    @planned_step = pace.next_step(planned, step, motion, @tolerances.accuracy)
+    return
+  }
+
+  // A caller who goes on with another reaction shouldn't have to start from a tiny step.
+  @planned_step = none
+  fail refusal
+}
