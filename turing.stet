@@ -37,3 +37,22 @@ pub type Imbalance = settling.Imbalance
 // Failures: input that's rejected, and a step that can't be taken.
 pub type Problem = problem.Problem
 pub type Refusal = stepper.Refusal
+
+// Some well-known reactions. Each returns how fast it changes u and v.
+
+// Turns the reactions off, so that the substances only spread.
+pub fn no_reaction(_cell: Int, _u: F64, _v: F64) -> (F64, F64) { (0.0, 0.0) }
+
+// Gray and Scott's: v eats u to make more of itself, while u is fed in and v is drained. Start from
+// u = 1 and v = 0 with a few patches of v, and have u spread twice as fast.
+pub fn gray_scott(u: F64, v: F64, feed: F64, kill: F64) -> (F64, F64) {
+  eaten = u * v * v
+  (feed * (1.0 - u) - eaten, eaten - (feed + kill) * v)
+}
+
+// Schnakenberg's: u eats v to make more of itself, while they're fed in at the rates a and b. Start
+// from u = a + b and v = b / (a + b)^2 with a little noise, and have v spread much faster.
+pub fn schnakenberg(u: F64, v: F64, a: F64, b: F64) -> (F64, F64) {
+  eaten = u * u * v
+  (a - u + eaten, b - eaten)
+}

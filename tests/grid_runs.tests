@@ -1,0 +1,133 @@
+// Whole runs on grids, through the package's public names.
+
+import math { pi }
+import random
+import turing { Budget, Simulation, Substance, Surface, Wrap }
+
+type Side = Int where 1 <= it <= 5
+
+// Spreads a byte over many orders of magnitude, with 0 for 0.
+fn magnitude(n: u8) -> F64 { F64(n % 16) * 10.0.powi(Int(n / 16) - 8) }
+
+fn simulation_of(surface: Surface, cells: [[u8; 4]]) -> Simulation {
+  columns = [0, 1, 2, 3].map(k => cells[..surface.cell_count()].map(cell => magnitude(cell[k])))
+  Simulation.new(
+    surface,
+    Substance { rate: :by_cell(columns[0]), amounts: columns[1] },
+    Substance { rate: :by_cell(columns[2]), amounts: columns[3] },
+  )
+}
+
+test "spreading keeps each total, and makes no new peak or dip" (
+  width: Side,
+  height: Side,
+  wrap: Wrap,
+  cells: [[u8; 4]; 25],
+) {
+  surface = Surface.grid(width, height, wrap, 0.3)
+  var run = simulation_of(surface, cells)
+  start = run.amounts
+  for _ in 0..10 {
+    previous = run.amounts
+    _ = run.advance(turing.no_reaction, Budget { steps: 5 })
+    for which in turing.Which.all {
+      total = surface.total(start.of(which))
+      expect surface.total(run.amounts.of(which)).is_near(total, 1e-13 * total)
+      (low, high) = (previous.of(which).min() else 0.0, previous.of(which).max() else 0.0)
+      expect run.amounts.of(which).all(x => low * (1.0 - 1e-14) <= x <= high * (1.0 + 1e-14))
+    }
+  }
+}
+
+test "no reaction spoils an amount or overruns a budget" (
+  cells: [[u8; 4]; 6],
+  terms: [F64; 6],
+  steps: u8,
+  time: u8,
+) {
+  var run = simulation_of(Surface.grid(3, 2), cells)
+  budget = Budget { steps, time: magnitude(time) }
+  ending: turing.Ending? = run.advance(
+    (_, u, v) => (
+      terms[0] + terms[1] * u * v + terms[2] / v,
+      terms[3] + terms[4] * u * u + terms[5] * v.sqrt(),
+    ),
+    budget,
+  ) catch _ {
+    none
+  }
+
+  expect (run.amounts.u + run.amounts.v).all(x => x >= 0.0 and x.is_finite())
+  expect run.steps <= budget.steps and run.time <= budget.time
+  if ending == :out_of_steps { expect run.steps == budget.steps }
+  if ending == :out_of_time { expect run.time == budget.time }
+}
+
+test "a wave fades as the heat equation says" {
+  wave = List.filled_by(40, x => (pi * (F64(x) + 0.5) / 40.0).cos())
+  amounts = wave.map(height => 1.0 + height)
+  var run = Simulation.new(
+    Surface.grid(40, 1, spacing: 0.05),
+    Substance { rate: :everywhere(0.3), amounts },
+    Substance { rate: :everywhere(0.1), amounts },
+  )
+
+  expect run.advance(turing.no_reaction, Budget { time: 1.0 }) == :out_of_time
+  for x, height in wave {
+    expect run.amounts.u[x].is_near(1.0 + height * (-0.3 * pi * pi / 4.0).exp(), 3e-4)
+    expect run.amounts.v[x].is_near(1.0 + height * (-0.1 * pi * pi / 4.0).exp(), 3e-4)
+  }
+}
+
+test "spreading settles when each side of a wall is level, however slow it is" {
+  rate = each(1e-12, 1.0, 1e12)
+  var run = Simulation.new(
+    Surface.grid(5, 1),
+    Substance { rate: :by_cell([rate, rate, 0.0, rate, rate]), amounts: [4.0, 0.0, 7.0, 0.0, 2.0] },
+    Substance { rate: :everywhere(rate), amounts: [5.0, 0.0, 0.0, 0.0, 0.0] },
+  )
+
+  expect run.advance(turing.no_reaction) == :settled
+  for cell, level in [2.0, 2.0, 7.0, 1.0, 1.0] {
+    expect run.amounts.u[cell].is_near(level, 1e-9) and run.amounts.v[cell].is_near(1.0, 1e-9)
+  }
+}
+
+test "a reaction can vary by place" {
+  empty = Substance { rate: :everywhere(0.0), amounts: [0.0, 0.0, 0.0] }
+  var run = Simulation.new(Surface.grid(3, 1), empty, empty)
+  expect run.advance((cell, u, _) => (F64(cell) - u, 0.0)) == :settled
+  for cell, amount in run.amounts.u { expect amount.is_near(F64(cell), 1e-9) }
+}
+
+test "the faintest ripples grow into a pattern before a run settles" {
+  noise = each(1e-2, 1e-8)
+  var rng = random.new(1)
+  var run = Simulation.new(
+    Surface.grid(12, 1),
+    Substance {
+      rate: :everywhere(1.0),
+      amounts: List.filled_by(12, _ => 1.0 + noise * rng.float()),
+    },
+    Substance { rate: :everywhere(20.0), amounts: List.filled(12, 0.9) },
+  )
+
+  expect run.advance((_, u, v) => turing.schnakenberg(u, v, 0.1, 0.9)) == :settled
+  expect run.amounts.u.any(x => x > 1.5) and run.amounts.u.any(x => x < 0.5)
+
+  // It really has settled: it stays much the same for as long again.
+  var later = Simulation.new(
+    run.surface,
+    Substance { rate: :everywhere(1.0), amounts: run.amounts.u },
+    Substance { rate: :everywhere(20.0), amounts: run.amounts.v },
+    turing.Tolerances { imbalance: 0.0 },
+  )
+
+  _ = later.advance((_, u, v) => turing.schnakenberg(u, v, 0.1, 0.9), Budget { time: run.time })
+  for cell, amount in later.amounts.u { expect amount.is_near(run.amounts.u[cell], 0.05) }
+}
+
+test "the ready-made reactions have their textbook terms" {
+  expect turing.gray_scott(0.5, 2.0, feed: 0.25, kill: 0.125) == (-1.875, 1.25)
+  expect turing.schnakenberg(2.0, 0.5, a: 0.25, b: 0.75) == (0.25, -1.25)
+}
