@@ -5,6 +5,15 @@ import ./amounts { Which }
 pub type Problem =
   | bad_grid_size(Int, Int)
   | bad_spacing(F64)
+  | bad_vertex_count(Size)
+  // This vertex's position isn't finite.
+  | bad_vertex(Size)
+  // This triangle names a vertex that doesn't exist.
+  | missing_corner(Size)
+  // This triangle has two different vertices in the same place.
+  | doubled_corner(Size)
+  // This vertex is in no triangle, or its area is out of a float's range.
+  | no_area(Size)
   // A list of amounts or rates doesn't have one for each cell.
   | wrong_count(Which)
   // The number in this cell is negative, infinite or NaN.
@@ -19,6 +28,11 @@ Problem is Shown {
       :bad_grid_size(width, height) =>
         "a grid needs from 1 to 2^32 cells, and can't be {width} by {height}"
       :bad_spacing(spacing) => "a spacing of {spacing} doesn't give cells a positive, finite area"
+      :bad_vertex_count(count) => "a mesh needs from 1 to 2^32 vertices, and can't have {count}"
+      :bad_vertex(vertex) => "vertex {vertex} isn't at a finite position"
+      :missing_corner(triangle) => "triangle {triangle} names a vertex that doesn't exist"
+      :doubled_corner(triangle) => "triangle {triangle} has two vertices in the same place"
+      :no_area(vertex) => "vertex {vertex} is in no triangle, or its area is too small or large"
       :wrong_count(which) => "{which.name} needs one amount for each cell, and likewise its rates"
       :bad_amount(which, cell) => "{which.name}'s amount in cell {cell} is negative or isn't finite"
       :bad_rate(which, cell) => "{which.name}'s rate in cell {cell} is negative or isn't finite"

@@ -1,18 +1,30 @@
 // The place where substances live: a set of cells, each with an area and some neighbors.
 
 import math
+import vectors { Vec3 }
 import ./cells { Edge, Link }
 import ./grid { Grid, Wrap }
+import ./mesh { Mesh }
 import ./problem { Problem }
 
-pub type Surface { pub readonly areas: List<F64>, grid: Grid }
+type Layout = grid(Grid) | mesh(Mesh)
+
+pub type Surface { pub readonly areas: List<F64>, layout: Layout }
 
 // Returns a grid of square cells, whose sides are `spacing` long. The cell in column x of row y is
 // number `y * width + x`.
 pub fn Surface.grid(width: Int, height: Int, wrap: Wrap = :neither, spacing: F64 = 1.0) -> Surface
     fails Problem {
   grid = Grid.new(width, height, wrap, spacing)
-  Surface { areas: grid.areas(), grid }
+  Surface { areas: grid.areas(), layout: :grid(grid) }
+}
+
+// Returns a surface that has a cell for each vertex, with the same number. A triangle lists three
+// vertices, in either order. Triangles are joined only where they name the same vertices, and
+// nothing flows over a border.
+pub fn Surface.mesh(vertices: [Vec3<F64>], triangles: [[Int; 3]]) -> Surface fails Problem {
+  mesh = Mesh.new(vertices, triangles)
+  Surface { areas: mesh.areas, layout: :mesh(mesh) }
 }
 
 pub fn Surface.cell_count(self) -> Size { @areas.size }
@@ -25,6 +37,16 @@ pub fn Surface.total(self, amounts: [F64]) -> F64 {
 }
 
 // Returns the pairs of cells that touch.
-pub fn Surface.edges(self) -> List<Edge> { @grid.edges() }
+pub fn Surface.edges(self) -> List<Edge> {
+  match @layout {
+    :grid(grid) => grid.edges()
+    :mesh(mesh) => mesh.edges()
+  }
+}
 
-internal fn Surface.links(self) -> List<Link> { @grid.links() }
+internal fn Surface.links(self) -> List<Link> {
+  match @layout {
+    :grid(grid) => grid.links()
+    :mesh(mesh) => mesh.links
+  }
+}

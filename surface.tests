@@ -1,3 +1,5 @@
+import vectors { vec3 }
+
 fn pairs(surface: Surface) -> List<(Int, Int)> {
   surface.edges().map(edge => (Int(edge.a), Int(edge.b)))
 }
@@ -23,4 +25,27 @@ test "a grid with no cells, or too many, is rejected" {
 test "a spacing has to give cells an area" {
   spacing = each(0.0, -1.0, 1e-200, 1e200, F64.nan(), F64.infinity())
   expect Surface.grid(2, 2, spacing: spacing) fails :bad_spacing(_)
+}
+
+const square = [vec3(0.0, 0.0, 0.0), vec3(1.0, 0.0, 0.0), vec3(1.0, 1.0, 0.0), vec3(0.0, 1.0, 0.0)]
+
+test "a mesh's cells touch along its edges, and a triangle that repeats a vertex is skipped" {
+  surface = Surface.mesh(square, [[0, 1, 2], [1, 3, 3], [0, 2, 3]])
+  expect pairs(surface) == [(0, 1), (1, 2), (0, 2), (2, 3), (0, 3)]
+  expect surface.total([2.0; 4]).is_near(2.0, 1e-12)
+}
+
+test "a broken mesh is rejected" {
+  expect Surface.mesh([], []) fails :bad_vertex_count(0)
+  expect Surface.mesh(square, [[0, 1, 2], [0, 2, each(-1, 4)]]) fails :missing_corner(1)
+  expect Surface.mesh(square, [[0, 1, 2]]) fails :no_area(3)
+  expect Surface.mesh([square[0], square[1], square[1]], [[0, 1, 2]]) fails :doubled_corner(0)
+
+  nowhere = vec3(0.0, 0.0, each(F64.nan(), F64.infinity()))
+  expect Surface.mesh([square[0], square[1], nowhere], [[0, 1, 2]]) fails :bad_vertex(2)
+}
+
+test "a mesh whose areas don't fit in a float is rejected" {
+  scale = each(1e-200, 1e200)
+  expect Surface.mesh(square.map(p => p * scale), [[0, 1, 2], [0, 2, 3]]) fails :no_area(0)
 }

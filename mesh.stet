@@ -1,0 +1,54 @@
+// A surface of triangles, with a cell around each vertex.
+
+import arrays
+import vectors { Vec3 }
+import ./cells { Edge, Link, max_cells }
+import ./delaunay
+import ./problem { Problem }
+
+pub type Mesh {
+  vertices: List<Vec3<F64>>,
+  triangles: List<[Size; 3]>,
+  pub readonly areas: List<F64>,
+  pub readonly links: List<Link>,
+}
+
+pub fn Mesh.new(vertices: [Vec3<F64>], given: [[Int; 3]]) -> Mesh fails Problem {
+  if not (1 <= vertices.size <= max_cells) { fail :bad_vertex_count(vertices.size) }
+  for index, vertex in vertices {
+    if not [vertex.x, vertex.y, vertex.z].all(x => x.is_finite()) { fail :bad_vertex(index) }
+  }
+
+  var triangles = List<[Size; 3]>()
+  for index, corners in given {
+    if not corners.all(corner => 0 <= corner < vertices.size) { fail :missing_corner(index) }
+
+    // Strips and the poles of spheres often have such triangles, and they cover nothing.
+    if sides(corners).any(((a, b)) => a == b) { continue }
+
+    // Two cells with no distance between them would need steps of no length.
+    if sides(corners).any(((a, b)) => vertices[a] == vertices[b]) { fail :doubled_corner(index) }
+    triangles.push(arrays.map(corners, corner => Size(corner)))
+  }
+
+  found = delaunay.weights(vertices, triangles)
+  for index, area in found.areas {
+    if not (F64.smallest_normal() <= area <= F64.max_value()) { fail :no_area(index) }
+  }
+
+  Mesh { vertices, triangles, areas: found.areas, links: found.links }
+}
+
+fn sides<T: Plain>(corners: [T; 3]) -> [(T, T); 3] {
+  [(corners[0], corners[1]), (corners[1], corners[2]), (corners[2], corners[0])]
+}
+
+// These are the edges that the caller drew, where the links may cut across them.
+pub fn Mesh.edges(self) -> List<Edge> {
+  var edges = Set<Edge>()
+  for corners in @triangles {
+    for (a, b) in sides(corners) { edges.add(Edge { a: min(a, b), b: max(a, b) }) }
+  }
+
+  edges.keys()
+}

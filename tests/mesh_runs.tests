@@ -1,0 +1,64 @@
+// Whole runs on meshes, through the package's public names.
+
+import math { pi }
+import random
+import turing { Budget, Simulation, Substance, Surface }
+import vectors { vec3 }
+import ./shapes
+
+test "a wave on a sphere fades as the heat equation says" {
+  globe = shapes.globe(11)
+  surface = globe.surface()
+  expect surface.areas.sum().is_near(4.0 * pi, 0.25)
+
+  var run = Simulation.new(
+    surface,
+    Substance { rate: :everywhere(1.0), amounts: globe.points.map(p => 1.0 + p.z) },
+    Substance { rate: :everywhere(0.5), amounts: globe.points.map(p => 1.0 + p.x) },
+  )
+
+  expect run.advance(turing.no_reaction, Budget { time: 0.25 }) == :out_of_time
+  for cell, p in globe.points {
+    expect run.amounts.u[cell].is_near(1.0 + p.z * (-0.5).exp(), 0.01)
+    expect run.amounts.v[cell].is_near(1.0 + p.x * (-0.25).exp(), 0.01)
+  }
+}
+
+test "on a crumpled mesh, spreading keeps each total and makes no new peak or dip" (seed: u16) {
+  var rng = random.new(seed)
+  tube = shapes.tube(3, 5)
+  points = tube.points.map(p => p + vec3(rng.normal(), rng.normal(), rng.normal()))
+
+  // The extra triangle is a fin, which makes three along one edge.
+  surface = Surface.mesh(points, tube.triangles + [[5, 6, 13]])
+  spike = List.filled_by(15, cell => if cell == seed % 15 { 1.0 } else { 0.0 })
+  start = turing.Pair { u: spike, v: List.filled_by(15, _ => 1.0 + rng.float()) }
+  var run = Simulation.new(
+    surface,
+    Substance { rate: :everywhere(1.0), amounts: start.u },
+    Substance { rate: :by_cell(List.filled_by(15, _ => F64(rng.below(4)))), amounts: start.v },
+  )
+
+  _ = run.advance(turing.no_reaction, Budget { steps: 40 })
+  expect run.amounts.u != spike
+  expect run.amounts.u.all(x => 0.0 <= x <= 1.0) and run.amounts.v.all(x => 1.0 <= x <= 2.0)
+  for which in turing.Which.all {
+    total = surface.total(start.of(which))
+    expect surface.total(run.amounts.of(which)).is_near(total, 1e-13 * total)
+  }
+}
+
+test "a triangle with no area doesn't shorten the steps" {
+  // Vertex 4 is on the diagonal from 0 to 2, and the last triangle closes the crack beside it.
+  points =
+    [(0.0, 0.0), (2.0, 0.0), (2.0, 2.0), (0.0, 2.0), (1.0, 1.0)].map(((x, y)) => vec3(x, y, 0.0))
+  surface = Surface.mesh(points, [[0, 1, 2], [0, 4, 3], [4, 2, 3], [0, 2, 4]])
+  substance = Substance { rate: :everywhere(1.0), amounts: [0.0, 0.0, 0.0, 0.0, 2.0] }
+  var run = Simulation.new(surface, substance, substance)
+  expect run.advance(turing.no_reaction, Budget { steps: 300 }) == :settled
+
+  // The flat triangle is given a sliver of area, so the level isn't quite 1.
+  expect surface.areas.sum().is_near(4.0, 1e-4)
+  level = surface.total(substance.amounts) / surface.areas.sum()
+  expect run.amounts.u.all(x => x.is_near(level, 1e-9))
+}
