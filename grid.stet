@@ -1,5 +1,6 @@
 // A rectangle of square cells, which are numbered row by row.
 
+import vectors { Vec3, vec3 }
 import ./cells { Edge, Link, max_cells }
 import ./problem { Problem }
 
@@ -54,4 +55,16 @@ pub fn Grid.edges(self) -> List<Edge> {
 
 pub fn Grid.links(self) -> List<Link> {
   @edges().map(edge => Link { a: edge.a, b: edge.b, conductance: 1.0 })
+}
+
+// Visits each square whose corners are the centers of four cells.
+pub fn Grid.each_facet(self, visit: fn([Size], [Vec3<F64>])) {
+  side = @spacing
+  points = [vec3(0.0, 0.0, 0.0), vec3(side, 0.0, 0.0), vec3(side, side, 0.0), vec3(0.0, side, 0.0)]
+  for cell in 0..@width * @height {
+    east = @east_of(cell) else continue
+    if @south_of(cell) is some(south) and @south_of(east) is some(southeast) {
+      visit([cell, east, southeast, south], points)
+    }
+  }
 }

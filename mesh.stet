@@ -52,3 +52,9 @@ pub fn Mesh.edges(self) -> List<Edge> {
 
   edges.keys()
 }
+
+pub fn Mesh.each_facet(self, visit: fn([Size], [Vec3<F64>])) {
+  for corners in @triangles {
+    visit(corners, arrays.map(corners, corner => @vertices[corner]))
+  }
+}

@@ -50,3 +50,12 @@ internal fn Surface.links(self) -> List<Link> {
     :mesh(mesh) => mesh.links
   }
 }
+
+// Visits each of the flat polygons that lie between the cells' centers, with the cell and the
+// position at each of its corners. Cells at neighboring corners touch.
+internal fn Surface.each_facet(self, visit: fn([Size], [Vec3<F64>])) {
+  match @layout {
+    :grid(grid) => grid.each_facet(visit)
+    :mesh(mesh) => mesh.each_facet(visit)
+  }
+}

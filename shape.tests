@@ -1,0 +1,59 @@
+import vectors { vec3 }
+import ./grid { Wrap }
+import ./regions
+
+// Returns the shape of the first region where `depth` is positive, on a surface of 30 by 30 cells.
+fn shape_on(surface: Surface, depth: fn(F64, F64) -> F64) -> Shape {
+  amounts = List.filled_by(900, cell => depth(F64(cell % 30), F64(cell / 30)))
+  is_above = amounts.map(amount => amount > 0.0)
+  roots = regions.find_roots(is_above, surface.edges())
+  measure(surface, amounts, 0.0, roots)[is_above.find(true) else panic("nothing is drawn")]
+}
+
+fn flat_mesh() -> Surface {
+  var triangles = List<[Int; 3]>()
+  for i in 0..870 {
+    if i % 30 < 29 { triangles.extend([[i, i + 1, i + 31], [i, i + 30, i + 31]]) }
+  }
+
+  Surface.mesh(List.filled_by(900, i => vec3(F64(i % 30), 0.0, F64(i / 30))), triangles)
+}
+
+fn either_surface() -> Surface {
+  if each(true, false) { Surface.grid(30, 30) } else { flat_mesh() }
+}
+
+test "a disc is round, and so is the half or quarter of one that a border leaves" {
+  (cx, cy, part) = each((14.3, 15.1, 1.0), (0.0, 15.1, 0.5), (29.0, 0.0, 0.25))
+  shape = shape_on(either_surface(), (x, y) => 8.0 - (x - cx).hypot(y - cy))
+  expect shape.area.is_near(part * pi * 64.0, 1.0)
+  expect shape.outline.is_near(part * pi * 16.0, 0.1)
+  expect shape.turning.is_near(part * 2.0 * pi, 1e-9)
+  expect shape.roundness().is_near(1.0, 0.01)
+}
+
+test "a spot stops being round at about three times as long as it's wide" {
+  (ratio, is_round) = each((2.0, true), (2.8, true), (3.4, false))
+  shape = shape_on(either_surface(), (x, y) => {
+    beyond = max((x - 14.5).abs() - 3.0 * (ratio - 1.0), 0.0)
+    3.0 - beyond.hypot(y - 14.2)
+  })
+
+  expect shape.is_round() == is_round
+}
+
+test "a ring or a wide band has no roundness" {
+  surface = either_surface()
+  expect shape_on(surface, (x, y) => 4.0 - ((x - 15.0).hypot(y - 15.0) - 7.0).abs()).roundness()
+    == 0.0
+  expect shape_on(surface, (x, _) => 10.5 - (x - 15.0).abs()).roundness() == 0.0
+  expect shape_on(surface, (x, _) => 14.5 - x).roundness() == 0.0
+}
+
+test "a disc that crosses the sides of a wrapped grid is whole, and is measured in the grid's units" {
+  shape = shape_on(
+    Surface.grid(30, 30, :both, 0.5),
+    (x, y) => 8.0 - min(x, 30.0 - x).hypot(min(y, 30.0 - y)),
+  )
+  expect shape.area.is_near(pi * 16.0, 0.25) and shape.roundness().is_near(1.0, 0.01)
+}
