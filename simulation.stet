@@ -2,6 +2,7 @@
 
 import ./amounts { Amounts, Pair, all_valid }
 import ./pace { Accuracy }
+import ./pattern { Pattern, Reading }
 import ./problem { Problem }
 import ./settling { Imbalance }
 import ./spreading { Spreading }
@@ -23,6 +24,8 @@ pub type Timespan = F64 where 0.0 <= it <= F64.max_value()
 pub data Budget { steps: Size = 100_000, time: Timespan = F64.max_value() }
 
 pub type Ending = settled | out_of_steps | out_of_time
+
+pub data Outcome { ending: Ending, amounts: Amounts, pattern: Pattern }
 
 pub type Simulation {
   pub readonly surface: Surface,
@@ -47,6 +50,22 @@ pub fn Simulation.new(
 ) -> Simulation fails Problem {
   spreading = Pair { u: u.prepare(:u, surface), v: v.prepare(:v, surface) }
   Simulation { surface, amounts: Pair { u: u.amounts, v: v.amounts }, spreading, tolerances }
+}
+
+// Advances, and then returns the amounts and their pattern.
+pub fn Simulation.run(
+  edit self,
+  reaction: pure fn(Int, F64, F64) -> (F64, F64),
+  budget: Budget = Budget {},
+  reading: Reading = Reading {},
+) -> Outcome fails Refusal {
+  ending = @advance(reaction, budget)
+  Outcome { ending, amounts: @amounts, pattern: @pattern(reading) }
+}
+
+// Finds and labels the blobs that there are now.
+pub fn Simulation.pattern(self, reading: Reading = Reading {}) -> Pattern {
+  pattern.classify(@surface, @amounts.of(reading.substance), @peaks.of(reading.substance), reading)
 }
 
 // Takes steps until the amounts settle or the budget ends. It can be called again to go on.

@@ -7,6 +7,7 @@ import ./amounts
 import ./cells
 import ./grid
 import ./pace
+import ./pattern
 import ./problem
 import ./settling
 import ./simulation
@@ -33,6 +34,15 @@ pub type Ending = simulation.Ending
 pub type Tolerances = simulation.Tolerances
 pub type Accuracy = pace.Accuracy
 pub type Imbalance = settling.Imbalance
+
+// What they made.
+pub type Outcome = simulation.Outcome
+pub type Pattern = pattern.Pattern
+pub type Label = pattern.Label
+pub type Blob = pattern.Blob
+pub type Reading = pattern.Reading
+pub type Threshold = pattern.Threshold
+pub type Contrast = pattern.Contrast
 
 // Failures: input that's rejected, and a step that can't be taken.
 pub type Problem = problem.Problem

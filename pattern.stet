@@ -1,0 +1,83 @@
+// Finds the blobs in a substance's amounts, and labels them by their shapes.
+
+import ./amounts { Which }
+import ./regions
+import ./shape { Shape }
+import ./surface { Surface }
+
+// A substance that has fallen to this fraction of its peak has died out. What's left of it may be
+// very uneven, but isn't a pattern.
+const died_out = 1e-6
+
+pub type Threshold = F64 where it.is_finite()
+pub type Contrast = F64 where 0.0 <= it <= 1.0
+
+// How to look at a simulation.
+pub data Reading {
+  substance: Which = :u,
+  // By default it's halfway between the smallest amount and the largest, or is the largest if the
+  // amounts are flat, so that rounding errors aren't reported as blobs.
+  threshold: Threshold? = none,
+  // The amounts are flat if they differ by no more than this fraction of the largest.
+  least_contrast: Contrast = 0.01,
+}
+
+pub type Label = spots | stripes | uniform
+
+// A set of touching cells whose amounts are above the threshold.
+pub data Blob {
+  // These are in order of number.
+  cells: List<Size>,
+  area: F64,
+  // The length of its contour at the threshold, which doesn't include a border of the surface.
+  outline: F64,
+  // This is near 1 for a disc, and near 0 for a long stripe, a ring or a net. A spot has 2/3 or
+  // more.
+  roundness: F64,
+}
+
+pub data Pattern {
+  label: Label,
+  // The fraction of all the outlines that goes around round blobs or round holes. It's over 1/2 for
+  // spots, and a value far from both 0 and 1 means a mixture.
+  spot_share: F64,
+  threshold: F64,
+  // These are in order of their first cells.
+  blobs: List<Blob>,
+}
+
+// The peak is the most that there has been of the substance in any cell.
+pub fn classify(surface: Surface, amounts: [F64], peak: F64, reading: Reading) -> Pattern {
+  require amounts.size == surface.areas.size
+
+  low = amounts.min() else panic("a surface has at least one cell")
+  high = amounts.max() else panic("a surface has at least one cell")
+  is_flat = high - low <= reading.least_contrast * high or high <= died_out * peak
+  threshold: F64 = reading.threshold else if is_flat { high } else { low + (high - low) / 2.0 }
+
+  is_above = amounts.map(amount => amount > threshold)
+  edges = surface.edges()
+  roots = regions.find_roots(is_above, edges)
+  shapes = shape.measure(surface, amounts, threshold, roots)
+  blobs = regions.cells_above(is_above, roots).map(cells => Blob {
+    cells,
+    area: cells.sum(cell => surface.areas[cell]),
+    outline: shapes[cells[0]].outline,
+    roundness: shapes[cells[0]].roundness(),
+  })
+
+  is_uniform = is_flat or edges.all(edge => is_above[edge.a] == is_above[edge.b])
+  spot_share = if is_uniform { 0.0 } else { share_of_spots(shapes) }
+  label: Label = if is_uniform { :uniform } else if spot_share > 0.5 { :spots } else { :stripes }
+  Pattern { label, spot_share, threshold, blobs }
+}
+
+// Going by length, a few specks can't outvote a long stripe.
+fn share_of_spots(shapes: [Shape]) -> F64 {
+  // Each outline belongs to the regions on both of its sides.
+  length = shapes.sum(each => each.outline) / 2.0
+  round = shapes.sum(each => if each.is_round() { each.outline } else { 0.0 })
+
+  // A grid that's one cell wide has bands but no outlines.
+  if length == 0.0 { 0.0 } else { min(round / length, 1.0) }
+}
