@@ -1,7 +1,7 @@
 // A rectangle of square cells, which are numbered row by row.
 
 import vectors { Vec3, vec3 }
-import ./cells { Edge, Link, max_cells }
+import ./cells { Edge, max_cells }
 import ./problem { Problem }
 
 // Which opposite sides of a grid are joined. Nothing flows through a side that isn't.
@@ -51,10 +51,6 @@ pub fn Grid.edges(self) -> List<Edge> {
   }
 
   edges
-}
-
-pub fn Grid.links(self) -> List<Link> {
-  @edges().map(edge => Link { a: edge.a, b: edge.b, conductance: 1.0 })
 }
 
 // Visits each square whose corners are the centers of four cells.

@@ -32,8 +32,8 @@ pub fn measure(
   amounts: Amounts,
 ) -> Pair<Activity> {
   var u_slopes = List.filled(amounts.u.size, 0.0), v_slopes = List.filled(amounts.v.size, 0.0)
-  spreading.u.write_slopes(amounts.u, edit u_slopes)
-  spreading.v.write_slopes(amounts.v, edit v_slopes)
+  spreading.u.write_slopes(amounts.u, 0, edit u_slopes)
+  spreading.v.write_slopes(amounts.v, 0, edit v_slopes)
 
   var u = Activity {}, v = Activity {}
   for cell in 0..amounts.u.size {

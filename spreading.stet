@@ -1,19 +1,18 @@
-// How fast one substance spreads from cell to cell, by the finite volume method. Whatever leaves a
-// cell along a link enters the cell at its other end, which is why totals are conserved.
+// How fast one substance spreads from cell to cell, by the finite volume method. The flow between
+// two cells is their link's weight times the difference between their amounts. Whatever leaves one
+// enters the other, which is why totals are conserved.
 
+import ./grid { Grid }
+import ./mesh { Mesh }
 import ./surface { Surface }
 
 // With a step of the whole limit, a checkerboard would swap its colors forever instead of fading.
 const safety_margin = 0.9
 
-// The flow from a neighbor is its weight times the difference between the two amounts.
-type Neighbor { cell: u32, weight: F64 }
+type Weights = grid(GridWeights) | mesh(MeshWeights)
 
 pub type Spreading {
-  // Cell i's neighbors are those from starts[i] to starts[i + 1].
-  starts: List<Size>,
-  neighbors: List<Neighbor>,
-  inverse_areas: List<F64>,
+  weights: Weights,
   // In a step of this length or less, a cell's new amount is a weighted mean of the old amounts
   // around it. It's infinite if nothing spreads, and 0 if the rates are too large for a float.
   pub readonly longest_step: F64,
@@ -23,22 +22,30 @@ pub type Spreading {
 pub fn Spreading.new(surface: Surface, rates: [F64]) -> Spreading {
   require rates.size == surface.areas.size
 
-  var around = List.filled(rates.size, List<Neighbor>())
-  for link in surface.links() {
-    weight = link.conductance * rate_between(rates[link.a], rates[link.b])
-    around[link.a].push(Neighbor { cell: u32(link.b), weight })
-    around[link.b].push(Neighbor { cell: u32(link.a), weight })
+  weights: Weights = match surface.layout {
+    :grid(grid) => :grid(GridWeights.new(grid, rates))
+    :mesh(mesh) => :mesh(MeshWeights.new(mesh, rates))
   }
 
-  var starts: List<Size> = [0], neighbors = List<Neighbor>(), fastest_drain = 0.0
+  var fastest_drain = 0.0
   for cell, area in surface.areas {
-    neighbors.extend(around[cell])
-    starts.push(neighbors.size)
-    fastest_drain = max(fastest_drain, around[cell].sum(neighbor => neighbor.weight) / area)
+    total = match weights {
+      :grid(grid) => grid.total_at(cell)
+      :mesh(mesh) => mesh.around(cell).sum(neighbor => neighbor.weight)
+    }
+
+    fastest_drain = max(fastest_drain, total / area)
   }
 
-  inverse_areas = surface.areas.map(area => 1.0 / area)
-  Spreading { starts, neighbors, inverse_areas, longest_step: safety_margin / fastest_drain }
+  Spreading { weights, longest_step: safety_margin / fastest_drain }
+}
+
+// Writes how fast spreading changes the amounts in as many cells as fit, starting with `first`.
+pub fn Spreading.write_slopes(self, amounts: [F64], first: Size, edit slopes: [F64]) {
+  match @weights {
+    :grid(grid) => grid.write_slopes(amounts, first, edit slopes)
+    :mesh(mesh) => mesh.write_slopes(amounts, first, edit slopes)
+  }
 }
 
 // A substance crosses half of each cell in turn, so the rates combine as their harmonic mean, and a
@@ -48,14 +55,96 @@ fn rate_between(a: F64, b: F64) -> F64 {
   if low == 0.0 { 0.0 } else { low * (2.0 / (1.0 + low / high)) }
 }
 
-// Writes how fast spreading changes each cell's amount.
-pub fn Spreading.write_slopes(self, amounts: [F64], edit slopes: [F64]) {
-  for cell in 0..slopes.size {
+// The weights from each cell to the next column and the next row. Every grid is treated as wrapped,
+// with weights of 0 across its closed sides.
+type GridWeights { width: Size, east: List<F64>, south: List<F64>, inverse_area: F64 }
+
+fn GridWeights.new(grid: Grid, rates: [F64]) -> GridWeights {
+  GridWeights {
+    width: grid.width,
+    east: List.filled_by(rates.size, cell => weight_to(grid.east_of(cell), cell, rates)),
+    south: List.filled_by(rates.size, cell => weight_to(grid.south_of(cell), cell, rates)),
+    inverse_area: 1.0 / (grid.spacing * grid.spacing),
+  }
+}
+
+fn weight_to(neighbor: Size?, cell: Size, rates: [F64]) -> F64 {
+  if neighbor is some(other) and other != cell {
+    rate_between(rates[cell], rates[other])
+  } else {
+    0.0
+  }
+}
+
+fn GridWeights.total_at(self, cell: Size) -> F64 {
+  west = if cell % @width == 0 { cell + @width - 1 } else { cell - 1 }
+  north = (cell - @width).floor_mod(@south.size)
+  @east[cell] + @east[west] + @south[cell] + @south[north]
+}
+
+// Works through runs of cells whose neighbors are all at the same offsets. Those are a row's first
+// cell, its middle and its last cell.
+simd fn GridWeights.write_slopes(self, amounts: [F64], first: Size, edit slopes: [F64]) {
+  var done = 0, x = first % @width
+  while done < slopes.size {
+    at = first + done
+    count = if x == 0 or x == @width - 1 { 1 } else { min(@width - 1 - x, slopes.size - done) }
+    east = if x == @width - 1 { at - x } else { at + 1 }
+    west = if x == 0 { at + @width - 1 } else { at - 1 }
+    south = if at + @width < amounts.size { at + @width } else { x }
+    north = if at >= @width { at - @width } else { amounts.size - @width + x }
+
+    here = amounts[at..][..count]
+    (to_east, in_east) = (@east[at..][..count], amounts[east..][..count])
+    (to_west, in_west) = (@east[west..][..count], amounts[west..][..count])
+    (to_south, in_south) = (@south[at..][..count], amounts[south..][..count])
+    (to_north, in_north) = (@south[north..][..count], amounts[north..][..count])
+    edit run = slopes[done..][..count]
+    for i in 0..count {
+      across = to_east[i] * (in_east[i] - here[i]) + to_west[i] * (in_west[i] - here[i])
+      down = to_south[i] * (in_south[i] - here[i]) + to_north[i] * (in_north[i] - here[i])
+      run[i] = (across + down) * @inverse_area
+    }
+
+    done += count
+    x = if x == @width - 1 { 0 } else { x + count }
+  }
+}
+
+type Neighbor { cell: u32, weight: F64 }
+
+// Cell i's neighbors are those from starts[i] to starts[i + 1].
+type MeshWeights { starts: List<Size>, neighbors: List<Neighbor>, inverse_areas: List<F64> }
+
+fn MeshWeights.new(mesh: Mesh, rates: [F64]) -> MeshWeights {
+  var around = List.filled(rates.size, List<Neighbor>())
+  for link in mesh.links {
+    weight = link.conductance * rate_between(rates[link.a], rates[link.b])
+    around[link.a].push(Neighbor { cell: u32(link.b), weight })
+    around[link.b].push(Neighbor { cell: u32(link.a), weight })
+  }
+
+  var starts: List<Size> = [0], neighbors = List<Neighbor>()
+  for some_neighbors in around {
+    neighbors.extend(some_neighbors)
+    starts.push(neighbors.size)
+  }
+
+  MeshWeights { starts, neighbors, inverse_areas: mesh.areas.map(area => 1.0 / area) }
+}
+
+fn MeshWeights.around(self, cell: Size) -> [Neighbor] {
+  @neighbors[@starts[cell]..@starts[cell + 1]]
+}
+
+fn MeshWeights.write_slopes(self, amounts: [F64], first: Size, edit slopes: [F64]) {
+  for i in 0..slopes.size {
+    cell = first + i
     var inflow = 0.0
-    for neighbor in @neighbors[@starts[cell]..@starts[cell + 1]] {
+    for neighbor in @around(cell) {
       inflow += neighbor.weight * (amounts[neighbor.cell] - amounts[cell])
     }
 
-    slopes[cell] = inflow * @inverse_areas[cell]
+    slopes[i] = inflow * @inverse_areas[cell]
   }
 }

@@ -1,8 +1,12 @@
 import ./grid { Wrap }
 
-fn slopes_of(surface: Surface, rates: [F64], amounts: [F64]) -> List<F64> {
+// Asks for the slopes in two parts, which meet at a cell that `cut` picks.
+fn slopes_of(surface: Surface, rates: [F64], amounts: [F64], cut: Size = 0) -> List<F64> {
+  spreading = Spreading.new(surface, rates)
+  middle = cut % amounts.size
   var slopes = List.filled(amounts.size, 0.0)
-  Spreading.new(surface, rates).write_slopes(amounts, edit slopes)
+  spreading.write_slopes(amounts, 0, edit slopes[..middle])
+  spreading.write_slopes(amounts, middle, edit slopes[middle..])
   slopes
 }
 
@@ -18,7 +22,7 @@ test "unequal rates meet at their harmonic mean, and a rate of 0 is a wall" {
 
 test "the longest step is set by the cell that drains fastest" {
   expect Spreading.new(Surface.grid(4, 1), [0.0, 2.0, 2.0, 2.0]).longest_step == 0.9 / 4.0
-  expect Spreading.new(Surface.grid(2, 1), [0.0, 0.0]).longest_step == F64.infinity()
+  expect Spreading.new(Surface.grid(2, 1), [0.0, -0.0]).longest_step == F64.infinity()
 }
 
 type Side = Int where 1 <= it <= 6
@@ -44,10 +48,11 @@ test "a grid's slopes are the textbook's" (
   height: Side,
   wrap: Wrap,
   cells: [(u8, u8); 36],
+  cut: u8,
 ) {
   rates = cells[..width * height].map(cell => F64(cell.0))
   amounts = cells[..width * height].map(cell => F64(cell.1))
-  for cell, slope in slopes_of(Surface.grid(width, height, wrap, 2.0), rates, amounts) {
+  for cell, slope in slopes_of(Surface.grid(width, height, wrap, 2.0), rates, amounts, cut) {
     expect slope.is_near(plain_slope(width, wrap, rates, amounts, cell) / 4.0, 1e-9)
   }
 }

@@ -63,8 +63,8 @@ fn euler_step(
   step: F64,
   edit after: Amounts,
 ) {
-  spreading.u.write_slopes(before.u, edit after.u)
-  spreading.v.write_slopes(before.v, edit after.v)
+  spreading.u.write_slopes(before.u, 0, edit after.u)
+  spreading.v.write_slopes(before.v, 0, edit after.v)
   for cell in 0..before.u.size {
     (u_slope, v_slope) = reaction(cell, before.u[cell], before.v[cell])
     after.u[cell] = before.u[cell] + step * (after.u[cell] + u_slope)

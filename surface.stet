@@ -2,14 +2,14 @@
 
 import math
 import vectors { Vec3 }
-import ./cells { Edge, Link }
+import ./cells { Edge }
 import ./grid { Grid, Wrap }
 import ./mesh { Mesh }
 import ./problem { Problem }
 
-type Layout = grid(Grid) | mesh(Mesh)
+internal type Layout = grid(Grid) | mesh(Mesh)
 
-pub type Surface { pub readonly areas: List<F64>, layout: Layout }
+pub type Surface { pub readonly areas: List<F64>, internal readonly layout: Layout }
 
 // Returns a grid of square cells, whose sides are `spacing` long. The cell in column x of row y is
 // number `y * width + x`.
@@ -41,13 +41,6 @@ pub fn Surface.edges(self) -> List<Edge> {
   match @layout {
     :grid(grid) => grid.edges()
     :mesh(mesh) => mesh.edges()
-  }
-}
-
-internal fn Surface.links(self) -> List<Link> {
-  match @layout {
-    :grid(grid) => grid.links()
-    :mesh(mesh) => mesh.links
   }
 }
 
