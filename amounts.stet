@@ -18,6 +18,15 @@ pub spec fn all_valid(amounts: [F64]) -> Bool {
   every amount in amounts { amount >= 0.0 and amount.is_finite() }
 }
 
+// This counts instead of stopping early, so that it's vectorized.
+pub simd fn are_valid(amounts: [F64]) -> Bool {
+  claim result == all_valid(amounts)
+
+  var valid = 0
+  for amount in amounts { valid += Int((amount >= 0.0) & (amount <= F64.max_value())) }
+  valid == amounts.size
+}
+
 // Returns the first cell whose number is negative, infinite or NaN.
 pub fn find_invalid(numbers: [F64]) -> Size? {
   claim (result is none) == all_valid(numbers)

@@ -1,8 +1,13 @@
 // Tries one time step, by Heun's method: take two Euler steps, and go halfway to where they end.
 // The difference between the two says how accurate the step was.
 
-import ./amounts { Amounts, Pair, Which, all_valid, find_invalid }
+import parallel
+import ./amounts { Amounts, Pair, Which, all_valid, are_valid, find_invalid }
 import ./spreading { Spreading }
+
+// Cells are worked on in blocks that stay in a core's cache. The result is the same on any number
+// of cores.
+const block_size = 2048
 
 // Why a step couldn't be taken. The numbers are cells.
 pub type Refusal = negative(Which, Size) | not_finite(Which, Size) | too_fast
@@ -21,12 +26,12 @@ Refusal is Shown {
 // What a step did to one substance. Each field is the largest over all the cells.
 pub data Motion {
   // The amounts at the step's two ends.
-  before: F64,
-  after: F64,
+  before: F64 = 0.0,
+  after: F64 = 0.0,
   // The change in the first Euler step.
-  change: F64,
+  change: F64 = 0.0,
   // The difference between the changes in the two Euler steps.
-  bend: F64,
+  bend: F64 = 0.0,
 }
 
 // Scratch space for a step. After one that succeeds, `end` has the new amounts.
@@ -47,43 +52,91 @@ pub fn Stepper.try_step(
 ) -> Pair<Motion> fails Refusal {
   claim if succeeds { all_valid(@end.u) and all_valid(@end.v) }
 
-  euler_step(spreading, reaction, start, step, edit @middle)
-  check(@middle)
-  euler_step(spreading, reaction, @middle, step, edit @end)
-  u = go_halfway(start.u, @middle.u, edit @end.u)
-  v = go_halfway(start.v, @middle.v, edit @end.v)
-  check(@end)
-  Pair { u, v }
+  blocks = start.u.size.ceil_div(block_size)
+  var is_valid = List.filled(blocks, true)
+  var motions = List.filled(blocks, Pair { u: Motion {}, v: Motion {} })
+
+  edit middle_u = @middle.u[..]
+  edit middle_v = @middle.v[..]
+  parallel.each_index(blocks, k => {
+    edit u = middle_u.chunk_up_to(k, block_size)
+    edit v = middle_v.chunk_up_to(k, block_size)
+    euler_step(spreading, reaction, start, step, k * block_size, edit u, edit v)
+    is_valid[k] = are_valid(u) and are_valid(v)
+  })
+
+  if is_valid.has(false) { check(@middle) }
+
+  middle = @middle
+  edit end_u = @end.u[..]
+  edit end_v = @end.v[..]
+  parallel.each_index(blocks, k => {
+    first = k * block_size
+    edit u = end_u.chunk_up_to(k, block_size)
+    edit v = end_v.chunk_up_to(k, block_size)
+    euler_step(spreading, reaction, middle, step, first, edit u, edit v)
+    motions[k] = Pair {
+      u: go_halfway(start.u[first..][..u.size], middle.u[first..][..u.size], edit u),
+      v: go_halfway(start.v[first..][..v.size], middle.v[first..][..v.size], edit v),
+    }
+
+    is_valid[k] = are_valid(u) and are_valid(v)
+  })
+
+  if is_valid.has(false) { check(@end) }
+  Pair { u: combine(motions.map(each => each.u)), v: combine(motions.map(each => each.v)) }
 }
 
-fn euler_step(
+// Writes the new amounts of one block of cells, which starts with `first`.
+simd fn euler_step(
   spreading: Pair<Spreading>,
   reaction: pure fn(Int, F64, F64) -> (F64, F64),
   before: Amounts,
   step: F64,
-  edit after: Amounts,
+  first: Size,
+  edit u: [F64],
+  edit v: [F64],
 ) {
-  spreading.u.write_slopes(before.u, 0, edit after.u)
-  spreading.v.write_slopes(before.v, 0, edit after.v)
-  for cell in 0..before.u.size {
-    (u_slope, v_slope) = reaction(cell, before.u[cell], before.v[cell])
-    after.u[cell] = before.u[cell] + step * (after.u[cell] + u_slope)
-    after.v[cell] = before.v[cell] + step * (after.v[cell] + v_slope)
+  require u.size == v.size
+
+  spreading.u.write_slopes(before.u, first, edit u)
+  spreading.v.write_slopes(before.v, first, edit v)
+  (old_u, old_v) = (before.u[first..][..u.size], before.v[first..][..u.size])
+  for i in 0..u.size {
+    (u_slope, v_slope) = reaction(first + i, old_u[i], old_v[i])
+    u[i] = old_u[i] + step * (u[i] + u_slope)
+    v[i] = old_v[i] + step * (v[i] + v_slope)
   }
 }
 
-fn go_halfway(start: [F64], middle: [F64], edit end: [F64]) -> Motion {
+simd fn go_halfway(start: [F64], middle: [F64], edit end: [F64]) -> Motion {
+  require start.size == end.size, middle.size == end.size
+
   var before = 0.0, after = 0.0, change = 0.0, bend = 0.0
-  for cell in 0..end.size {
-    (first, second) = (middle[cell] - start[cell], end[cell] - middle[cell])
-    end[cell] = start[cell] + 0.5 * (end[cell] - start[cell])
-    before = max(before, start[cell])
-    after = max(after, end[cell])
+  for i in 0..end.size {
+    (first, second) = (middle[i] - start[i], end[i] - middle[i])
+    end[i] = start[i] + 0.5 * (end[i] - start[i])
+    before = max(before, start[i])
+    after = max(after, end[i])
     change = max(change, first.abs())
     bend = max(bend, (second - first).abs())
   }
 
   Motion { before, after, change, bend }
+}
+
+fn combine(motions: [Motion]) -> Motion {
+  var all = Motion {}
+  for each in motions {
+    all = Motion {
+      before: max(all.before, each.before),
+      after: max(all.after, each.after),
+      change: max(all.change, each.change),
+      bend: max(all.bend, each.bend),
+    }
+  }
+
+  all
 }
 
 fn check(amounts: Amounts) fails Refusal {

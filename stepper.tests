@@ -1,3 +1,5 @@
+import random
+import vectors { vec3 }
 import ./surface { Surface }
 
 // Takes a step on two cells that don't exchange anything.
@@ -32,4 +34,71 @@ test "the reaction never sees a negative amount" {
   } else {
     (-1.5, 0.0)
   }) fails :negative(:u, 0)
+}
+
+fn mixing(cell: Int, u: F64, v: F64) -> (F64, F64) { (v - u * u, F64(cell % 7) - v) }
+
+// Heun's method as textbooks give it, on the whole surface at once.
+fn plain_step(spreading: Pair<Spreading>, start: Amounts, step: F64) -> Amounts {
+  first = plain_slopes(spreading, start)
+  second = plain_slopes(spreading, moved(start, first, step))
+  moved(moved(start, first, step / 2.0), second, step / 2.0)
+}
+
+fn plain_slopes(spreading: Pair<Spreading>, at: Amounts) -> Amounts {
+  var u = List.filled(at.u.size, 0.0), v = List.filled(at.v.size, 0.0)
+  spreading.u.write_slopes(at.u, 0, edit u)
+  spreading.v.write_slopes(at.v, 0, edit v)
+  for cell in 0..u.size {
+    u[cell] += mixing(cell, at.u[cell], at.v[cell]).0
+    v[cell] += mixing(cell, at.u[cell], at.v[cell]).1
+  }
+
+  Amounts { u, v }
+}
+
+fn moved(from: Amounts, slopes: Amounts, step: F64) -> Amounts {
+  Amounts {
+    u: List.filled_by(from.u.size, cell => from.u[cell] + step * slopes.u[cell]),
+    v: List.filled_by(from.v.size, cell => from.v[cell] + step * slopes.v[cell]),
+  }
+}
+
+fn sheet_mesh(width: Size, height: Size) -> Surface {
+  var triangles = List<[Int; 3]>()
+  for i in 0..width * (height - 1) {
+    if i % width > 0 {
+      triangles.extend([[i - 1, i, i + width], [i - 1, i + width, i + width - 1]])
+    }
+  }
+
+  points =
+    List.filled_by(width * height, i => vec3(F64(i % width), F64(i / width), F64(i % 5) / 9.0))
+  Surface.mesh(points, triangles)
+}
+
+test "a step over several blocks is the plain one" {
+  surface = if each(true, false) { Surface.grid(67, 63, :both) } else { sheet_mesh(67, 33) }
+  count = surface.cell_count()
+  var rng = random.new(1)
+  noise = List.filled_by(4, _ => List.filled_by(count, _ => 1.0 + rng.float()))
+  spreading = Pair { u: Spreading.new(surface, noise[0]), v: Spreading.new(surface, noise[1]) }
+  start = Amounts { u: noise[2], v: noise[3] }
+
+  var stepper = Stepper.new(count)
+  motion = stepper.try_step(spreading, mixing, start, 0.01)
+  expected = plain_step(spreading, start, 0.01)
+  for which in Which.all {
+    end = stepper.end.of(which)
+    for cell, amount in expected.of(which) { expect end[cell].is_near(amount, 1e-14) }
+    expect motion.of(which).before == start.of(which).max() and motion.of(which).after == end.max()
+  }
+
+  bad = each(block_size - 1, block_size, count - 1)
+  expect stepper.try_step(
+    spreading,
+    (cell, _, _) => (0.0, if cell == bad { -1e3 } else { 0.0 }),
+    start,
+    0.01,
+  ) fails :negative(:v, bad)
 }
