@@ -3,12 +3,15 @@
 // A small slope isn't enough, since a pattern starts as faint ripples that grow very slowly. What
 // marks a finished pattern is balance: spreading and reaction are both at work, and they cancel.
 
-import ./amounts { Amounts, Pair }
+import ./amounts { Amounts, Pair, Which }
 import ./spreading { Spreading }
 
 // How far from canceling a settled substance's spreading and reaction may be, as a fraction of the
 // spreading.
 pub type Imbalance = F64 where 0.0 <= it < 1.0
+
+// Ripples are faint if they're less than this fraction of the amount.
+const faint = 0.01
 
 // A change of less than this fraction of a substance's peak amount counts as none.
 const negligible = 1e-12
@@ -20,6 +23,8 @@ const rounding_per_step = 64.0 * F64.epsilon()
 // one of them is.
 pub data Activity {
   amount: F64 = 0.0,
+  // How far the amount is from the first cell's.
+  unevenness: F64 = 0.0,
   // The slope from spreading alone.
   spreading: F64 = 0.0,
   // The slope from spreading and reaction together.
@@ -38,26 +43,46 @@ pub fn measure(
   var u = Activity {}, v = Activity {}
   for cell in 0..amounts.u.size {
     (u_reaction, v_reaction) = reaction(cell, amounts.u[cell], amounts.v[cell])
-    u.include(amounts.u[cell], u_slopes[cell], u_reaction)
-    v.include(amounts.v[cell], v_slopes[cell], v_reaction)
+    u.include(amounts.u[cell], amounts.u[0], u_slopes[cell], u_reaction)
+    v.include(amounts.v[cell], amounts.v[0], v_slopes[cell], v_reaction)
   }
 
   Pair { u, v }
 }
 
-fn Activity.include(edit self, amount: F64, spreading: F64, reaction: F64) {
+fn Activity.include(edit self, amount: F64, first: F64, spreading: F64, reaction: F64) {
   @amount = max(@amount, amount)
+  @unevenness = max(@unevenness, (amount - first).abs())
   @spreading = max(@spreading, spreading.abs())
   @net = max(@net, (spreading + reaction).abs())
 }
 
+// The peaks are the most that there has been of each substance.
+pub fn has_settled(
+  activity: Pair<Activity>,
+  peaks: Pair<F64>,
+  time: F64,
+  steps: Size,
+  imbalance: Imbalance,
+) -> Bool {
+  // Faint ripples that grow slowly enough are nearly balanced too, so they have to grow or fade.
+  has_pattern = [activity.u, activity.v].any(
+    each => each.spreading > 0.0 and each.unevenness > faint * each.amount
+  )
+
+  Which.all.all(which => {
+    each = activity.of(which)
+    (has_pattern and each.is_balanced(imbalance)) or each.is_at_rest(peaks.of(which), time, steps)
+  })
+}
+
 // Whether the substance holds a steady pattern.
-pub fn Activity.is_balanced(self, imbalance: Imbalance) -> Bool {
+fn Activity.is_balanced(self, imbalance: Imbalance) -> Bool {
   @net.is_finite() and @net <= imbalance * @spreading
 }
 
 // Whether the substance would stay as it is if the run went on for as long again. This is how one
-// settles that's uniform, has died out or doesn't spread. The peak is the most that there has been.
-pub fn Activity.is_at_rest(self, peak: F64, time: F64, steps: Size) -> Bool {
+// settles that's uniform, has died out or doesn't spread.
+fn Activity.is_at_rest(self, peak: F64, time: F64, steps: Size) -> Bool {
   @net * time <= peak * (negligible + rounding_per_step * F64(steps))
 }

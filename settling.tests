@@ -7,7 +7,7 @@ fn activity_with(reaction: pure fn(Int, F64, F64) -> (F64, F64)) -> Pair<Activit
 
 test "a pattern is balanced when its reaction undoes its spreading" {
   activity = activity_with((_, u, _) => (2.0 * (u - 2.0), -0.5))
-  expect activity.u == Activity { amount: 3.0, spreading: 2.0, net: 0.0 }
+  expect activity.u == Activity { amount: 3.0, unevenness: 2.0, spreading: 2.0, net: 0.0 }
   expect activity.v == Activity { amount: 5.0, spreading: 0.0, net: 0.5 }
   expect activity.u.is_balanced(1e-3) and not activity.v.is_balanced(1e-3)
 }

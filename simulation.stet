@@ -16,7 +16,8 @@ const steps_between_looks = 16
 // A step is refused once it has been halved this often, or is too short to move the clock.
 const most_halvings = 200
 
-pub data Tolerances { accuracy: Accuracy = 1e-3, imbalance: Imbalance = 1e-3 }
+// With an imbalance of 0.01, a stripe that's slowly getting longer can pass for settled.
+pub data Tolerances { accuracy: Accuracy = 1e-3, imbalance: Imbalance = 3e-3 }
 
 pub type Timespan = F64 where 0.0 <= it <= F64.max_value()
 
@@ -90,15 +91,12 @@ pub fn Simulation.advance(
 
 // Returns true if both substances have settled.
 fn Simulation.look(edit self, reaction: pure fn(Int, F64, F64) -> (F64, F64)) -> Bool {
-  Pair { u, v } = settling.measure(@spreading, reaction, @amounts)
-  @peaks = Pair { u: max(@peaks.u, u.amount), v: max(@peaks.v, v.amount) }
+  activity = settling.measure(@spreading, reaction, @amounts)
+  @peaks = Pair { u: max(@peaks.u, activity.u.amount), v: max(@peaks.v, activity.v.amount) }
 
   // At the start no time has passed, so look as far ahead as the first step would go.
   ahead = max(@time, @next_step(reaction))
-  [(u, @peaks.u), (v, @peaks.v)].all(
-    ((activity, peak)) => activity.is_balanced(@tolerances.imbalance)
-      or activity.is_at_rest(peak, ahead, @steps)
-  )
+  settling.has_settled(activity, @peaks, ahead, @steps, @tolerances.imbalance)
 }
 
 // Returns the length of step to try first.

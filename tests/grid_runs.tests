@@ -131,3 +131,17 @@ test "the ready-made reactions have their textbook terms" {
   expect turing.gray_scott(0.5, 2.0, feed: 0.25, kill: 0.125) == (-1.875, 1.25)
   expect turing.schnakenberg(2.0, 0.5, a: 0.25, b: 0.75) == (0.25, -1.25)
 }
+
+test "faint ripples aren't settled while they grow, however near to balance they are" {
+  var run = Simulation.new(
+    Surface.grid(2, 1),
+    Substance { rate: :everywhere(0.25), amounts: [0.999, 1.001] },
+    Substance { rate: :everywhere(2.5), amounts: [0.9995, 1.0005] },
+  )
+
+  // With these rates, the difference between the cells only just grows: by a factor of e in 650.
+  ending =
+    run.advance((_, u, v) => (u - v, 3.49 * (u - 1.0) - 2.0 * (v - 1.0)), Budget { time: 650.0 })
+  expect ending == :out_of_time
+  expect run.amounts.u[1].is_near(1.0 + 0.001 * 1.0.exp(), 1e-5)
+}
