@@ -1,5 +1,4 @@
 import vectors { vec3 }
-import ./grid { Wrap }
 import ./regions
 
 // Returns the shape of the first region where `depth` is positive, on a surface of 30 by 30 cells.
