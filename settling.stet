@@ -1,4 +1,4 @@
-// Decides when a substance has stopped changing.
+// Decides when a run has stopped changing.
 //
 // A small slope isn't enough, since a pattern starts as faint ripples that grow very slowly. What
 // marks a finished pattern is balance: spreading and reaction are both at work, and they cancel.
@@ -57,28 +57,51 @@ fn Activity.include(edit self, amount: F64, first: F64, spreading: F64, reaction
   @net = max(@net, (spreading + reaction).abs())
 }
 
-// The peaks are the most that there has been of each substance.
-pub fn has_settled(
+// Remembers what earlier looks at a run have seen.
+pub type Watch {
+  // The most that there has been of each substance.
+  pub readonly peaks: Pair<F64> = Pair { u: 0.0, v: 0.0 },
+  balance: Balance? = none,
+}
+
+pub fn Watch.new() -> Watch { Watch {} }
+
+// An unbroken spell of balance: the time when it began, and the least imbalance in it.
+data Balance { since: F64, calmest: F64 }
+
+// Takes a look at the run, and returns true if it has settled. `step` is the next step's length.
+pub fn Watch.look(
+  edit self,
   activity: Pair<Activity>,
-  peaks: Pair<F64>,
   time: F64,
+  step: F64,
   steps: Size,
-  imbalance: Imbalance,
+  allowed: Imbalance,
 ) -> Bool {
+  @peaks = Pair { u: max(@peaks.u, activity.u.amount), v: max(@peaks.v, activity.v.amount) }
+
+  // At the start no time has passed, so look as far ahead as the first step would go.
+  moving = Which.all
+    .filter(which => not activity.of(which).is_at_rest(@peaks.of(which), max(time, step), steps))
+    .map(which => activity.of(which))
+
+  imbalance = moving.map(each => each.net / each.spreading).max() else return true
+
   // Faint ripples that grow slowly enough are nearly balanced too, so they have to grow or fade.
   has_pattern = [activity.u, activity.v].any(
     each => each.spreading > 0.0 and each.unevenness > faint * each.amount
   )
 
-  Which.all.all(which => {
-    each = activity.of(which)
-    (has_pattern and each.is_balanced(imbalance)) or each.is_at_rest(peaks.of(which), time, steps)
-  })
-}
+  if not (has_pattern and imbalance <= allowed) {
+    @balance = none
+    return false
+  }
 
-// Whether the substance holds a steady pattern.
-fn Activity.is_balanced(self, imbalance: Imbalance) -> Bool {
-  @net.is_finite() and @net <= imbalance * @spreading
+  // A pattern can pause and then go on, as a stripe does that meets another and later buckles. So
+  // the balance has to have held for half of the run, and not be slipping.
+  spell = @balance else Balance { since: time, calmest: imbalance }
+  @balance = Balance { ..spell, calmest: min(spell.calmest, imbalance) }
+  spell.since <= time / 2.0 and imbalance <= spell.calmest
 }
 
 // Whether the substance would stay as it is if the run went on for as long again. This is how one

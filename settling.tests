@@ -5,16 +5,34 @@ fn activity_with(reaction: pure fn(Int, F64, F64) -> (F64, F64)) -> Pair<Activit
   measure(Pair { u: spreading, v: spreading }, reaction, Amounts { u: [1.0, 3.0], v: [5.0, 5.0] })
 }
 
-test "a pattern is balanced when its reaction undoes its spreading" {
+test "the net slope is 0 where the reaction undoes the spreading" {
   activity = activity_with((_, u, _) => (2.0 * (u - 2.0), -0.5))
   expect activity.u == Activity { amount: 3.0, unevenness: 2.0, spreading: 2.0, net: 0.0 }
   expect activity.v == Activity { amount: 5.0, spreading: 0.0, net: 0.5 }
-  expect activity.u.is_balanced(1e-3) and not activity.v.is_balanced(1e-3)
 }
 
-test "faint ripples that are growing are neither balanced nor at rest" {
-  ripples = Activity { amount: 1.0, spreading: 1e-7, net: 1e-8 }
-  expect not ripples.is_balanced(1e-3) and not ripples.is_at_rest(1.0, 1.0, 16)
+// Returns the times, from 1 on, at which a pattern with these imbalances counts as settled.
+fn settled_times(imbalances: [F64], unevenness: F64 = 0.5) -> List<Int> {
+  var watch = Watch {}, times = List<Int>()
+  for look, net in imbalances {
+    activity = Pair { u: Activity { amount: 1.0, unevenness, spreading: 1.0, net }, v: Activity {} }
+    if watch.look(activity, F64(look + 1), 0.1, 16 * look, 0.01) { times.push(look + 1) }
+  }
+
+  times
+}
+
+test "a pattern settles once it has been balanced for half of the run" {
+  expect settled_times([0.5, 0.02, 0.009, 0.008, 0.007, 0.006, 0.005]) == [6, 7]
+  expect settled_times([0.5, 0.009, 0.02, 0.008, 0.007, 0.006, 0.005]).is_empty()
+}
+
+test "a pattern that's picking up speed isn't settled" {
+  expect settled_times([0.5, 0.009, 0.001, 0.003, 0.002, 0.0005]) == [6]
+}
+
+test "faint ripples only settle by coming to rest" {
+  expect settled_times([0.003, 0.002, 0.001, 1e-8, 1e-14], unevenness: 0.005) == [5]
 }
 
 test "a slope that's only rounding is at rest, even after a very long run" {
@@ -23,6 +41,8 @@ test "a slope that's only rounding is at rest, even after a very long run" {
 
 test "a reaction that isn't finite in some cell never looks settled" {
   (bad_cell, bad_slope) = (each(0, 1), each(F64.nan(), F64.infinity()))
-  activity = activity_with((cell, _, _) => (0.0, if cell == bad_cell { bad_slope } else { 0.0 })).v
-  expect not activity.is_balanced(0.5) and not activity.is_at_rest(5.0, 1.0, 16)
+  activity =
+    activity_with((cell, u, _) => (2.0 * (u - 2.0), if cell == bad_cell { bad_slope } else { 0.0 }))
+  var watch = Watch {}
+  for time in [0.0, 1.0, 2.0] { expect not watch.look(activity, time, 1.0, 16, 0.5) }
 }

@@ -4,7 +4,7 @@ import ./amounts { Amounts, Pair, all_valid }
 import ./pace { Accuracy }
 import ./pattern { Pattern, Reading }
 import ./problem { Problem }
-import ./settling { Imbalance }
+import ./settling { Imbalance, Watch }
 import ./spreading { Spreading }
 import ./stepper { Refusal, Stepper }
 import ./substance { Substance }
@@ -16,8 +16,7 @@ const steps_between_looks = 16
 // A step is refused once it has been halved this often, or is too short to move the clock.
 const most_halvings = 200
 
-// With an imbalance of 0.01, a stripe that's slowly getting longer can pass for settled.
-pub data Tolerances { accuracy: Accuracy = 1e-3, imbalance: Imbalance = 3e-3 }
+pub data Tolerances { accuracy: Accuracy = 1e-3, imbalance: Imbalance = 1e-2 }
 
 pub type Timespan = F64 where 0.0 <= it <= F64.max_value()
 
@@ -37,8 +36,7 @@ pub type Simulation {
   pub readonly retries: Size = 0,
   spreading: Pair<Spreading>,
   tolerances: Tolerances,
-  // The largest amount of each substance that any look has seen.
-  peaks: Pair<F64> = Pair { u: 0.0, v: 0.0 },
+  watch: Watch = Watch.new(),
   planned_step: F64? = none,
 }
   claim all_valid(@amounts.u) and all_valid(@amounts.v)
@@ -66,7 +64,12 @@ pub fn Simulation.run(
 
 // Finds and labels the blobs that there are now.
 pub fn Simulation.pattern(self, reading: Reading = Reading {}) -> Pattern {
-  pattern.classify(@surface, @amounts.of(reading.substance), @peaks.of(reading.substance), reading)
+  pattern.classify(
+    @surface,
+    @amounts.of(reading.substance),
+    @watch.peaks.of(reading.substance),
+    reading,
+  )
 }
 
 // Takes steps until the amounts settle or the budget ends. It can be called again to go on.
@@ -92,11 +95,7 @@ pub fn Simulation.advance(
 // Returns true if both substances have settled.
 fn Simulation.look(edit self, reaction: pure fn(Int, F64, F64) -> (F64, F64)) -> Bool {
   activity = settling.measure(@spreading, reaction, @amounts)
-  @peaks = Pair { u: max(@peaks.u, activity.u.amount), v: max(@peaks.v, activity.v.amount) }
-
-  // At the start no time has passed, so look as far ahead as the first step would go.
-  ahead = max(@time, @next_step(reaction))
-  settling.has_settled(activity, @peaks, ahead, @steps, @tolerances.imbalance)
+  @watch.look(activity, @time, @next_step(reaction), @steps, @tolerances.imbalance)
 }
 
 // Returns the length of step to try first.

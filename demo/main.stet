@@ -12,7 +12,7 @@ fn main() {
   // Both substances spread faster toward the right, which makes the spots there larger.
   larger = List.filled_by(width * height, cell => 0.08 + 0.16 * F64(cell % width) / F64(width))
   show("Leopard", gray_scott(:by_cell(larger), :by_cell(larger.map(x => x / 2.0)), 0.03, 0.062), :v)
-  show("Brain coral", gray_scott(:everywhere(0.12), :everywhere(0.06), 0.029, 0.057), :v)
+  show("Zebra", gray_scott(:everywhere(0.12), :everywhere(0.06), 0.029, 0.057), :v)
   show("A tapering tail, unrolled", tail(), :u)
 }
 
