@@ -1,6 +1,7 @@
 // Finds the blobs in a substance's amounts, and labels them by their shapes.
 
 import ./amounts { Which }
+import ./cells { Edge }
 import ./regions
 import ./shape { Shape }
 import ./surface { Surface }
@@ -46,9 +47,36 @@ pub data Pattern {
   blobs: List<Blob>,
 }
 
+// Each cell above the threshold is listed once in all, and the blobs list nothing else.
+pub spec fn lists_each_cell_once(pattern: Pattern, amounts: [F64]) -> Bool {
+  (every cell, amount in amounts {
+    pattern.blobs.sum(blob => blob.cells.count(each => each == cell))
+      == Int(amount > pattern.threshold)
+  })
+    and every blob in pattern.blobs {
+      blob.cells.size > 0 and every cell in blob.cells { cell < amounts.size }
+    }
+}
+
+// A blob that has a cell also has each of its neighbors that's above the threshold.
+pub spec fn keeps_neighbors_together(pattern: Pattern, amounts: [F64], edges: [Edge]) -> Bool {
+  every edge in edges {
+    if edge.a < amounts.size
+        and edge.b < amounts.size
+        and amounts[edge.a] > pattern.threshold
+        and amounts[edge.b] > pattern.threshold {
+      every blob in pattern.blobs { blob.cells.has(edge.a) == blob.cells.has(edge.b) }
+    }
+  }
+}
+
 // The peak is the most that there has been of the substance in any cell.
 pub fn classify(surface: Surface, amounts: [F64], peak: F64, reading: Reading) -> Pattern {
   require amounts.size == surface.areas.size
+
+  claim lists_each_cell_once(result, amounts)
+  claim keeps_neighbors_together(result, amounts, surface.edges())
+  claim if reading.threshold is some(asked) { result.threshold == asked }
 
   low = amounts.min() else panic("a surface has at least one cell")
   high = amounts.max() else panic("a surface has at least one cell")

@@ -4,10 +4,32 @@
 import graph { UnionFind }
 import ./cells { Edge }
 
+spec fn are_roots(is_above: [Bool], roots: [Size]) -> Bool {
+  roots.size == is_above.size and every cell, root in roots {
+    root <= cell and is_above[root] == is_above[cell] and roots[root] == root
+  }
+}
+
+spec fn times_listed(groups: [List<Size>], cell: Int) -> Int {
+  groups.sum(group => group.count(each => each == cell))
+}
+
 // Returns the root of each cell's region.
 pub fn find_roots(is_above: [Bool], edges: [Edge]) -> List<Size> {
+  claim are_roots(is_above, result)
+  claim every edge in edges {
+    if edge.a < is_above.size and edge.b < is_above.size and is_above[edge.a] == is_above[edge.b] {
+      result[edge.a] == result[edge.b]
+    }
+  }
+
   var sets = UnionFind.new()
   for edge in edges {
+    invariant every cell in 0..is_above.size {
+      root = sets.smallest_in_set(cell)
+      0 <= root <= cell and is_above[root] == is_above[cell] and sets.smallest_in_set(root) == root
+    }
+
     if is_above[edge.a] == is_above[edge.b] { _ = sets.union(edge.a, edge.b) }
   }
 
@@ -16,8 +38,42 @@ pub fn find_roots(is_above: [Bool], edges: [Edge]) -> List<Size> {
 
 // Returns the cells of each region that's above the threshold. Both are in order of number.
 pub fn cells_above(is_above: [Bool], roots: [Size]) -> List<List<Size>> {
+  proved require are_roots(is_above, roots)
+
+  claim every cell in 0..roots.size { times_listed(result, cell) == Int(is_above[cell]) }
+  claim every group in result {
+    group.size > 0 and every cell in group { cell < roots.size }
+  }
+
+  claim every group in result {
+    every cell in 0..roots.size {
+      group.has(cell) == (is_above[cell] and roots[cell] == group[0])
+    }
+  }
+
   var groups = List<List<Size>>(), group_of = List<Size>.filled(roots.size, 0)
   for cell, root in roots {
+    invariant every other in 0..roots.size {
+      times_listed(groups, other) == Int(other < cell and is_above[other])
+    }
+
+    invariant every group in groups {
+      group.size > 0 and every other in group { other < cell }
+    }
+
+    invariant every other in 0..cell {
+      if is_above[other] {
+        group_of[other] < groups.size and groups[group_of[other]][0] == roots[other]
+      }
+    }
+
+    invariant every at, group in groups { is_above[group[0]] and group_of[group[0]] == at }
+    invariant every group in groups {
+      every other in 0..cell {
+        group.has(other) == (is_above[other] and roots[other] == group[0])
+      }
+    }
+
     if not is_above[cell] { continue }
     if root == cell {
       group_of[cell] = groups.size

@@ -40,6 +40,8 @@ pub type Simulation {
   planned_step: F64? = none,
 }
   claim all_valid(@amounts.u) and all_valid(@amounts.v)
+  claim @amounts.u.size == @surface.areas.size and @amounts.v.size == @surface.areas.size
+  claim 0.0 <= @time <= F64.max_value()
 
 pub fn Simulation.new(
   take surface: Surface,
@@ -58,12 +60,24 @@ pub fn Simulation.run(
   budget: Budget = Budget {},
   reading: Reading = Reading {},
 ) -> Outcome fails Refusal {
+  claim if succeeds {
+    all_valid(result.amounts.u)
+      and all_valid(result.amounts.v)
+      and pattern.lists_each_cell_once(result.pattern, result.amounts.of(reading.substance))
+  }
+
+  claim @steps <= old @steps + budget.steps and @time <= old @time + budget.time
+
   ending = @advance(reaction, budget)
   Outcome { ending, amounts: @amounts, pattern: @pattern(reading) }
 }
 
 // Finds and labels the blobs that there are now.
 pub fn Simulation.pattern(self, reading: Reading = Reading {}) -> Pattern {
+  claim pattern.lists_each_cell_once(result, @amounts.of(reading.substance))
+  claim pattern.keeps_neighbors_together(result, @amounts.of(reading.substance), @surface.edges())
+  claim if reading.threshold is some(asked) { result.threshold == asked }
+
   pattern.classify(
     @surface,
     @amounts.of(reading.substance),
@@ -81,6 +95,16 @@ pub fn Simulation.advance(
   reaction: pure fn(Int, F64, F64) -> (F64, F64),
   budget: Budget = Budget {},
 ) -> Ending fails Refusal {
+  spec time_limit = old @time + budget.time
+
+  claim old @steps <= @steps <= old @steps + budget.steps
+  claim old @time <= @time <= time_limit
+  claim if succeeds and result == :out_of_steps { @steps == old @steps + budget.steps }
+  claim if succeeds and result == :out_of_time { @time == min(time_limit, F64.max_value()) }
+
+  // Only a step that succeeds changes anything.
+  claim if @steps == old @steps { identical(@amounts, old @amounts) and @time == old @time }
+
   last_step = Int(@steps) + budget.steps
   end_time = min(@time + budget.time, F64.max_value())
   var stepper = Stepper.new(@surface.cell_count())
@@ -113,10 +137,18 @@ fn Simulation.take_step(
   edit stepper: Stepper,
   end_time: F64,
 ) fails Refusal {
+  require @time < end_time <= F64.max_value()
+
+  claim if succeeds {
+    @steps == old @steps + 1 and old @time <= @time <= end_time
+  } else {
+    @steps == old @steps and @time == old @time and identical(@amounts, old @amounts)
+  }
+
   // The smallest step that moves the clock always gets a try, so that a refusal has its reason.
   var planned = max(@next_step(reaction), @time * F64.epsilon()), refusal = Refusal.too_fast
   for halvings in 0..=most_halvings {
-    if @time + planned == @time { break }
+    if not (@time + planned > @time) { break }
     is_last = planned >= end_time - @time
     step = if is_last { end_time - @time } else { planned }
     motion = stepper.try_step(@spreading, reaction, @amounts, step) catch reason {

@@ -50,6 +50,9 @@ pub fn Stepper.try_step(
   start: Amounts,
   step: F64,
 ) -> Pair<Motion> fails Refusal {
+  require start.v.size == start.u.size, @end.u.size == start.u.size, @end.v.size == start.u.size
+
+  claim @end.u.size == start.u.size and @end.v.size == start.u.size
   claim if succeeds { all_valid(@end.u) and all_valid(@end.v) }
 
   blocks = start.u.size.ceil_div(block_size)
@@ -71,6 +74,11 @@ pub fn Stepper.try_step(
   edit end_u = @end.u[..]
   edit end_v = @end.v[..]
   parallel.each_index(blocks, k => {
+    invariant if not is_valid[..k].has(false) {
+      all_valid(end_u[..min(k * block_size, end_u.size)])
+        and all_valid(end_v[..min(k * block_size, end_v.size)])
+    }
+
     first = k * block_size
     edit u = end_u.chunk_up_to(k, block_size)
     edit v = end_v.chunk_up_to(k, block_size)
