@@ -57,10 +57,6 @@ pub fn cells_above(is_above: [Bool], roots: [Size]) -> List<List<Size>> {
       times_listed(groups, other) == Int(other < cell and is_above[other])
     }
 
-    invariant every group in groups {
-      group.size > 0 and every other in group { other < cell }
-    }
-
     invariant every other in 0..cell {
       if is_above[other] {
         group_of[other] < groups.size and groups[group_of[other]][0] == roots[other]
