@@ -94,6 +94,12 @@ test "an explosion is refused when it happens" {
   expect run.time.is_near(1.0, 0.01) and run.amounts.u[0].is_finite()
 }
 
+test "a substance that dies out reaches exactly 0" {
+  var run = beaker(1e-300, 1.0)
+  expect run.advance((_, u, _) => (-u, 1.0), Budget { time: 30.0 }) == :out_of_time
+  expect run.amounts.u == [0.0]
+}
+
 test "a stiff reaction settles without jitter" {
   var run = beaker(5.0, 0.0)
   expect run.advance((_, u, v) => (1000.0 * (v - u), 1.0 - v)) == :settled

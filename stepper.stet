@@ -123,7 +123,10 @@ simd fn go_halfway(start: [F64], middle: [F64], edit end: [F64]) -> Motion {
   var before = 0.0, after = 0.0, change = 0.0, bend = 0.0
   for i in 0..end.size {
     (first, second) = (middle[i] - start[i], end[i] - middle[i])
-    end[i] = start[i] + 0.5 * (end[i] - start[i])
+    halfway = start[i] + 0.5 * (end[i] - start[i])
+
+    // A dying amount would stay a subnormal float forever, and those make steps six times slower.
+    end[i] = if (halfway >= 0.0) & (halfway < F64.smallest_normal()) { 0.0 } else { halfway }
     before = max(before, start[i])
     after = max(after, end[i])
     change = max(change, first.abs())
