@@ -1,4 +1,3 @@
-import arrays
 import random
 import vectors { vec3 }
 
@@ -59,7 +58,7 @@ test "any heap of triangles keeps its area, and gets only positive weights" (
   points =
     rng.sample(List.filled_by(27, i => vec3(F64(i % 3), F64(i / 3 % 3) * 9.0, F64(i / 9) * 0.1)), 7)
   triangles = picks
-    .map(pick => arrays.map(pick, n => Size(n % 7)))
+    .map(pick => [Size(pick[0] % 7), Size(pick[1] % 7), Size(pick[2] % 7)])
     .filter(t => t[0] != t[1] and t[1] != t[2] and t[2] != t[0])
 
   found = weights(points, triangles)

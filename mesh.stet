@@ -1,6 +1,5 @@
 // A surface of triangles, with a cell around each vertex.
 
-import arrays
 import vectors { Vec3 }
 import ./cells { Edge, Link, max_cells }
 import ./delaunay
@@ -28,7 +27,7 @@ pub fn Mesh.new(vertices: [Vec3<F64>], given: [[Int; 3]]) -> Mesh fails Problem 
 
     // Two cells with no distance between them would need steps of no length.
     if sides(corners).any(((a, b)) => vertices[a] == vertices[b]) { fail :doubled_corner(index) }
-    triangles.push(arrays.map(corners, corner => Size(corner)))
+    triangles.push([corners[0], corners[1], corners[2]])
   }
 
   found = delaunay.weights(vertices, triangles)
@@ -55,6 +54,6 @@ pub fn Mesh.edges(self) -> List<Edge> {
 
 pub fn Mesh.each_facet(self, visit: fn([Size], [Vec3<F64>])) {
   for corners in @triangles {
-    visit(corners, arrays.map(corners, corner => @vertices[corner]))
+    visit(corners, [@vertices[corners[0]], @vertices[corners[1]], @vertices[corners[2]]])
   }
 }
