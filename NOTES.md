@@ -4,6 +4,8 @@
 - SPEC.md doesn't say whether round *holes* in one connected blob are spots or stripes. They are
   spots here, so that a pattern has the same label whichever substance is read.
 - SPEC.md has three labels, so a mixture of spots and stripes gets the label of its larger part.
+- SPEC.md doesn't say what "settles" means. README.md gives the rule. Where it's unsure, it goes on
+  until the budget ends.
 
 ## Rules that must always hold
 1. No amount is ever negative, infinite or NaN. A step that would make one is retried smaller or
@@ -12,5 +14,25 @@
 3. Steps are stable: spreading alone never makes a new peak or a new dip, on any grid or mesh.
 4. Every cell above the threshold is in exactly one blob, and no other cell is in any.
 5. Cells above the threshold share a blob exactly when a path of such cells joins them.
-6. A run never goes past its budget, and doesn't call a pattern settled while it's still growing.
+6. A run never goes past its budget, and doesn't call faint ripples or a growing pattern settled.
 7. A pattern that anyone would call spots, stripes or uniform gets that label.
+
+## Other rules
+- A grid's cells touch along their sides, and not at their corners. A mesh's touch along its edges.
+- A cell that's exactly at the threshold is in no blob.
+- Amounts are flat if they differ by at most 1% of the largest (`Reading.least_contrast`), and have
+  died out at a millionth of their peak. Either way there are no blobs unless a threshold is given.
+- A straight border between two halves, a ring, and a band on a line or a tube are stripes.
+- Between cells with different rates, a substance spreads at their harmonic mean.
+- On a mesh, a substance can flow straight across a pair of obtuse triangles, so a wall that's one
+  vertex thick can leak there.
+- A triangle that names a vertex twice is skipped, and one with no area is given a sliver. A mesh is
+  rejected if a vertex is in no triangle, or if a triangle has two vertices in the same place.
+- A surface has at most 2^32 cells.
+- A reaction is only ever given amounts that are finite and not negative. One that jumps back and
+  forth across a discontinuity makes the steps tiny, and uses up the budget.
+- An amount below 2.2e-308, the smallest normal float, becomes 0.
+- A substance is at rest if going on for as long again would change it by less than 1e-12 of its
+  peak, or by no more than rounding. Ripples under 1%, and a substance that doesn't spread, only
+  settle that way. Settling is looked for every 16 steps.
+- A threshold, tolerance or budget that's outside its type's range panics where it's made.
