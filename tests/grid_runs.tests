@@ -145,3 +145,39 @@ test "faint ripples aren't settled while they grow, however near to balance they
   expect ending == :out_of_time
   expect run.amounts.u[1].is_near(1.0 + 0.001 * 1.0.exp(), 1e-5)
 }
+
+// Ripples this faint are accurate at any length of step, so only the stable limit holds them down.
+test "steps are stable for whichever substance spreads faster" {
+  (u_rate, v_rate) = each((1.0, 50.0), (50.0, 1.0), (0.0, 1.0), (1.0, 0.0))
+  amounts = List.filled_by(16, cell => 1.0 + 1e-9 * F64((cell + cell / 4) % 2))
+  var run = Simulation.new(
+    Surface.grid(4, 4, :both),
+    Substance { rate: :everywhere(u_rate), amounts },
+    Substance { rate: :everywhere(v_rate), amounts },
+  )
+
+  for _ in 0..5 {
+    start = run.time
+    expect run.advance(turing.no_reaction, Budget { steps: 1 }) == :out_of_steps
+    expect run.time - start < 1.0 / (4.0 * max(u_rate, v_rate))
+    expect (run.amounts.u + run.amounts.v).all(x => 1.0 <= x <= 1.0 + 1e-9)
+  }
+}
+
+// Spreading closes the gap between the cells at 2 * gap, and the reaction opens it at gap + 4. So
+// the imbalance is (4 - gap) / (2 * gap). v only keeps the steps short.
+test "a pattern settles when it has been within the caller's imbalance for half of the run" {
+  imbalance = each(0.1, 0.01, 0.0001)
+  var run = Simulation.new(
+    Surface.grid(2, 1),
+    Substance { rate: :everywhere(1.0), amounts: [9.5, 10.5] },
+    Substance { rate: :everywhere(100.0), amounts: [1.0, 1.0] },
+    turing.Tolerances { imbalance },
+  )
+
+  ending = run.advance((cell, u, _) => (u - 10.0 + F64(4 * cell - 2), 0.0), Budget { time: 30.0 })
+
+  // The gap is 4 - 3 * exp(-time).
+  balanced_at = (3.0 * (0.5 + imbalance) / (4.0 * imbalance)).ln()
+  expect ending == :settled and 2.0 * balanced_at <= run.time <= 2.0 * balanced_at + 0.25
+}
