@@ -2,6 +2,7 @@
 
 import math { tau }
 import turing { Budget, Pattern, Reading, Simulation, Substance, Surface, Wrap }
+import vectors { vec3 }
 import ./shapes
 
 fn pattern_of(surface: Surface, amounts: [F64], reading: Reading = Reading {}) -> Pattern {
@@ -107,4 +108,63 @@ test "a substance that has died out is uniform, and the other is read by itself"
   expect outcome.ending == :settled and outcome.amounts.v[12] > 0.0
   expect outcome.pattern.label == :uniform and outcome.pattern.blobs.is_empty()
   expect simulation.pattern().label == :spots
+}
+
+test "a substance has died out at a millionth of its peak, and not before" {
+  (left, label) = each((0.05, turing.Label.spots), (2e-6, :spots), (5e-7, :uniform))
+  dot = Substance {
+    rate: :everywhere(0.0),
+    amounts: List.filled_by(25, i => 8.0 * F64(Int(i == 12))),
+  }
+
+  var simulation = Simulation.new(Surface.grid(5, 5), dot, dot)
+  outcome = simulation.run((_, u, _) => (-u, 0.0), Budget { time: -left.ln() })
+  expect outcome.amounts.u[12].is_near(8.0 * left, 0.1 * left)
+  expect outcome.pattern.label == label and outcome.pattern.blobs.size == Int(label == :spots)
+}
+
+test "the default threshold is halfway between the smallest amount and the largest" {
+  pattern = pattern_of(Surface.grid(5, 1), [6.9, 2.0, 7.1, 7.0, 12.0])
+  expect pattern.threshold == 7.0 and pattern.blobs.map(blob => blob.cells) == [[2], [4]]
+}
+
+test "amounts are flat if they differ by up to 1% of the largest" {
+  expect pattern_of(Surface.grid(2, 1), [198.0, 200.0]).label == :uniform
+  expect pattern_of(Surface.grid(2, 1), [197.9, 200.0]).label == :stripes
+}
+
+// A lone cell's outline is a diamond that's 2.83 long, and the border of the first row is 29 long.
+test "a mixture gets the label of the part that has more outline" {
+  (dots, label) = each((3, turing.Label.stripes), (10, :stripes), (11, :spots), (14, :spots))
+  pattern = pattern_of(
+    Surface.grid(30, 5),
+    List.filled_by(150, i => F64(Int(i < 30 or (90 < i < 90 + 2 * dots and i % 2 == 1)))),
+  )
+
+  around_dots = F64(dots) * 8.0.sqrt()
+  expect pattern.spot_share.is_near(around_dots / (around_dots + 29.0), 1e-12)
+  expect pattern.label == label
+}
+
+test "each blob has its own area, outline and roundness" {
+  // A disc of radius 8 and a band that's 6 wide, in cells that are 0.5 across.
+  amounts = List.filled_by(40 * 30, i => {
+    (x, y) = (F64(i % 40), F64(i / 40))
+    50.0 + max(8.0 - (x - 12.3).hypot(y - 14.6), 3.0 - (x - 30.5).abs())
+  })
+
+  pattern = pattern_of(Surface.grid(40, 30, spacing: 0.5), amounts, Reading { threshold: 50.0 })
+  [band, disc] = pattern.blobs else panic("there are two blobs")
+  expect band.area == 45.0 and band.outline.is_near(29.0, 1e-9) and band.roundness == 0.0
+  expect disc.area.is_near(8.0 * tau, 1.0) and disc.outline.is_near(4.0 * tau, 0.05)
+  expect disc.roundness.is_near(1.0, 0.01)
+}
+
+test "on a mesh, a blob's area is that of its own cells" {
+  // Each end of this strip has half of the rectangle that it belongs to, which is 1 or 5 long.
+  points = List.filled_by(6, i => vec3([0.0, 1.0, 6.0][i / 2], 2.0 * F64(i % 2), 0.0))
+  strip = Surface.mesh(points, [[0, 1, 2], [1, 2, 3], [2, 3, 4], [3, 4, 5]])
+  [near, far] =
+    pattern_of(strip, [1.0, 1.0, 0.0, 0.0, 1.0, 1.0]).blobs else panic("there are two blobs")
+  expect near.area.is_near(1.0, 1e-12) and far.area.is_near(5.0, 1e-12)
 }
