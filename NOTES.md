@@ -16,6 +16,8 @@
 5. Cells above the threshold share a blob exactly when a path of such cells joins them.
 6. A run never goes past its budget, and doesn't call faint ripples or a growing pattern settled.
 7. A pattern that anyone would call spots, stripes or uniform gets that label.
+8. A cell whose rate is 0 is a wall. Nothing spreads into it or out of it, or between two cells unless
+   a path of touching cells that aren't walls joins them.
 
 ## Other rules
 - A grid's cells touch along their sides, and not at their corners. A mesh's touch along its edges.
@@ -24,8 +26,9 @@
   died out at a millionth of their peak. Either way there are no blobs unless a threshold is given.
 - A straight border between two halves, a ring, and a band on a line or a tube are stripes.
 - Between cells with different rates, a substance spreads at their harmonic mean.
-- On a mesh, a substance can flow straight across a pair of obtuse triangles, so a wall that's one
-  vertex thick can leak there.
+- On a mesh, a substance can flow straight across an edge whose two facing angles add up to more than
+  180 degrees, unless both of its ends are walls. So a line of cells that are slow, but whose rate
+  isn't 0, can be bypassed if it's one vertex thick.
 - A triangle that names a vertex twice is skipped, and one with no area is given a sliver. A mesh is
   rejected if a vertex is in no triangle, or if a triangle has two vertices in the same place.
 - A surface has at most 2^32 cells.

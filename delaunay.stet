@@ -23,9 +23,10 @@ const least_weight = 1e-12
 
 pub data Weights { areas: List<F64>, links: List<Link> }
 
-// Each triangle has to have three different corners.
-pub fn weights(vertices: [Vec3<F64>], triangles: [[Size; 3]]) -> Weights {
-  var cover = Cover.new(vertices, triangles)
+// Each triangle has to have three different corners. No link ends at a vertex that's a wall, or
+// cuts across an edge between two of them. Walls don't change the areas.
+pub fn weights(vertices: [Vec3<F64>], triangles: [[Size; 3]], walls: Set<Size> = Set()) -> Weights {
+  var cover = Cover.new(vertices, triangles, walls)
   cover.add_slack()
   cover.flip_until_delaunay()
 
@@ -37,7 +38,7 @@ pub fn weights(vertices: [Vec3<F64>], triangles: [[Size; 3]]) -> Weights {
     weight = (cover.facing(2 * edge).cotangent() + cover.facing(2 * edge + 1).cotangent()) / 4.0
     areas[a] += weight * length * length / 4.0
     areas[b] += weight * length * length / 4.0
-    if a != b and weight > least_weight {
+    if a != b and cover.is_open[edge] and weight > least_weight {
       conductances.get_or_insert((min(a, b), max(a, b)), 0.0) += weight
     }
   }
@@ -49,12 +50,14 @@ pub fn weights(vertices: [Vec3<F64>], triangles: [[Size; 3]]) -> Weights {
 // halves 2e and 2e + 1, which run opposite ways, each around one triangle.
 type Cover {
   lengths: List<F64>,
+  // Whether the mesh's own edges lead from one end of each edge to the other, without a wall.
+  is_open: List<Bool>,
   // The vertex that each half starts from, and the half that follows it around its triangle.
   origins: List<Size>,
   next: List<Size>,
 }
 
-fn Cover.new(vertices: [Vec3<F64>], triangles: [[Size; 3]]) -> Cover {
+fn Cover.new(vertices: [Vec3<F64>], triangles: [[Size; 3]], walls: Set<Size>) -> Cover {
   // Side k of triangle t runs from its corner k to the next, and is number 3t + k.
   var sides_along = Map<(Size, Size), List<Size>>()
   for t, corners in triangles {
@@ -65,13 +68,14 @@ fn Cover.new(vertices: [Vec3<F64>], triangles: [[Size; 3]]) -> Cover {
   }
 
   // The triangles along one of the mesh's edges are glued in a ring, each to the next.
-  var lengths = List<F64>(), origins = List<Size>()
+  var lengths = List<F64>(), is_open = List<Bool>(), origins = List<Size>()
   var fronts = List<Size>.filled(3 * triangles.size, 0)
   var backs = List<Size>.filled(3 * triangles.size, 0)
   for (low, high), sides in sides_along {
     first = lengths.size
     for i, side in sides {
       lengths.push((vertices[high] - vertices[low]).length())
+      is_open.push(not walls.has(low) and not walls.has(high))
       origins.extend([low, high])
       (upward, downward) = (2 * (first + i), 2 * (first + (i + 1) % sides.size) + 1)
       runs_upward = triangles[side / 3][side % 3] == low
@@ -90,7 +94,7 @@ fn Cover.new(vertices: [Vec3<F64>], triangles: [[Size; 3]]) -> Cover {
     next[backs[following]] = backs[side]
   }
 
-  Cover { lengths, origins, next }
+  Cover { lengths, is_open, origins, next }
 }
 
 fn Cover.add_slack(edit self) {
@@ -125,6 +129,10 @@ fn Cover.flip(edit self, a_to_b: Size, b_to_a: Size) {
   angle = @facing(b_to_c).angle() + @facing(d_to_b).angle()
   (ac, ad) = (@lengths[c_to_a / 2], @lengths[a_to_d / 2])
   @lengths[a_to_b / 2] = (ac - ad).hypot(2.0 * (ac * ad).sqrt() * (angle / 2.0).sin())
+
+  // The new edge is a shortcut for going around by a or by b, so one of those ways has to be open.
+  @is_open[a_to_b / 2] = (@is_open[c_to_a / 2] and @is_open[a_to_d / 2])
+    or (@is_open[b_to_c / 2] and @is_open[d_to_b / 2])
 
   (d_to_c, c_to_d) = (a_to_b, b_to_a)
   @origins[d_to_c] = @origins[d_to_b]

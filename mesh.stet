@@ -9,7 +9,7 @@ pub type Mesh {
   vertices: List<Vec3<F64>>,
   triangles: List<[Size; 3]>,
   pub readonly areas: List<F64>,
-  pub readonly links: List<Link>,
+  links: List<Link>,
 }
 
 pub fn Mesh.new(vertices: [Vec3<F64>], given: [[Int; 3]]) -> Mesh fails Problem {
@@ -36,6 +36,13 @@ pub fn Mesh.new(vertices: [Vec3<F64>], given: [[Int; 3]]) -> Mesh fails Problem 
   }
 
   Mesh { vertices, triangles, areas: found.areas, links: found.links }
+}
+
+// Returns the links for a substance that can't enter the walls. A link may cut across the mesh's
+// edges, and so could jump a line of walls. Only the flips that made it can tell, so they're
+// redone.
+pub fn Mesh.links_avoiding(self, walls: Set<Size>) -> List<Link> {
+  if walls.is_empty() { @links } else { delaunay.weights(@vertices, @triangles, walls).links }
 }
 
 fn sides<T: Plain>(corners: [T; 3]) -> [(T, T); 3] {

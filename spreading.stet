@@ -117,8 +117,13 @@ type Neighbor { cell: u32, weight: F64 }
 type MeshWeights { starts: List<Size>, neighbors: List<Neighbor>, inverse_areas: List<F64> }
 
 fn MeshWeights.new(mesh: Mesh, rates: [F64]) -> MeshWeights {
+  var walls = Set<Size>()
+  for cell, rate in rates {
+    if rate == 0.0 { walls.add(cell) }
+  }
+
   var around = List.filled(rates.size, List<Neighbor>())
-  for link in mesh.links {
+  for link in mesh.links_avoiding(walls) {
     weight = link.conductance * rate_between(rates[link.a], rates[link.b])
     around[link.a].push(Neighbor { cell: u32(link.b), weight })
     around[link.b].push(Neighbor { cell: u32(link.a), weight })

@@ -1,3 +1,4 @@
+import vectors { vec3 }
 import ./grid { Wrap }
 
 // Asks for the slopes in two parts, which meet at a cell that `cut` picks.
@@ -18,6 +19,15 @@ test "a peak flows to the four cells beside it" {
 
 test "unequal rates meet at their harmonic mean, and a rate of 0 is a wall" {
   expect slopes_of(Surface.grid(3, 1), [3.0, 1.0, 0.0], [1.0, 0.0, 9.0]) == [-1.5, 1.5, 0.0]
+}
+
+test "on a mesh too, unequal rates meet at their harmonic mean" {
+  corners = [vec3(0.0, 0.0, 0.0), vec3(2.0, 0.0, 0.0), vec3(2.0, 2.0, 0.0), vec3(0.0, 2.0, 0.0)]
+  square = Surface.mesh(corners, [[0, 1, 2], [0, 2, 3]])
+
+  // Each corner has an area of 1, and each side a conductance of 1/2.
+  slopes = slopes_of(square, [3.0, 1.0, 0.0, 6.0], [1.0, 0.0, 9.0, 0.0])
+  for cell, expected in [-2.75, 0.75, 0.0, 2.0] { expect slopes[cell].is_near(expected, 1e-12) }
 }
 
 test "the longest step is set by the cell that drains fastest" {

@@ -1,12 +1,32 @@
 // Meshes for the other tests to use.
 
 import math { pi, tau }
+import random
 import turing { Surface }
 import vectors { Vec3, vec3 }
 
 pub data Shape { points: List<Vec3<F64>>, triangles: List<[Int; 3]> }
 
 pub fn Shape.surface(self) -> Surface { Surface.mesh(@points, @triangles) }
+
+// Returns a flat sheet of points that are 1 apart, and then each moved by up to `jitter` along x
+// and y. Every square is cut along the diagonal that leads away from point 0.
+pub fn sheet(side: Size, jitter: F64, seed: u16) -> Shape {
+  var rng = random.new(seed)
+  points = List.filled_by(side * side, i => {
+    moved = vec3(2.0 * rng.float() - 1.0, 2.0 * rng.float() - 1.0, 0.0) * jitter
+    vec3(F64(i % side), F64(i / side), 0.0) + moved
+  })
+
+  var triangles = List<[Int; 3]>()
+  for i in 0..points.size - side {
+    if i % side < side - 1 {
+      triangles.extend([[i, i + 1, i + side + 1], [i, i + side + 1, i + side]])
+    }
+  }
+
+  Shape { points, triangles }
+}
 
 // Returns an open tube along the z axis, as rings of `around` points with sides about 1 long.
 pub fn tube(rings: Size, around: Size) -> Shape {

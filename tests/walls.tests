@@ -1,0 +1,85 @@
+// Cells whose rate is 0, on meshes, where a substance can also flow across an edge.
+
+import random
+import turing { Budget, Simulation, Substance, Surface }
+import vectors { vec3 }
+import ./shapes
+
+// Spreads u at these rates, and v from the same start with no walls.
+fn spread(
+  surface: Surface,
+  rates: [F64],
+  amounts: [F64],
+  budget: Budget,
+) -> turing.Pair<List<F64>> {
+  var run = Simulation.new(
+    surface,
+    Substance { rate: :by_cell(rates), amounts },
+    Substance { rate: :everywhere(1.0), amounts },
+  )
+
+  _ = run.advance(turing.no_reaction, budget)
+  run.amounts
+}
+
+test "a wall along the diagonal of an uneven sheet holds, and only for its own substance" {
+  rates = List.filled_by(21 * 21, i => F64(Int(i % 21 != i / 21)))
+  start = List.filled_by(21 * 21, i => F64(Int(i % 21 > i / 21)))
+  end = spread(shapes.sheet(21, 0.1, 1).surface(), rates, start, Budget { time: 500.0 })
+  expect end.u == start
+  expect end.v.all(amount => 0.4 < amount < 0.6)
+}
+
+test "a wall with a door in it only lets a substance through the door" {
+  rates = List.filled_by(21 * 21, i => F64(Int(i % 21 != i / 21 or i == 0)))
+  start = List.filled_by(21 * 21, i => F64(Int(i % 21 > i / 21)))
+
+  // Two steps can't carry anything from the door to the tenth row.
+  end = spread(shapes.sheet(21, 0.1, 1).surface(), rates, start, Budget { steps: 2 })
+  expect end.u[21] > 0.0 and end.u[10 * 21..] == start[10 * 21..]
+}
+
+test "a substance flows across an edge unless both of its ends are walls" {
+  rhombus = Surface.mesh(
+    [vec3(-2.0, 0.0, 0.0), vec3(2.0, 0.0, 0.0), vec3(0.0, 1.0, 0.0), vec3(0.0, -1.0, 0.0)],
+    [[0, 1, 2], [1, 0, 3]],
+  )
+
+  // Next to nothing can go around by the ends.
+  (left, right) = (each(0.0, 1e-30), each(0.0, 1e-30))
+  end = spread(rhombus, [left, right, 1.0, 1.0], [0.0, 0.0, 1.0, 0.0], Budget { time: 20.0 })
+  expect end.u[3].is_near(if left + right == 0.0 { 0.0 } else { 0.5 }, 1e-6)
+}
+
+// Returns which cells a walk from `start` can reach along the triangles' sides, without a wall.
+fn reachable(start: Int, triangles: [[Int; 3]], rates: [F64]) -> List<Bool> {
+  var reached = List.filled_by(rates.size, cell => cell == start)
+  for _ in 0..rates.size {
+    for corners in triangles {
+      if corners.any(cell => reached[cell] and rates[cell] > 0.0) {
+        for cell in corners { reached[cell] = rates[cell] > 0.0 }
+      }
+    }
+  }
+
+  reached
+}
+
+test "on a crumpled mesh, nothing gets into a wall or past one" (seed: u16) {
+  var rng = random.new(seed)
+  flat = if each(true, false) { shapes.sheet(6, 0.0, seed) } else { shapes.tube(6, 6) }
+
+  // The shear makes many edges flip more than once, and the extra triangle is a fin.
+  shear = 6.0 * rng.float() - 3.0
+  points = flat.points.map(
+    p => p
+      + vec3(shear * (p.y + p.z), 0.0, 0.0)
+      + vec3(rng.normal(), rng.normal(), rng.normal()) * 0.2
+  )
+
+  triangles = flat.triangles + [[7, 8, 20]]
+  source = rng.below(36)
+  rates = List.filled_by(36, cell => if cell == source { 1.0 } else { F64(rng.below(2)) })
+  start = reachable(source, triangles, rates).map(is_reached => F64(Int(is_reached)))
+  expect spread(Surface.mesh(points, triangles), rates, start, Budget { steps: 3 }).u == start
+}
