@@ -18,6 +18,11 @@ const least_slack = 1e-10
 // An edge isn't flipped for less than this many radians, or rounding could flip it back and forth.
 const angle_tolerance = 1e-7
 
+// Exact flips always come to an end, but nothing shows that rounded ones can't go in a circle. So
+// an edge is left as it is after one flip for each edge there is, and this many more. The fan of an
+// ellipse, which is a bad case, flips none more than once for every 15 edges.
+const spare_flips = 1_000_000
+
 // A weight below this is the rounding of 0, as on the diagonal of a rectangle.
 const least_weight = 1e-12
 
@@ -28,7 +33,7 @@ pub data Weights { areas: List<F64>, links: List<Link> }
 pub fn weights(vertices: [Vec3<F64>], triangles: [[Size; 3]], walls: Set<Size> = Set()) -> Weights {
   var cover = Cover.new(vertices, triangles, walls)
   cover.add_slack()
-  cover.flip_until_delaunay()
+  cover.flip_until_delaunay(most_flips: cover.lengths.size + spare_flips)
 
   var areas = List.filled(vertices.size, 0.0), conductances = Map<(Size, Size), F64>()
   for edge, length in cover.lengths {
@@ -107,12 +112,18 @@ fn Cover.add_slack(edit self) {
   for edit length in @lengths { length += extra }
 }
 
-fn Cover.flip_until_delaunay(edit self) {
+// No one edge is flipped more than `most_flips` times.
+fn Cover.flip_until_delaunay(edit self, most_flips: Size) {
   var doubtful = List.filled_by(@lengths.size, edge => edge)
+  var flips_left = List<Size>.filled(@lengths.size, most_flips)
   while doubtful.pop() is some(edge) {
+    decreases (flips_left.sum(), doubtful.size)
+
+    if flips_left[edge] == 0 { continue }
     (half, twin) = (2 * edge, 2 * edge + 1)
     if @facing(half).angle() + @facing(twin).angle() > pi + angle_tolerance {
       @flip(half, twin)
+      flips_left[edge] -= 1
       for around in [@next[half], @next[@next[half]], @next[twin], @next[@next[twin]]] {
         doubtful.push(around / 2)
       }

@@ -1,3 +1,4 @@
+import math { tau }
 import random
 import vectors { vec3 }
 
@@ -47,6 +48,28 @@ test "a straight slope is steady inside a flat mesh, however it's distorted" (se
   }
 
   expect pull.length() < 1e-9
+}
+
+fn Cover.is_delaunay(self) -> Bool {
+  List
+    .filled_by(@lengths.size, edge => @facing(2 * edge).angle() + @facing(2 * edge + 1).angle())
+    .all(angles => angles < pi + 1e-6)
+}
+
+test "the fan of an ellipse takes many flips, which stop early only if they reach their limit" {
+  rim = List
+    .filled_by(120, i => tau * F64(i) / 120.0)
+    .map(angle => vec3(3.0 * angle.cos(), angle.sin(), 0.0))
+  fan = List<[Size; 3]>.filled_by(118, i => [0, i + 1, i + 2])
+  var cover = Cover.new(rim, fan, Set())
+  cover.flip_until_delaunay(most_flips: 2)
+  expect not cover.is_delaunay()
+  cover.flip_until_delaunay(most_flips: cover.lengths.size / 15)
+  expect cover.is_delaunay()
+
+  // The real limit isn't reached, so each vertex has the area of its opposite.
+  areas = weights(rim, fan).areas
+  for i in 0..60 { expect areas[i].is_near(areas[i + 60], 1e-9) }
 }
 
 // Points on a small lattice make many triangles that are flat, repeated or share an edge.

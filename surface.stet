@@ -23,6 +23,8 @@ pub fn Surface.grid(width: Int, height: Int, wrap: Wrap = :neither, spacing: F64
 // vertices, in either order. Triangles are joined only where they name the same vertices, and
 // nothing flows over a border.
 pub fn Surface.mesh(vertices: [Vec3<F64>], triangles: [[Int; 3]]) -> Surface fails Problem {
+  claim terminates
+
   mesh = Mesh.new(vertices, triangles)
   Surface { areas: mesh.areas, layout: :mesh(mesh) }
 }
