@@ -70,12 +70,24 @@ pub spec fn keeps_neighbors_together(pattern: Pattern, amounts: [F64], edges: [E
   }
 }
 
+// Each blob is in one piece: it can't be divided without parting two cells that touch.
+pub spec fn keeps_islands_apart(pattern: Pattern, amounts: [F64], edges: [Edge]) -> Bool {
+  every side: List<Bool> {
+    if regions.cuts_no_edge(side, amounts.map(amount => amount > pattern.threshold), edges) {
+      every blob in pattern.blobs {
+        every cell in blob.cells { side.get(cell) == side.get(blob.cells[0]) }
+      }
+    }
+  }
+}
+
 // The peak is the most that there has been of the substance in any cell.
 pub fn classify(surface: Surface, amounts: [F64], peak: F64, reading: Reading) -> Pattern {
   require amounts.size == surface.areas.size
 
   claim lists_each_cell_once(result, amounts)
   claim keeps_neighbors_together(result, amounts, surface.edges())
+  claim keeps_islands_apart(result, amounts, surface.edges())
   claim if reading.threshold is some(asked) { result.threshold == asked }
 
   low = amounts.min() else panic("a surface has at least one cell")

@@ -10,6 +10,16 @@ spec fn are_roots(is_above: [Bool], roots: [Size]) -> Bool {
   }
 }
 
+// Divides the cells in two, without parting any that touch and are both above the threshold. Two
+// such cells are joined by a path exactly when no such division parts them.
+pub spec fn cuts_no_edge(side: [Bool], is_above: [Bool], edges: [Edge]) -> Bool {
+  side.size == is_above.size and every edge in edges {
+    if edge.a < side.size and edge.b < side.size and is_above[edge.a] and is_above[edge.b] {
+      side[edge.a] == side[edge.b]
+    }
+  }
+}
+
 spec fn times_listed(groups: [List<Size>], cell: Int) -> Int {
   groups.sum(group => group.count(each => each == cell))
 }
@@ -23,11 +33,27 @@ pub fn find_roots(is_above: [Bool], edges: [Edge]) -> List<Size> {
     }
   }
 
+  claim every side: List<Bool> {
+    if cuts_no_edge(side, is_above, edges) {
+      every cell in 0..is_above.size {
+        if is_above[cell] { side[result[cell]] == side[cell] }
+      }
+    }
+  }
+
   var sets = UnionFind.new()
   for edge in edges {
     invariant every cell in 0..is_above.size {
       root = sets.smallest_in_set(cell)
       0 <= root <= cell and is_above[root] == is_above[cell] and sets.smallest_in_set(root) == root
+    }
+
+    invariant every side: List<Bool> {
+      if cuts_no_edge(side, is_above, edges) {
+        every cell in 0..is_above.size {
+          if is_above[cell] { side[sets.smallest_in_set(cell)] == side[cell] }
+        }
+      }
     }
 
     if is_above[edge.a] == is_above[edge.b] { _ = sets.union(edge.a, edge.b) }

@@ -76,6 +76,7 @@ pub fn Simulation.run(
 pub fn Simulation.pattern(self, reading: Reading = Reading {}) -> Pattern {
   claim pattern.lists_each_cell_once(result, @amounts.of(reading.substance))
   claim pattern.keeps_neighbors_together(result, @amounts.of(reading.substance), @surface.edges())
+  claim pattern.keeps_islands_apart(result, @amounts.of(reading.substance), @surface.edges())
   claim if reading.threshold is some(asked) { result.threshold == asked }
 
   pattern.classify(
