@@ -18,6 +18,19 @@ pub type Grid {
   pub readonly spacing: F64,
   wrap: Wrap,
 }
+  claim @width >= 1 and @height >= 1 and @width * @height <= max_cells
+
+// Whether b is the next cell after a in its row or its column. After the last comes the first, if
+// those sides are joined.
+pub spec fn Grid.is_next(self, a: Int, b: Int) -> Bool {
+  (a_x, a_y, b_x, b_y) = (a % @width, a / @width, b % @width, b / @width)
+  (a_y == b_y and follows(a_x, b_x, @width, @wrap is :x | :both))
+    or (a_x == b_x and follows(a_y, b_y, @height, @wrap is :y | :both))
+}
+
+spec fn follows(a: Int, b: Int, count: Int, wraps: Bool) -> Bool {
+  b == a + 1 or (wraps and a == count - 1 and b == 0)
+}
 
 pub fn Grid.new(width: Int, height: Int, wrap: Wrap, spacing: F64) -> Grid fails Problem {
   if width < 1 or height < 1 or width > max_cells / height { fail :bad_grid_size(width, height) }
@@ -44,8 +57,21 @@ pub fn Grid.south_of(self, cell: Size) -> Size? {
 
 // A wrapped grid that's two cells across has two edges between them, since they share two sides.
 pub fn Grid.edges(self) -> List<Edge> {
+  claim every edge: Edge {
+    result.has(edge)
+      == (edge.a != edge.b and max(edge.a, edge.b) < @width * @height and @is_next(edge.a, edge.b))
+  }
+
   var edges = List<Edge>()
   for a in 0..@width * @height {
+    invariant every edge: Edge {
+      edges.has(edge)
+        == (edge.a != edge.b
+          and edge.a < a
+          and edge.b < @width * @height
+          and @is_next(edge.a, edge.b))
+    }
+
     if @east_of(a) is some(b) and b != a { edges.push(Edge { a, b }) }
     if @south_of(a) is some(b) and b != a { edges.push(Edge { a, b }) }
   }

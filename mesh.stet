@@ -11,6 +11,9 @@ pub type Mesh {
   pub readonly areas: List<F64>,
   links: List<Link>,
 }
+  claim every corners in @triangles {
+    corners[0] != corners[1] and corners[1] != corners[2] and corners[2] != corners[0]
+  }
 
 pub fn Mesh.new(vertices: [Vec3<F64>], given: [[Int; 3]]) -> Mesh fails Problem {
   if not (1 <= vertices.size <= max_cells) { fail :bad_vertex_count(vertices.size) }
@@ -49,10 +52,22 @@ fn sides<T: Plain>(corners: [T; 3]) -> [(T, T); 3] {
   [(corners[0], corners[1]), (corners[1], corners[2]), (corners[2], corners[0])]
 }
 
+spec fn is_side(edge: Edge, corners: [Size; 3]) -> Bool {
+  edge.a < edge.b and corners.has(edge.a) and corners.has(edge.b)
+}
+
 // These are the edges that the caller drew, where the links may cut across them.
 pub fn Mesh.edges(self) -> List<Edge> {
+  claim every edge: Edge {
+    result.has(edge) == @triangles.any(corners => is_side(edge, corners))
+  }
+
   var edges = Set<Edge>()
-  for corners in @triangles {
+  for done, corners in @triangles {
+    invariant every edge: Edge {
+      edges.has(edge) == @triangles[..done].any(each => is_side(edge, each))
+    }
+
     for (a, b) in sides(corners) { edges.add(Edge { a: min(a, b), b: max(a, b) }) }
   }
 
