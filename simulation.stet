@@ -129,7 +129,12 @@ fn Simulation.next_step(self, reaction: pure fn(Int, F64, F64) -> (F64, F64)) ->
     pace.first_step(settling.measure(@spreading, reaction, @amounts), @tolerances.accuracy)
   }
 
-  min(planned, min(@spreading.u.longest_step, @spreading.v.longest_step))
+  // The smallest step that moves the clock gets a try if it's stable, so that a refusal has its
+  // reason.
+  min(
+    max(planned, @time * F64.epsilon()),
+    min(@spreading.u.longest_step, @spreading.v.longest_step),
+  )
 }
 
 fn Simulation.take_step(
@@ -146,9 +151,10 @@ fn Simulation.take_step(
     @steps == old @steps and @time == old @time and identical(@amounts, old @amounts)
   }
 
-  // The smallest step that moves the clock always gets a try, so that a refusal has its reason.
-  var planned = max(@next_step(reaction), @time * F64.epsilon()), refusal = Refusal.too_fast
+  var planned = @next_step(reaction), refusal = Refusal.too_fast
   for halvings in 0..=most_halvings {
+    invariant not (planned > @spreading.u.longest_step or planned > @spreading.v.longest_step)
+
     if not (@time + planned > @time) { break }
     is_last = planned >= end_time - @time
     step = if is_last { end_time - @time } else { planned }

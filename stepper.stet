@@ -51,6 +51,7 @@ pub fn Stepper.try_step(
   step: F64,
 ) -> Pair<Motion> fails Refusal {
   require start.v.size == start.u.size, @end.u.size == start.u.size, @end.v.size == start.u.size
+  proved require 0.0 <= step <= spreading.u.longest_step and step <= spreading.v.longest_step
 
   claim @end.u.size == start.u.size and @end.v.size == start.u.size
   claim if succeeds { all_valid(@end.u) and all_valid(@end.v) }
