@@ -5,6 +5,8 @@ pub type Which = u | v
 pub data Pair<T> { u: T, v: T }
 
 pub fn Pair.of(self, which: Which) -> read T {
+  claim if which == :u { identical(result, @u) } else { identical(result, @v) }
+
   match which {
     :u => @u
     :v => @v

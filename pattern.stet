@@ -81,14 +81,24 @@ pub spec fn keeps_islands_apart(pattern: Pattern, amounts: [F64], edges: [Edge])
   }
 }
 
+// All that's promised of a pattern's blobs.
+pub spec fn has_right_blobs(
+  pattern: Pattern,
+  amounts: [F64],
+  edges: [Edge],
+  reading: Reading,
+) -> Bool {
+  lists_each_cell_once(pattern, amounts)
+    and keeps_neighbors_together(pattern, amounts, edges)
+    and keeps_islands_apart(pattern, amounts, edges)
+    and (reading.threshold is none or reading.threshold == pattern.threshold)
+}
+
 // The peak is the most that there has been of the substance in any cell.
 pub fn classify(surface: Surface, amounts: [F64], peak: F64, reading: Reading) -> Pattern {
   require amounts.size == surface.areas.size
 
-  claim lists_each_cell_once(result, amounts)
-  claim keeps_neighbors_together(result, amounts, surface.edges())
-  claim keeps_islands_apart(result, amounts, surface.edges())
-  claim if reading.threshold is some(asked) { result.threshold == asked }
+  claim has_right_blobs(result, amounts, surface.edges(), reading)
 
   low = amounts.min() else panic("a surface has at least one cell")
   high = amounts.max() else panic("a surface has at least one cell")

@@ -43,12 +43,43 @@ pub type Simulation {
   claim @amounts.u.size == @surface.areas.size and @amounts.v.size == @surface.areas.size
   claim 0.0 <= @time <= F64.max_value()
 
+// A call went no further than its budget, and changed the amounts and the time only by steps that
+// succeeded.
+pub spec fn Simulation.kept_to(self, budget: Budget, start: Simulation) -> Bool {
+  start.steps <= @steps <= start.steps + budget.steps
+    and start.time <= @time <= start.time + budget.time
+    and (@steps > start.steps or (identical(@amounts, start.amounts) and @time == start.time))
+    and identical(@surface, start.surface)
+}
+
+// A call that says that it ran out of steps or time has used them all.
+pub spec fn Simulation.spent_as_told(
+  self,
+  ending: Ending,
+  budget: Budget,
+  start: Simulation,
+) -> Bool {
+  match ending {
+    :out_of_steps => @steps == start.steps + budget.steps
+    :out_of_time => @time == min(start.time + budget.time, F64.max_value())
+    :settled => true
+  }
+}
+
 pub fn Simulation.new(
   take surface: Surface,
   take u: Substance,
   take v: Substance,
   tolerances: Tolerances = Tolerances {},
 ) -> Simulation fails Problem {
+  claim if succeeds {
+    identical(result.surface, old surface)
+      and identical(result.amounts.u, old u.amounts)
+      and identical(result.amounts.v, old v.amounts)
+      and result.steps == 0
+      and result.time == 0.0
+  }
+
   spreading = Pair { u: u.prepare(:u, surface), v: v.prepare(:v, surface) }
   Simulation { surface, amounts: Pair { u: u.amounts, v: v.amounts }, spreading, tolerances }
 }
@@ -60,13 +91,20 @@ pub fn Simulation.run(
   budget: Budget = Budget {},
   reading: Reading = Reading {},
 ) -> Outcome fails Refusal {
+  claim @kept_to(budget, old self)
+  claim if succeeds { @spent_as_told(result.ending, budget, old self) }
+  claim if succeeds { identical(result.amounts, @amounts) }
+  claim if succeeds { all_valid(result.amounts.u) and all_valid(result.amounts.v) }
   claim if succeeds {
-    all_valid(result.amounts.u)
-      and all_valid(result.amounts.v)
-      and pattern.lists_each_cell_once(result.pattern, result.amounts.of(reading.substance))
+    pattern.has_right_blobs(
+      result.pattern,
+      result.amounts.of(reading.substance),
+      @surface.edges(),
+      reading,
+    )
   }
 
-  claim @steps <= old @steps + budget.steps and @time <= old @time + budget.time
+  claim if succeeds { identical(result.pattern, @pattern(reading)) }
 
   ending = @advance(reaction, budget)
   Outcome { ending, amounts: @amounts, pattern: @pattern(reading) }
@@ -74,10 +112,7 @@ pub fn Simulation.run(
 
 // Finds and labels the blobs that there are now.
 pub fn Simulation.pattern(self, reading: Reading = Reading {}) -> Pattern {
-  claim pattern.lists_each_cell_once(result, @amounts.of(reading.substance))
-  claim pattern.keeps_neighbors_together(result, @amounts.of(reading.substance), @surface.edges())
-  claim pattern.keeps_islands_apart(result, @amounts.of(reading.substance), @surface.edges())
-  claim if reading.threshold is some(asked) { result.threshold == asked }
+  claim pattern.has_right_blobs(result, @amounts.of(reading.substance), @surface.edges(), reading)
 
   pattern.classify(
     @surface,
@@ -96,15 +131,8 @@ pub fn Simulation.advance(
   reaction: pure fn(Int, F64, F64) -> (F64, F64),
   budget: Budget = Budget {},
 ) -> Ending fails Refusal {
-  spec time_limit = old @time + budget.time
-
-  claim old @steps <= @steps <= old @steps + budget.steps
-  claim old @time <= @time <= time_limit
-  claim if succeeds and result == :out_of_steps { @steps == old @steps + budget.steps }
-  claim if succeeds and result == :out_of_time { @time == min(time_limit, F64.max_value()) }
-
-  // Only a step that succeeds changes anything.
-  claim if @steps == old @steps { identical(@amounts, old @amounts) and @time == old @time }
+  claim @kept_to(budget, old self)
+  claim if succeeds { @spent_as_told(result, budget, old self) }
 
   last_step = Int(@steps) + budget.steps
   end_time = min(@time + budget.time, F64.max_value())
