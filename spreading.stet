@@ -2,6 +2,8 @@
 // two cells is their link's weight times the difference between their amounts. Whatever leaves one
 // enters the other, which is why totals are conserved.
 
+part conservation
+
 import ./grid { Grid }
 import ./mesh { Mesh }
 import ./surface { Surface }
@@ -40,8 +42,17 @@ pub fn Spreading.new(surface: Surface, rates: [F64]) -> Spreading {
   Spreading { weights, longest_step: safety_margin / fastest_drain }
 }
 
+fn Spreading.cell_count(self) -> Int {
+  match @weights {
+    :grid(grid) => grid.east.size
+    :mesh(mesh) => mesh.inverse_areas.size
+  }
+}
+
 // Writes how fast spreading changes the amounts in as many cells as fit, starting with `first`.
 pub fn Spreading.write_slopes(self, amounts: [F64], first: Size, edit slopes: [F64]) {
+  require amounts.size == @cell_count()
+
   match @weights {
     :grid(grid) => grid.write_slopes(amounts, first, edit slopes)
     :mesh(mesh) => mesh.write_slopes(amounts, first, edit slopes)
@@ -58,8 +69,11 @@ fn rate_between(a: F64, b: F64) -> F64 {
 // The weights from each cell to the next column and the next row. Every grid is treated as wrapped,
 // with weights of 0 across its closed sides.
 type GridWeights { width: Size, east: List<F64>, south: List<F64>, inverse_area: F64 }
+  claim @width >= 1 and @south.size == @east.size and @east.size % @width == 0
 
 fn GridWeights.new(grid: Grid, rates: [F64]) -> GridWeights {
+  require rates.size == grid.width * grid.height
+
   GridWeights {
     width: grid.width,
     east: List.filled_by(rates.size, cell => weight_to(grid.east_of(cell), cell, rates)),
@@ -85,8 +99,19 @@ fn GridWeights.total_at(self, cell: Size) -> F64 {
 // Works through runs of cells whose neighbors are all at the same offsets. Those are a row's first
 // cell, its middle and its last cell.
 simd fn GridWeights.write_slopes(self, amounts: [F64], first: Size, edit slopes: [F64]) {
+  proved require amounts.size == @east.size
+
+  claim every i, slope in slopes {
+    identical(slope, @net_inflow(amounts, first + i) * @inverse_area)
+  }
+
   var done = 0, x = first % @width
   while done < slopes.size {
+    invariant 0 <= done <= slopes.size and x == (first + done) % @width
+    invariant every i in 0..done {
+      identical(slopes[i], @net_inflow(amounts, first + i) * @inverse_area)
+    }
+
     at = first + done
     count = if x == 0 or x == @width - 1 { 1 } else { min(@width - 1 - x, slopes.size - done) }
     east = if x == @width - 1 { at - x } else { at + 1 }
@@ -101,8 +126,16 @@ simd fn GridWeights.write_slopes(self, amounts: [F64], first: Size, edit slopes:
     (to_north, in_north) = (@south[north..][..count], amounts[north..][..count])
     edit run = slopes[done..][..count]
     for i in 0..count {
-      across = to_east[i] * (in_east[i] - here[i]) + to_west[i] * (in_west[i] - here[i])
-      down = to_south[i] * (in_south[i] - here[i]) + to_north[i] * (in_north[i] - here[i])
+      invariant every j in 0..i {
+        identical(run[j], @net_inflow(amounts, at + j) * @inverse_area)
+      }
+
+      prove (at + i) % @width == x + i
+      prove @east_of(at + i) == east + i and @west_of(at + i) == west + i
+      prove @south_of(at + i) == south + i and @north_of(at + i) == north + i
+      prove @east_of(west + i) == at + i and @south_of(north + i) == at + i
+      across = to_west[i] * (in_west[i] - here[i]) - to_east[i] * (here[i] - in_east[i])
+      down = to_north[i] * (in_north[i] - here[i]) - to_south[i] * (here[i] - in_south[i])
       run[i] = (across + down) * @inverse_area
     }
 
