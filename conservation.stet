@@ -46,4 +46,43 @@ spec fn GridWeights.north_of(self, cell: Int) -> Int {
   if cell >= @width { cell - @width } else { cell - @width + @east.size }
 }
 
+// Each pipe takes its flow from one cell, and gives it to another.
+spec fn net_inflow(pipes: [Pipe], amounts: [F64], cell: Int) -> F64 {
+  pipe = pipes.last() else return 0.0
+  var total = net_inflow(pipes[..pipes.size - 1], amounts, cell)
+  if pipe.from == cell { total += flow_of(pipe.negated(), amounts) }
+  if pipe.to == cell { total += flow_of(pipe, amounts) }
+  total
+}
+
+spec fn flow_of(pipe: Pipe, amounts: [F64]) -> F64 {
+  pipe.weight * (item(amounts, pipe.from) - item(amounts, pipe.to))
+}
+
+// The two are exact opposites, rounding included.
+pub proof fn what_leaves_a_pipe_is_what_entered(pipe: Pipe, amounts: [F64]) {
+  require pipe.weight.is_finite(), all_valid(amounts)
+
+  claim flow_of(pipe.negated(), amounts) == -flow_of(pipe, amounts)
+}
+
+// The code keeps each cell's ends of the pipes together, so that cells can be worked on in
+// parallel.
+spec fn ends_at(pipes: [Pipe], cell: Int) -> [Pipe] {
+  pipe = pipes.last() else return []
+  var ends = ends_at(pipes[..pipes.size - 1], cell)
+  if pipe.from == cell { ends = ends + [pipe.negated()] }
+  if pipe.to == cell { ends = ends + [pipe] }
+  ends
+}
+
+spec fn total_flow(ends: [Pipe], amounts: [F64]) -> F64 {
+  end = ends.last() else return 0.0
+  total_flow(ends[..ends.size - 1], amounts) + flow_of(end, amounts)
+}
+
+proof fn a_cells_ends_give_its_inflow(pipes: [Pipe], amounts: [F64], cell: Int) {
+  claim identical(total_flow(ends_at(pipes, cell), amounts), net_inflow(pipes, amounts, cell))
+}
+
 spec fn item(numbers: [F64], cell: Int) -> F64 { numbers.get(cell) else 0.0 }

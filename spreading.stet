@@ -4,6 +4,7 @@
 
 part conservation
 
+import ./amounts { all_valid }
 import ./grid { Grid }
 import ./mesh { Mesh }
 import ./surface { Surface }
@@ -33,7 +34,7 @@ pub fn Spreading.new(surface: Surface, rates: [F64]) -> Spreading {
   for cell, area in surface.areas {
     total = match weights {
       :grid(grid) => grid.total_at(cell)
-      :mesh(mesh) => mesh.around(cell).sum(neighbor => neighbor.weight)
+      :mesh(mesh) => mesh.around(cell).sum(end => end.weight.abs())
     }
 
     fastest_drain = max(fastest_drain, total / area)
@@ -144,45 +145,93 @@ simd fn GridWeights.write_slopes(self, amounts: [F64], first: Size, edit slopes:
   }
 }
 
-type Neighbor { cell: u32, weight: F64 }
+// A link, weighted for one substance.
+type Pipe { from: u32, to: u32, weight: F64 }
 
-// Cell i's neighbors are those from starts[i] to starts[i + 1].
-type MeshWeights { starts: List<Size>, neighbors: List<Neighbor>, inverse_areas: List<F64> }
+// The pipe as the cell that it comes from sees it.
+fn Pipe.negated(self) -> Pipe { Pipe { ..self, weight: -@weight } }
+
+// Cell i gains the flows of the ends from starts[i] to starts[i + 1]. The `where` spares the
+// inner loop its bounds checks.
+type MeshWeights {
+  starts: List<Size>,
+  ends: List<Pipe>,
+  inverse_areas: List<F64>,
+  pipes: ProofOnly<List<Pipe>>,
+}
+  where every end in ends {
+    end.from < inverse_areas.size and end.to < inverse_areas.size
+  }
+  claim @starts.size == @inverse_areas.size + 1
+  claim every cell in 0..@inverse_areas.size {
+    @starts[cell] <= @starts[cell + 1] <= @ends.size
+      and identical(@ends[@starts[cell]..@starts[cell + 1]], ends_at(@pipes, cell))
+  }
 
 fn MeshWeights.new(mesh: Mesh, rates: [F64]) -> MeshWeights {
+  require rates.size == mesh.areas.size
+
   var walls = Set<Size>()
   for cell, rate in rates {
     if rate == 0.0 { walls.add(cell) }
   }
 
-  var around = List.filled(rates.size, List<Neighbor>())
-  for link in mesh.links_avoiding(walls) {
-    weight = link.conductance * rate_between(rates[link.a], rates[link.b])
-    around[link.a].push(Neighbor { cell: u32(link.b), weight })
-    around[link.b].push(Neighbor { cell: u32(link.a), weight })
+  pipes = mesh.links_avoiding(walls).map(link => Pipe {
+    from: u32(link.a),
+    to: u32(link.b),
+    weight: link.conductance * rate_between(rates[link.a], rates[link.b]),
+  })
+
+  var around = List.filled(rates.size, List<Pipe>())
+  for done, pipe in pipes {
+    invariant around.size == rates.size
+    invariant every cell, found in around { identical(found, ends_at(pipes[..done], cell)) }
+
+    around[pipe.from].push(pipe.negated())
+    around[pipe.to].push(pipe)
   }
 
-  var starts: List<Size> = [0], neighbors = List<Neighbor>()
-  for some_neighbors in around {
-    neighbors.extend(some_neighbors)
-    starts.push(neighbors.size)
-  }
-
-  MeshWeights { starts, neighbors, inverse_areas: mesh.areas.map(area => 1.0 / area) }
-}
-
-fn MeshWeights.around(self, cell: Size) -> [Neighbor] {
-  @neighbors[@starts[cell]..@starts[cell + 1]]
-}
-
-fn MeshWeights.write_slopes(self, amounts: [F64], first: Size, edit slopes: [F64]) {
-  for i in 0..slopes.size {
-    cell = first + i
-    var inflow = 0.0
-    for neighbor in @around(cell) {
-      inflow += neighbor.weight * (amounts[neighbor.cell] - amounts[cell])
+  var starts: List<Size> = [0], ends = List<Pipe>()
+  for done, some_ends in around {
+    invariant starts.size == done + 1 and starts[done] == ends.size
+    invariant every cell in 0..done {
+      starts[cell] <= starts[cell + 1] <= ends.size
+        and identical(ends[starts[cell]..starts[cell + 1]], around[cell])
     }
 
-    slopes[i] = inflow * @inverse_areas[cell]
+    ends.extend(some_ends)
+    starts.push(ends.size)
+  }
+
+  inverse_areas = mesh.areas.map(area => 1.0 / area)
+  MeshWeights { starts, ends, inverse_areas, pipes: proof_only(pipes) }
+}
+
+fn MeshWeights.around(self, cell: Size) -> [Pipe] { @ends[@starts[cell]..@starts[cell + 1]] }
+
+fn MeshWeights.write_slopes(self, amounts: [F64], first: Size, edit slopes: [F64]) {
+  require amounts.size == @inverse_areas.size
+
+  claim every i, slope in slopes {
+    identical(slope, net_inflow(@pipes, amounts, first + i) * item(@inverse_areas, first + i))
+  }
+
+  starts = @starts[first..][..slopes.size + 1]
+  inverse_areas = @inverse_areas[first..][..slopes.size]
+  for i in 0..slopes.size {
+    invariant every j in 0..i {
+      identical(slopes[j], net_inflow(@pipes, amounts, first + j) * item(@inverse_areas, first + j))
+    }
+
+    ends = @ends[starts[i]..starts[i + 1]]
+    var inflow = 0.0
+    for done, end in ends {
+      invariant identical(inflow, total_flow(ends[..done], amounts))
+
+      inflow += end.weight * (amounts[end.from] - amounts[end.to])
+    }
+
+    proof a_cells_ends_give_its_inflow(@pipes, amounts, first + i)
+    slopes[i] = inflow * inverse_areas[i]
   }
 }
