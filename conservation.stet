@@ -3,6 +3,25 @@
 
 part of spreading
 
+// How fast spreading changes a cell's amount: its net inflow, spread over its area.
+pub spec fn Spreading.slope_at(self, amounts: [F64], cell: Int) -> F64 {
+  opaque
+  match @weights {
+    :grid(grid) => grid.net_inflow(amounts, cell) * grid.inverse_area
+    :mesh(mesh) => net_inflow(mesh.pipes, amounts, cell) * item(mesh.inverse_areas, cell)
+  }
+}
+
+// The areas that it divides by are those that the surface's totals multiply by.
+pub spec fn Spreading.has_areas_of(self, surface: Surface) -> Bool {
+  @cell_count() == surface.areas.size and every cell, area in surface.areas {
+    match @weights {
+      :grid(grid) => identical(grid.inverse_area, 1.0 / area)
+      :mesh(mesh) => identical(mesh.inverse_areas[cell], 1.0 / area)
+    }
+  }
+}
+
 // Each cell has a flow to its east and one to its south. It loses those, and gains the ones that
 // come from its west and its north.
 spec fn GridWeights.net_inflow(self, amounts: [F64], cell: Int) -> F64 {

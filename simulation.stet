@@ -42,6 +42,7 @@ pub type Simulation {
   claim all_valid(@amounts.u) and all_valid(@amounts.v)
   claim @amounts.u.size == @surface.areas.size and @amounts.v.size == @surface.areas.size
   claim 0.0 <= @time <= F64.max_value()
+  claim @spreading.u.has_areas_of(@surface) and @spreading.v.has_areas_of(@surface)
 
 // A call went no further than its budget, and changed the amounts and the time only by steps that
 // succeeded.
@@ -179,6 +180,12 @@ fn Simulation.take_step(
     @steps == old @steps and @time == old @time and identical(@amounts, old @amounts)
   }
 
+  claim if succeeds {
+    any step: F64 {
+      stepper.stepped(@spreading, reaction, old @amounts, @amounts, step)
+    }
+  }
+
   var planned = @next_step(reaction), refusal = Refusal.too_fast
   for halvings in 0..=most_halvings {
     invariant not (planned > @spreading.u.longest_step or planned > @spreading.v.longest_step)
@@ -196,7 +203,9 @@ fn Simulation.take_step(
       continue
     }
 
+    spec start = @amounts
     swap(edit @amounts, edit stepper.end)
+    prove stepper.stepped(@spreading, reaction, start, @amounts, step)
     @time = if is_last { end_time } else { min(@time + step, end_time) }
     @steps += 1
     @retries += halvings

@@ -25,6 +25,8 @@ pub type Spreading {
 pub fn Spreading.new(surface: Surface, rates: [F64]) -> Spreading {
   require rates.size == surface.areas.size
 
+  claim result.has_areas_of(surface)
+
   weights: Weights = match surface.layout {
     :grid(grid) => :grid(GridWeights.new(grid, rates))
     :mesh(mesh) => :mesh(MeshWeights.new(mesh, rates))
@@ -53,6 +55,8 @@ fn Spreading.cell_count(self) -> Int {
 // Writes how fast spreading changes the amounts in as many cells as fit, starting with `first`.
 pub fn Spreading.write_slopes(self, amounts: [F64], first: Size, edit slopes: [F64]) {
   require amounts.size == @cell_count()
+
+  claim every i, slope in slopes { identical(slope, @slope_at(amounts, first + i)) }
 
   match @weights {
     :grid(grid) => grid.write_slopes(amounts, first, edit slopes)

@@ -42,6 +42,48 @@ pub fn Stepper.new(cell_count: Size) -> Stepper {
   Stepper { middle: zeros, end: zeros }
 }
 
+// A cell's amounts after an Euler step. Only spreading and the reaction change them.
+spec fn euler(
+  spreading: Pair<Spreading>,
+  reaction: pure fn(Int, F64, F64) -> (F64, F64),
+  before: Amounts,
+  step: F64,
+  cell: Size,
+) -> Pair<F64> {
+  Pair { u, v } = in_cell(before, cell)
+  Pair {
+    u: u + step * (spreading.u.slope_at(before.u, cell) + reaction(cell, u, v).0),
+    v: v + step * (spreading.v.slope_at(before.v, cell) + reaction(cell, u, v).1),
+  }
+}
+
+// The mean of two amounts, except that a subnormal float becomes 0.
+spec fn mean(a: F64, b: F64) -> F64 {
+  exact = a + 0.5 * (b - a)
+  if 0.0 <= exact < F64.smallest_normal() { 0.0 } else { exact }
+}
+
+// The last step was one of Heun's from `start` to `end`, in every cell.
+pub spec fn Stepper.stepped(
+  self,
+  spreading: Pair<Spreading>,
+  reaction: pure fn(Int, F64, F64) -> (F64, F64),
+  start: Amounts,
+  end: Amounts,
+  step: F64,
+) -> Bool {
+  every cell in 0..start.u.size {
+    second = euler(spreading, reaction, @middle, step, cell)
+    identical(in_cell(@middle, cell), euler(spreading, reaction, start, step, cell))
+      and identical(in_cell(end, cell).u, mean(in_cell(start, cell).u, second.u))
+      and identical(in_cell(end, cell).v, mean(in_cell(start, cell).v, second.v))
+  }
+}
+
+spec fn in_cell(amounts: Amounts, cell: Size) -> Pair<F64> {
+  Pair { u: amounts.u.get(cell) else 0.0, v: amounts.v.get(cell) else 0.0 }
+}
+
 // The first Euler step is checked too, so that the reaction only ever sees valid amounts.
 pub fn Stepper.try_step(
   edit self,
@@ -51,10 +93,12 @@ pub fn Stepper.try_step(
   step: F64,
 ) -> Pair<Motion> fails Refusal {
   require start.v.size == start.u.size, @end.u.size == start.u.size, @end.v.size == start.u.size
+  require @middle.u.size == start.u.size, @middle.v.size == start.u.size
   proved require 0.0 <= step <= spreading.u.longest_step and step <= spreading.v.longest_step
 
   claim @end.u.size == start.u.size and @end.v.size == start.u.size
   claim if succeeds { all_valid(@end.u) and all_valid(@end.v) }
+  claim if succeeds { @stepped(spreading, reaction, start, @end, step) }
 
   blocks = start.u.size.ceil_div(block_size)
   var is_valid = List.filled(blocks, true)
@@ -63,6 +107,13 @@ pub fn Stepper.try_step(
   edit middle_u = @middle.u[..]
   edit middle_v = @middle.v[..]
   parallel.each_index(blocks, k => {
+    invariant every cell in 0..min(k * block_size, start.u.size) {
+      identical(
+        Pair { u: middle_u[cell], v: middle_v[cell] },
+        euler(spreading, reaction, start, step, cell),
+      )
+    }
+
     edit u = middle_u.chunk_up_to(k, block_size)
     edit v = middle_v.chunk_up_to(k, block_size)
     euler_step(spreading, reaction, start, step, k * block_size, edit u, edit v)
@@ -78,6 +129,12 @@ pub fn Stepper.try_step(
     invariant if not is_valid[..k].has(false) {
       all_valid(end_u[..min(k * block_size, end_u.size)])
         and all_valid(end_v[..min(k * block_size, end_v.size)])
+    }
+
+    invariant every cell in 0..min(k * block_size, start.u.size) {
+      second = euler(spreading, reaction, middle, step, cell)
+      identical(end_u[cell], mean(start.u[cell], second.u))
+        and identical(end_v[cell], mean(start.v[cell], second.v))
     }
 
     first = k * block_size
@@ -108,10 +165,23 @@ simd fn euler_step(
 ) {
   require u.size == v.size
 
+  claim every i in 0..u.size {
+    identical(Pair { u: u[i], v: v[i] }, euler(spreading, reaction, before, step, first + i))
+  }
+
   spreading.u.write_slopes(before.u, first, edit u)
   spreading.v.write_slopes(before.v, first, edit v)
   (old_u, old_v) = (before.u[first..][..u.size], before.v[first..][..u.size])
   for i in 0..u.size {
+    invariant every j in 0..i {
+      identical(Pair { u: u[j], v: v[j] }, euler(spreading, reaction, before, step, first + j))
+    }
+
+    invariant every j in i..u.size {
+      identical(u[j], spreading.u.slope_at(before.u, first + j))
+        and identical(v[j], spreading.v.slope_at(before.v, first + j))
+    }
+
     (u_slope, v_slope) = reaction(first + i, old_u[i], old_v[i])
     u[i] = old_u[i] + step * (u[i] + u_slope)
     v[i] = old_v[i] + step * (v[i] + v_slope)
@@ -120,6 +190,8 @@ simd fn euler_step(
 
 simd fn go_halfway(start: [F64], middle: [F64], edit end: [F64]) -> Motion {
   require start.size == end.size, middle.size == end.size
+
+  claim every i, amount in end { identical(amount, mean(start[i], (old end)[i])) }
 
   var before = 0.0, after = 0.0, change = 0.0, bend = 0.0
   for i in 0..end.size {

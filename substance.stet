@@ -14,6 +14,7 @@ pub data Substance { rate: Rate, amounts: List<F64> }
 // Checks the substance, and works out how it spreads over this surface.
 internal fn Substance.prepare(self, which: Which, surface: Surface) -> Spreading fails Problem {
   claim if succeeds { @amounts.size == surface.areas.size and all_valid(@amounts) }
+  claim if succeeds { result.has_areas_of(surface) }
 
   count = surface.cell_count()
   rates = match @rate {

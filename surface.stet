@@ -10,6 +10,10 @@ import ./problem { Problem }
 internal type Layout = grid(Grid) | mesh(Mesh)
 
 pub type Surface { pub readonly areas: List<F64>, internal readonly layout: Layout }
+  claim match @layout {
+    :grid(grid) => every area in @areas { identical(area, grid.spacing * grid.spacing) }
+    :mesh(mesh) => identical(@areas, mesh.areas)
+  }
 
 // Returns a grid of square cells, whose sides are `spacing` long. The cell in column x of row y is
 // number `y * width + x`.
