@@ -31,17 +31,52 @@ pub data Activity {
   net: F64 = 0.0,
 }
 
+// The activity doesn't make a run seem calmer than it is. No cell's change is overlooked, and its
+// spreading and unevenness aren't overstated.
+pub spec fn describes(
+  activity: Pair<Activity>,
+  spreading: Pair<Spreading>,
+  reaction: pure fn(Int, F64, F64) -> (F64, F64),
+  amounts: Amounts,
+) -> Bool {
+  amounts.u.size == amounts.v.size
+    and (every cell, u in amounts.u {
+      v = amounts.v[cell]
+      activity.u.covers(u, spreading.u.slope_at(amounts.u, cell) + reaction(cell, u, v).0)
+        and activity.v.covers(v, spreading.v.slope_at(amounts.v, cell) + reaction(cell, u, v).1)
+    })
+    and activity.u.is_found_in(amounts.u, spreading.u)
+    and activity.v.is_found_in(amounts.v, spreading.v)
+}
+
+spec fn Activity.covers(self, amount: F64, slope: F64) -> Bool {
+  (amount <= @amount or @amount.is_nan()) and (slope.abs() <= @net or @net.is_nan())
+}
+
+spec fn Activity.is_found_in(self, amounts: [F64], spreading: Spreading) -> Bool {
+  (not (@spreading > 0.0)
+      or any cell in 0..amounts.size { spreading.slope_at(amounts, cell).abs() == @spreading })
+    and (not (@unevenness > 0.0)
+      or any amount in amounts { (amount - amounts[0]).abs() == @unevenness })
+}
+
 pub fn measure(
   spreading: Pair<Spreading>,
   reaction: pure fn(Int, F64, F64) -> (F64, F64),
   amounts: Amounts,
 ) -> Pair<Activity> {
+  require amounts.u.size == amounts.v.size
+
+  claim describes(result, spreading, reaction, amounts)
+
   var u_slopes = List.filled(amounts.u.size, 0.0), v_slopes = List.filled(amounts.v.size, 0.0)
   spreading.u.write_slopes(amounts.u, 0, edit u_slopes)
   spreading.v.write_slopes(amounts.v, 0, edit v_slopes)
 
   var u = Activity {}, v = Activity {}
   for cell in 0..amounts.u.size {
+    invariant u.is_found_in(amounts.u, spreading.u) and v.is_found_in(amounts.v, spreading.v)
+
     (u_reaction, v_reaction) = reaction(cell, amounts.u[cell], amounts.v[cell])
     u.include(amounts.u[cell], amounts.u[0], u_slopes[cell], u_reaction)
     v.include(amounts.v[cell], amounts.v[0], v_slopes[cell], v_reaction)
@@ -69,6 +104,23 @@ pub fn Watch.new() -> Watch { Watch {} }
 // An unbroken spell of balance: the time when it began, and the least imbalance in it.
 data Balance { since: F64, calmest: F64 }
 
+// Each substance would stay as it is for this span of time, or else there's a pattern and the
+// substance's spreading and reaction cancel.
+pub spec fn is_calm(
+  activity: Pair<Activity>,
+  peaks: Pair<F64>,
+  span: F64,
+  steps: Size,
+  allowed: F64,
+) -> Bool {
+  has_pattern = any each in [activity.u, activity.v] { each.unevenness > 0.01 * each.amount }
+  every which in Which.all {
+    each = activity.of(which)
+    each.net * span <= peaks.of(which) * (1e-12 + 64.0 * F64.epsilon() * F64(steps))
+      or (has_pattern and each.net / each.spreading <= allowed)
+  }
+}
+
 // Takes a look at the run, and returns true if it has settled. `step` is the next step's length.
 pub fn Watch.look(
   edit self,
@@ -78,6 +130,8 @@ pub fn Watch.look(
   steps: Size,
   allowed: Imbalance,
 ) -> Bool {
+  claim if result { is_calm(activity, @peaks, max(time, step), steps, allowed) }
+
   @peaks = Pair { u: max(@peaks.u, activity.u.amount), v: max(@peaks.v, activity.v.amount) }
 
   // At the start no time has passed, so look as far ahead as the first step would go.

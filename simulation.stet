@@ -4,7 +4,7 @@ import ./amounts { Amounts, Pair, all_valid }
 import ./pace { Accuracy }
 import ./pattern { Pattern, Reading }
 import ./problem { Problem }
-import ./settling { Imbalance, Watch }
+import ./settling { Activity, Imbalance, Watch }
 import ./spreading { Spreading }
 import ./stepper { Refusal, Stepper }
 import ./substance { Substance }
@@ -51,19 +51,31 @@ pub spec fn Simulation.kept_to(self, budget: Budget, start: Simulation) -> Bool 
     and start.time <= @time <= start.time + budget.time
     and (@steps > start.steps or (identical(@amounts, start.amounts) and @time == start.time))
     and identical(@surface, start.surface)
+    and identical(@tolerances, start.tolerances)
 }
 
-// A call that says that it ran out of steps or time has used them all.
-pub spec fn Simulation.spent_as_told(
+// A call that ran out of steps or time has used them all, and one that settled is calm now.
+pub spec fn Simulation.ended_as_told(
   self,
   ending: Ending,
+  reaction: pure fn(Int, F64, F64) -> (F64, F64),
   budget: Budget,
   start: Simulation,
 ) -> Bool {
   match ending {
     :out_of_steps => @steps == start.steps + budget.steps
     :out_of_time => @time == min(start.time + budget.time, F64.max_value())
-    :settled => true
+    :settled => @is_calm(reaction)
+  }
+}
+
+// The amounts that there are now are in balance, or would stay as they are for as long again.
+spec fn Simulation.is_calm(self, reaction: pure fn(Int, F64, F64) -> (F64, F64)) -> Bool {
+  any activity: Pair<Activity> {
+    settling.describes(activity, @spreading, reaction, @amounts) and any span: F64 {
+      not (span < @time)
+        and settling.is_calm(activity, @watch.peaks, span, @steps, @tolerances.imbalance)
+    }
   }
 }
 
@@ -77,6 +89,7 @@ pub fn Simulation.new(
     identical(result.surface, old surface)
       and identical(result.amounts.u, old u.amounts)
       and identical(result.amounts.v, old v.amounts)
+      and identical(result.tolerances, tolerances)
       and result.steps == 0
       and result.time == 0.0
   }
@@ -93,7 +106,7 @@ pub fn Simulation.run(
   reading: Reading = Reading {},
 ) -> Outcome fails Refusal {
   claim @kept_to(budget, old self)
-  claim if succeeds { @spent_as_told(result.ending, budget, old self) }
+  claim if succeeds { @ended_as_told(result.ending, reaction, budget, old self) }
   claim if succeeds { identical(result.amounts, @amounts) }
   claim if succeeds { all_valid(result.amounts.u) and all_valid(result.amounts.v) }
   claim if succeeds {
@@ -133,7 +146,7 @@ pub fn Simulation.advance(
   budget: Budget = Budget {},
 ) -> Ending fails Refusal {
   claim @kept_to(budget, old self)
-  claim if succeeds { @spent_as_told(result, budget, old self) }
+  claim if succeeds { @ended_as_told(result, reaction, budget, old self) }
 
   last_step = Int(@steps) + budget.steps
   end_time = min(@time + budget.time, F64.max_value())
@@ -148,6 +161,8 @@ pub fn Simulation.advance(
 
 // Returns true if both substances have settled.
 fn Simulation.look(edit self, reaction: pure fn(Int, F64, F64) -> (F64, F64)) -> Bool {
+  claim if result { @is_calm(reaction) }
+
   activity = settling.measure(@spreading, reaction, @amounts)
   @watch.look(activity, @time, @next_step(reaction), @steps, @tolerances.imbalance)
 }
