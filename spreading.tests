@@ -1,3 +1,4 @@
+import random
 import vectors { vec3 }
 import ./grid { Wrap }
 
@@ -65,4 +66,32 @@ test "a grid's slopes are the textbook's" (
   for cell, slope in slopes_of(Surface.grid(width, height, wrap, 2.0), rates, amounts, cut) {
     expect slope.is_near(plain_slope(width, wrap, rates, amounts, cell) / 4.0, 1e-9)
   }
+}
+
+// Returns the largest fraction of itself that a lone cell's amount loses in the longest step.
+fn most_lost(surface: Surface, rates: [F64]) -> F64 {
+  drains = List.filled_by(rates.size, cell => {
+    -slopes_of(surface, rates, List.filled_by(rates.size, other => F64(Int(other == cell))))[cell]
+  })
+
+  (drains.max() else 0.0) * Spreading.new(surface, rates).longest_step
+}
+
+// A cell that lost more than it had would become a new dip.
+test "on any grid, the longest step takes 0.9 of the cell that drains fastest" (
+  width: Side,
+  height: Side,
+  wrap: Wrap,
+  levels: [u8; 36],
+) {
+  if width * height == 1 { return }
+  rates = levels[..width * height].map(level => 1.0 + F64(level))
+  expect most_lost(Surface.grid(width, height, wrap, 0.3), rates).is_near(0.9, 1e-12)
+}
+
+test "on a crumpled mesh, the longest step takes 0.9 of the cell that drains fastest" (seed: u16) {
+  var rng = random.new(seed)
+  points = List.filled_by(8, _ => vec3(rng.normal(), rng.normal(), rng.normal()))
+  strip = Surface.mesh(points, List<[Int; 3]>.filled_by(6, i => [i, i + 1, i + 2]))
+  expect most_lost(strip, List.filled_by(8, _ => rng.normal().exp())).is_near(0.9, 1e-12)
 }
