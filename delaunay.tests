@@ -92,3 +92,9 @@ test "any heap of triangles keeps its area, and gets only positive weights" (
   expect triangles.all(t => t.all(corner => found.areas[corner] > 0.0))
   expect found.links.all(link => link.conductance > 0.0 and link.conductance.is_finite())
 }
+
+test "a long, thin rectangle keeps the weak links along its length" {
+  corners = [vec3(0.0, 0.0, 0.0), vec3(1e4, 0.0, 0.0), vec3(1e4, 1.0, 0.0), vec3(0.0, 1.0, 0.0)]
+  found = weights(corners, [[0, 1, 2], [0, 2, 3]])
+  expect conductance(found, 0, 1).is_near(0.5e-4, 1e-10)
+}

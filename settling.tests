@@ -46,3 +46,13 @@ test "a reaction that isn't finite in some cell never looks settled" {
   var watch = Watch {}
   for time in [0.0, 1.0, 2.0] { expect not watch.look(activity, time, 1.0, 16, 0.5) }
 }
+
+test "either substance can hold the pattern, and both have to be in balance" {
+  patterned = Activity { amount: 1.0, unevenness: 0.5, spreading: 1.0, net: 0.001 }
+  (net, settles) = each((0.001, true), (0.5, false))
+  faintly = Activity { amount: 1.0, unevenness: 0.001, spreading: 1.0, net }
+  activity = each(Pair { u: patterned, v: faintly }, Pair { u: faintly, v: patterned })
+  var watch = Watch {}
+  expect not watch.look(activity, 1.0, 0.1, 16, 0.01)
+  expect watch.look(activity, 2.0, 0.1, 32, 0.01) == settles
+}

@@ -119,3 +119,6 @@ test "a reaction with a jump in it gets past the jump" {
   expect run.advance((_, u, _) => (if u < 1.0 { 1.0 } else { 10.0 * (2.0 - u) }, 0.0)) == :settled
   expect run.amounts.u[0].is_near(2.0, 1e-9)
 }
+
+expect Tolerances {} == Tolerances { accuracy: 1e-3, imbalance: 1e-2 }
+expect Budget {}.steps == 100_000

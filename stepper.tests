@@ -102,3 +102,31 @@ test "a step over several blocks is the plain one" {
     0.01,
   ) fails :negative(:v, bad)
 }
+
+test "every block counts toward a step's motion, and is checked before the reaction sees it" {
+  count = 2 * block_size + 1
+  special = each(0, block_size, count - 1)
+  still = Spreading.new(Surface.grid(count, 1), List.filled(count, 0.0))
+  spreading = Pair { u: still, v: still }
+  start = Amounts { u: List.filled(count, 2.0), v: List.filled(count, 2.0) }
+  var stepper = Stepper.new(count)
+  motion = stepper.try_step(
+    spreading,
+    (cell, u, _) => (if cell == special { -u } else { 0.0 }, 0.0),
+    start,
+    0.5,
+  )
+  expect motion.u == Motion { before: 2.0, after: 2.0, change: 1.0, bend: 0.5 }
+
+  expect stepper.try_step(spreading, (cell, _, v) => {
+    if v < 0.0 { panic("negative") }
+    (0.0, if cell == special { -9.0 } else { 0.0 })
+  }, start, 0.5) fails :negative(:v, special)
+}
+
+test "the smallest normal amount is kept" {
+  var end = [F64.smallest_normal(), F64.smallest_normal() / 2.0]
+  start = end
+  _ = go_halfway(start, start, edit end)
+  expect end == [F64.smallest_normal(), 0.0]
+}

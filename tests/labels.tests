@@ -168,3 +168,29 @@ test "on a mesh, a blob's area is that of its own cells" {
     pattern_of(strip, [1.0, 1.0, 0.0, 0.0, 1.0, 1.0]).blobs else panic("there are two blobs")
   expect near.area.is_near(1.0, 1e-12) and far.area.is_near(5.0, 1e-12)
 }
+
+test "a scarce substance hasn't died out because the other is plentiful" {
+  (u_scale, v_scale) = each((1.0, 1e-9), (1e-9, 1.0))
+  dot = List.filled_by(25, i => F64(Int(i == 12)))
+  var simulation = Simulation.new(
+    Surface.grid(5, 5),
+    Substance { rate: :everywhere(0.0), amounts: dot.map(x => x * u_scale) },
+    Substance { rate: :everywhere(0.0), amounts: dot.map(x => x * v_scale) },
+  )
+
+  outcome =
+    simulation.run(turing.no_reaction, reading: Reading { substance: each(turing.Which.all) })
+  expect outcome.pattern.label == :spots
+}
+
+test "flat amounts are uniform even if a given threshold finds blobs in them" {
+  pattern = pattern_of(Surface.grid(2, 2), [1.0, 1.005, 1.0, 1.0], Reading { threshold: 1.001 })
+  expect pattern.label == :uniform and pattern.blobs.size == 1
+}
+
+test "the long end of a slightly tapered tube isn't a spot" {
+  tube = shapes.tube(40, 6)
+  points = tube.points.map(p => vec3(p.x * (1.0 + 0.08 * p.z), p.y * (1.0 + 0.08 * p.z), p.z))
+  pattern = pattern_of(Surface.mesh(points, tube.triangles), points.map(p => F64(Int(p.z < 30.0))))
+  expect pattern.label == :stripes
+}
