@@ -116,9 +116,23 @@ fn noise_is_conserved_and_divided_into_blobs(surface: Surface) {
   confirm(above.size > 1000 and in_blobs == above, "each cell above the threshold in one blob")
 }
 
+// Two walls wind around the doughnut along its diagonals, and divide it into two bands.
+fn walls_hold(side: Size) {
+  offsets = List.filled_by(side * side, i => (i % side - i / side).floor_mod(side))
+  banded = Substance {
+    rate: :by_cell(offsets.map(offset => F64(Int(offset != 0 and offset != side / 2)))),
+    amounts: offsets.map(offset => F64(Int(offset < side / 2))),
+  }
+
+  var simulation = Simulation.new(doughnut(side), banded, banded)
+  outcome = simulation.run(turing.no_reaction, Budget { steps: 20 })
+  confirm(outcome.ending == :settled and outcome.amounts.u == banded.amounts, "the walls to hold")
+}
+
 fn main() {
   known_patterns_get_their_labels()
   a_slow_worm_is_left_to_fill_the_grid()
   noise_is_conserved_and_divided_into_blobs(Surface.grid(1024, 1024))
   noise_is_conserved_and_divided_into_blobs(doughnut(400))
+  walls_hold(400)
 }
