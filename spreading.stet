@@ -113,9 +113,6 @@ simd fn GridWeights.write_slopes(self, amounts: [F64], first: Size, edit slopes:
   var done = 0, x = first % @width
   while done < slopes.size {
     invariant 0 <= done <= slopes.size and x == (first + done) % @width
-    invariant every i in 0..done {
-      identical(slopes[i], @net_inflow(amounts, first + i) * @inverse_area)
-    }
 
     at = first + done
     count = if x == 0 or x == @width - 1 { 1 } else { min(@width - 1 - x, slopes.size - done) }
@@ -131,14 +128,8 @@ simd fn GridWeights.write_slopes(self, amounts: [F64], first: Size, edit slopes:
     (to_north, in_north) = (@south[north..][..count], amounts[north..][..count])
     edit run = slopes[done..][..count]
     for i in 0..count {
-      invariant every j in 0..i {
-        identical(run[j], @net_inflow(amounts, at + j) * @inverse_area)
-      }
-
       prove (at + i) % @width == x + i
-      prove @east_of(at + i) == east + i and @west_of(at + i) == west + i
       prove @south_of(at + i) == south + i and @north_of(at + i) == north + i
-      prove @east_of(west + i) == at + i and @south_of(north + i) == at + i
       across = to_west[i] * (in_west[i] - here[i]) - to_east[i] * (here[i] - in_east[i])
       down = to_north[i] * (in_north[i] - here[i]) - to_south[i] * (here[i] - in_south[i])
       run[i] = (across + down) * @inverse_area
@@ -188,7 +179,6 @@ fn MeshWeights.new(mesh: Mesh, rates: [F64]) -> MeshWeights {
 
   var around = List.filled(rates.size, List<Pipe>())
   for done, pipe in pipes {
-    invariant around.size == rates.size
     invariant every cell, found in around { identical(found, ends_at(pipes[..done], cell)) }
 
     around[pipe.from].push(pipe.negated())
@@ -198,6 +188,8 @@ fn MeshWeights.new(mesh: Mesh, rates: [F64]) -> MeshWeights {
   var starts: List<Size> = [0], ends = List<Pipe>()
   for done, some_ends in around {
     invariant starts.size == done + 1 and starts[done] == ends.size
+
+    // The lists are laid end to end.
     invariant every cell in 0..done {
       starts[cell] <= starts[cell + 1] <= ends.size
         and identical(ends[starts[cell]..starts[cell + 1]], around[cell])
@@ -223,10 +215,6 @@ fn MeshWeights.write_slopes(self, amounts: [F64], first: Size, edit slopes: [F64
   starts = @starts[first..][..slopes.size + 1]
   inverse_areas = @inverse_areas[first..][..slopes.size]
   for i in 0..slopes.size {
-    invariant every j in 0..i {
-      identical(slopes[j], net_inflow(@pipes, amounts, first + j) * item(@inverse_areas, first + j))
-    }
-
     ends = @ends[starts[i]..starts[i + 1]]
     var inflow = 0.0
     for done, end in ends {

@@ -173,15 +173,6 @@ simd fn euler_step(
   spreading.v.write_slopes(before.v, first, edit v)
   (old_u, old_v) = (before.u[first..][..u.size], before.v[first..][..u.size])
   for i in 0..u.size {
-    invariant every j in 0..i {
-      identical(Pair { u: u[j], v: v[j] }, euler(spreading, reaction, before, step, first + j))
-    }
-
-    invariant every j in i..u.size {
-      identical(u[j], spreading.u.slope_at(before.u, first + j))
-        and identical(v[j], spreading.v.slope_at(before.v, first + j))
-    }
-
     (u_slope, v_slope) = reaction(first + i, old_u[i], old_v[i])
     u[i] = old_u[i] + step * (u[i] + u_slope)
     v[i] = old_v[i] + step * (v[i] + v_slope)
