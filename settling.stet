@@ -54,7 +54,8 @@ spec fn Activity.covers(self, amount: F64, slope: F64) -> Bool {
 }
 
 spec fn Activity.is_found_in(self, amounts: [F64], spreading: Spreading) -> Bool {
-  (not (@spreading > 0.0)
+  (identical(@spreading, 0.0)
+      or @spreading.is_nan()
       or any cell in 0..amounts.size { spreading.slope_at(amounts, cell).abs() == @spreading })
     and (not (@unevenness > 0.0)
       or any amount in amounts { (amount - amounts[0]).abs() == @unevenness })
