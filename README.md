@@ -40,7 +40,7 @@ zebra's and a tapering tail in the terminal: `stet build demo/main.stet -o tmp/d
 | `Surface.grid(width, height, wrap, spacing)` | Makes square cells, numbered row by row. `wrap` is `:neither` (the default), `:x`, `:y` or `:both`. |
 | `Surface.mesh(vertices, triangles)` | Makes a cell for each vertex. Obtuse triangles, borders, fins and either winding are fine. Merge the vertices along a texture seam first, or the seam is a border. |
 | `surface.total(amounts)` | Adds up a substance. An amount is per unit of area, and `surface.areas` has the areas. |
-| `Substance { rate, amounts }` | The rate is `:everywhere(rate)` or `:by_cell(rates)`. A cell whose rate is 0 is a wall. |
+| `Substance { rate, amounts }` | The rate is `:everywhere(rate)` or `:by_cell(rates)`. A cell whose rate is 0 is a wall, and nothing spreads past a line of walls that touch. On a mesh, a thin line whose rate is merely small can be bypassed. |
 | `Simulation.new(surface, u, v, tolerances)` | Checks the input. Like the surfaces, it fails with a `Problem` that says what's wrong. |
 | `simulation.run(reaction, budget, reading)` | Returns the `ending` (`:settled`, `:out_of_steps` or `:out_of_time`), the `amounts` and the `pattern`. Call it again to go on. |
 | `simulation.advance(reaction, budget)`, `simulation.pattern(reading)` | These are the two halves of `run`. For an animation, advance by `Budget { time: 10.0 }` for each frame, and draw `simulation.amounts`. |
@@ -62,25 +62,49 @@ zebra's and a tapering tail in the terminal: `stet build demo/main.stet -o tmp/d
 
 On four cores, a step takes 5 to 10 ns a cell on a grid, and about 35 ns on a mesh. The fastest cell
 sets the step for all, so halving the spacing takes four times the steps, and so does halving a
-mesh's shortest edges.
+mesh's shortest edges. On a mesh, each substance that has walls makes `Simulation.new` repeat the work
+of `Surface.mesh`.
 
 ## What's proved, and what isn't
-Proved:
-- Every cell above the threshold is listed in exactly one blob, once. No other cell is listed, and no
-  blob is empty. Two such cells that `surface.edges()` lists as touching are in the same blob.
-- A call never takes more steps or simulated time than its budget, and it only says that it ran out
-  of one when it has.
-- A simulation never holds an amount that's negative, infinite or NaN. That's because every step is
-  checked as it runs. The proof shows that the check covers every cell and can't be skipped, and that
-  a refused step leaves the amounts and the time alone.
+These are proved of the calls that return or fail. They don't rule out a panic.
+- **Blobs.** Every cell above the threshold is listed in exactly one blob, once. No other cell is
+  listed, and no blob is empty. Two such cells share a blob exactly when a path of such cells joins
+  them. A threshold that you ask for is the one that's used.
+- **Touching.** A grid's cells touch exactly along their sides, including those that wrap, and a
+  mesh's along the sides of the triangles that it kept. Which it keeps is only tested.
+- **Valid amounts.** A simulation never holds an amount that's negative, infinite or NaN. That's
+  because every step is checked as it runs. The proof shows that the check covers every cell and can't
+  be skipped, and that a refused step leaves the amounts and the time alone.
+- **Conservation, flow by flow.** Each flow that a cell loses is gained by exactly one cell, as the
+  very same number if its weight is finite. A cell's net flow is divided by the area that
+  `surface.total` multiplies by. A step changes an amount only by that and the reaction, by Heun's
+  method, except that a subnormal float becomes 0. How much rounding a total gathers is only tested.
+- **Step length.** No step is longer than the stable limit that was worked out for either substance.
+  That those limits are right is only tested.
+- **Budgets.** A call never takes more steps or simulated time than its budget, and it only says that
+  it ran out of one when it has.
+- **Settled.** A call only says so if each substance is at rest or in balance. At rest, no cell's
+  slope, kept up for as long again, would change it by more than a trace of the recorded peak. In
+  balance, there's a pattern, and no cell's slope is over `imbalance` times the fastest spreading.
+  This says little until time has passed. Recording the peak, and that the balance has lasted for
+  half of the run, are only tested.
+- **`run`** keeps all that `advance` and `pattern` promise, and returns the simulation's own amounts
+  and their pattern. A new simulation starts from the amounts and the tolerances that you gave.
+- **`Surface.mesh` always comes to an end.** That's because it limits how often it flips each edge.
+  That real meshes stay far below the limit is only tested.
 
-The last two are checked for the reactions that the demo and the tests pass.
+The proofs hold for any reaction. `stet prove` says that they're "only for the closures that this
+program passes", but proved.stet passes one that looks its answers up in an arbitrary table, and any
+reaction acts like some table during a call. That last step is an argument, which Stet doesn't check.
 
 Only tested:
-- With reactions off, spreading conserves each substance up to rounding, and makes no new peak or dip.
+- With reactions off, each total stays the same up to rounding, and there's no new peak or dip.
   That's tried on generated grids and crumpled meshes, and totals also on a million cells.
-- Runs match exact solutions: decay, and waves that fade on a line and on a sphere.
-- Which cells touch, that a blob is connected, and its area, outline and roundness.
+- Walls hold, on grids, on generated meshes and on one of 160,000 vertices.
+- How fast a substance spreads, and a mesh's areas. Runs match exact solutions: decay, and waves that
+  fade on a line and on a sphere.
+- A blob's area, outline and roundness, the default threshold, and what's flat or has died out.
 - The labels, on drawn and grown patterns.
-- When a run settles, and that steps are retried before they're refused. Settling is a judgment from
-  the run so far, so a pattern that pauses for long enough can still pass for settled.
+- That good input is accepted, that steps are retried before they're refused, and that a run which
+  has stopped changing does settle. Settling is a judgment from the run so far, so a pattern that
+  pauses for long enough can still pass for settled.
