@@ -83,3 +83,10 @@ test "on a crumpled mesh, nothing gets into a wall or past one" (seed: u16) {
   start = reachable(source, triangles, rates).map(is_reached => F64(Int(is_reached)))
   expect spread(Surface.mesh(points, triangles), rates, start, Budget { steps: 3 }).u == start
 }
+
+test "a slow line along the diagonal of an uneven sheet holds a substance back" {
+  rates = List.filled_by(21 * 21, i => if i % 21 == i / 21 { 1e-9 } else { 1.0 })
+  start = List.filled_by(21 * 21, i => F64(Int(i % 21 > i / 21)))
+  end = spread(shapes.sheet(21, 0.1, 1).surface(), rates, start, Budget { time: 100.0 })
+  expect 0.0 < end.u[20 * 21] < 1e-6
+}
