@@ -65,7 +65,8 @@ fn reachable(start: Int, triangles: [[Int; 3]], rates: [F64]) -> List<Bool> {
   reached
 }
 
-test "on a crumpled mesh, nothing gets into a wall or past one" (seed: u16) {
+// Returns a crumpled mesh with rates of 0 and 1, and amounts that fill one of its rooms.
+fn walled_room(seed: u16) -> (Surface, List<F64>, List<F64>) {
   var rng = random.new(seed)
   flat = if each(true, false) { shapes.sheet(6, 0.0, seed) } else { shapes.tube(6, 6) }
 
@@ -81,7 +82,24 @@ test "on a crumpled mesh, nothing gets into a wall or past one" (seed: u16) {
   source = rng.below(36)
   rates = List.filled_by(36, cell => if cell == source { 1.0 } else { F64(rng.below(2)) })
   start = reachable(source, triangles, rates).map(is_reached => F64(Int(is_reached)))
-  expect spread(Surface.mesh(points, triangles), rates, start, Budget { steps: 3 }).u == start
+  (Surface.mesh(points, triangles), rates, start)
+}
+
+test "on a crumpled mesh, nothing gets into a wall or past one" (seed: u16) {
+  (surface, rates, start) = walled_room(seed)
+  expect spread(surface, rates, start, Budget { steps: 3 }).u == start
+}
+
+// At a rate of 1, a step can replace most of a cell's amount. Beside a slow cell, the harmonic mean
+// is at most twice its rate.
+test "on a crumpled mesh, slow cells let through no more than their rate allows" (
+  seed: u16,
+  digits: u8,
+) {
+  (surface, rates, start) = walled_room(seed)
+  slow = 10.0.powi(-1 - Int(digits % 12))
+  end = spread(surface, rates.map(rate => max(rate, slow)), start, Budget { steps: 3 })
+  for cell, amount in end.u { expect amount.is_near(start[cell], 3.0 * 2.0 * slow) }
 }
 
 test "a slow line along the diagonal of an uneven sheet holds a substance back" {
