@@ -6,8 +6,6 @@
 - SPEC.md has three labels, so a mixture of spots and stripes gets the label of its larger part.
 - SPEC.md doesn't say what "settles" means. README.md gives the rule. Where it's unsure, it goes on
   until the budget ends.
-- SPEC.md doesn't say how well a line of slow cells should hold a substance back. On a mesh, only a
-  rate of exactly 0 stops a flow that cuts across the line.
 
 ## Rules that must always hold
 1. No amount is ever negative, infinite or NaN. A step that would make one is retried smaller or
@@ -29,11 +27,10 @@
 - A straight border between two halves, a ring, and a band on a line or a tube are stripes.
 - Between cells with different rates, a substance spreads at their harmonic mean.
 - On a mesh, a substance can flow straight across an edge whose two facing angles add up to more than
-  180 degrees, unless both of its ends are walls. So a line of cells that are slow, but whose rate
-  isn't 0, can be bypassed if it's one vertex thick.
+  180 degrees, at no more than twice the rate of the edge's faster end.
 - A triangle that names a vertex twice is skipped, and one with no area is given a sliver. A mesh is
   rejected if a vertex is in no triangle, or if a triangle has two vertices in the same place.
-- On a mesh, two walls that are near each other may also stop a flow that would cut between them.
+- On a mesh, two slow cells that are near each other may also slow a flow that would cut between them.
 - While a mesh is weighed, no edge is flipped more than a million times plus three for each triangle.
   One that reaches that is left as it is, which can only cost accuracy or get the mesh rejected.
 - A surface has at most 2^32 cells.

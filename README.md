@@ -40,7 +40,7 @@ zebra's and a tapering tail in the terminal: `stet build demo/main.stet -o tmp/d
 | `Surface.grid(width, height, wrap, spacing)` | Makes square cells, numbered row by row. `wrap` is `:neither` (the default), `:x`, `:y` or `:both`. |
 | `Surface.mesh(vertices, triangles)` | Makes a cell for each vertex. Obtuse triangles, borders, fins and either winding are fine. Merge the vertices along a texture seam first, or the seam is a border. |
 | `surface.total(amounts)` | Adds up a substance. An amount is per unit of area, and `surface.areas` has the areas. |
-| `Substance { rate, amounts }` | The rate is `:everywhere(rate)` or `:by_cell(rates)`. A cell whose rate is 0 is a wall, and nothing spreads past a line of walls that touch. On a mesh, a thin line whose rate is merely small can be bypassed. |
+| `Substance { rate, amounts }` | The rate is `:everywhere(rate)` or `:by_cell(rates)`. A cell whose rate is 0 is a wall, and nothing spreads past a line of walls that touch. A line of slow cells holds a substance back. |
 | `Simulation.new(surface, u, v, tolerances)` | Checks the input. Like the surfaces, it fails with a `Problem` that says what's wrong. |
 | `simulation.run(reaction, budget, reading)` | Returns the `ending` (`:settled`, `:out_of_steps` or `:out_of_time`), the `amounts` and the `pattern`. Call it again to go on. |
 | `simulation.advance(reaction, budget)`, `simulation.pattern(reading)` | These are the two halves of `run`. For an animation, advance by `Budget { time: 10.0 }` for each frame, and draw `simulation.amounts`. |
@@ -62,8 +62,8 @@ zebra's and a tapering tail in the terminal: `stet build demo/main.stet -o tmp/d
 
 On four cores, a step takes 5 to 10 ns a cell on a grid, and about 35 ns on a mesh. The fastest cell
 sets the step for all, so halving the spacing takes four times the steps, and so does halving a
-mesh's shortest edges. On a mesh, each substance that has walls makes `Simulation.new` repeat the work
-of `Surface.mesh`.
+mesh's shortest edges. On a mesh, each substance whose rates differ by more than a factor of two makes
+`Simulation.new` repeat the work of `Surface.mesh`.
 
 ## What's proved, and what isn't
 These are proved of the calls that return or fail. They don't rule out a panic.
@@ -100,7 +100,8 @@ reaction acts like some table during a call. That last step is an argument, whic
 Only tested:
 - With reactions off, each total stays the same up to rounding, and there's no new peak or dip.
   That's tried on generated grids and crumpled meshes, and totals also on a million cells.
-- Walls hold, on grids, on generated meshes and on one of 160,000 vertices.
+- Walls hold, on grids, on generated meshes and on one of 160,000 vertices. On generated meshes, slow
+  cells let through no more than their rate allows.
 - How fast a substance spreads, and a mesh's areas. Runs match exact solutions: decay, and waves that
   fade on a line and on a sphere.
 - A blob's area, outline and roundness, the default threshold, and what's flat or has died out.

@@ -7,5 +7,6 @@ pub const max_cells = 1 << 32
 pub data Edge { a: Size, b: Size }
 
 // Two cells that a substance can flow between. The conductance is the length of their common border
-// divided by the distance between their centers.
-pub data Link { a: Size, b: Size, conductance: F64 }
+// divided by the distance between their centers. A link that cuts across slow cells carries a
+// substance no faster than `most_rate`.
+pub data Link { a: Size, b: Size, conductance: F64, most_rate: F64 }

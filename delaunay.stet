@@ -28,14 +28,14 @@ const least_weight = 1e-12
 
 pub data Weights { areas: List<F64>, links: List<Link> }
 
-// Each triangle has to have three different corners. No link ends at a vertex that's a wall, or
-// cuts across an edge between two of them. Walls don't change the areas.
-pub fn weights(vertices: [Vec3<F64>], triangles: [[Size; 3]], walls: Set<Size> = Set()) -> Weights {
-  var cover = Cover.new(vertices, triangles, walls)
+// Each triangle has to have three different corners. The vertices' spreading rates, if they're
+// given, limit the links' rates, and don't change the areas.
+pub fn weights(vertices: [Vec3<F64>], triangles: [[Size; 3]], rates: [F64]? = none) -> Weights {
+  var cover = Cover.new(vertices, triangles, rates)
   cover.add_slack()
   cover.flip_until_delaunay(most_flips: cover.lengths.size + spare_flips)
 
-  var areas = List.filled(vertices.size, 0.0), conductances = Map<(Size, Size), F64>()
+  var areas = List.filled(vertices.size, 0.0), conductances = Map<(Size, Size, u64), F64>()
   for edge, length in cover.lengths {
     (a, b) = (cover.origins[2 * edge], cover.origins[2 * edge + 1])
 
@@ -43,26 +43,36 @@ pub fn weights(vertices: [Vec3<F64>], triangles: [[Size; 3]], walls: Set<Size> =
     weight = (cover.facing(2 * edge).cotangent() + cover.facing(2 * edge + 1).cotangent()) / 4.0
     areas[a] += weight * length * length / 4.0
     areas[b] += weight * length * length / 4.0
-    if a != b and cover.is_open[edge] and weight > least_weight {
-      conductances.get_or_insert((min(a, b), max(a, b)), 0.0) += weight
+
+    // This is the most that the harmonic mean of the bottleneck and another rate can be.
+    most_rate = 2.0 * cover.bottlenecks[edge]
+    if a != b and most_rate > 0.0 and weight > least_weight {
+      conductances.get_or_insert((min(a, b), max(a, b), most_rate.bits()), 0.0) += weight
     }
   }
 
-  Weights { areas, links: conductances.map(((a, b), conductance) => Link { a, b, conductance }) }
+  links = conductances.map(((a, b, bits), conductance) => Link {
+    a,
+    b,
+    conductance,
+    most_rate: F64.from_bits(bits),
+  })
+
+  Weights { areas, links }
 }
 
 // A closed surface of triangles, which are known only by the lengths of their edges. Edge e has the
 // halves 2e and 2e + 1, which run opposite ways, each around one triangle.
 type Cover {
   lengths: List<F64>,
-  // Whether the mesh's own edges lead from one end of each edge to the other, without a wall.
-  is_open: List<Bool>,
+  // The lowest rate on the way from one end of each edge to the other, by the mesh's own edges.
+  bottlenecks: List<F64>,
   // The vertex that each half starts from, and the half that follows it around its triangle.
   origins: List<Size>,
   next: List<Size>,
 }
 
-fn Cover.new(vertices: [Vec3<F64>], triangles: [[Size; 3]], walls: Set<Size>) -> Cover {
+fn Cover.new(vertices: [Vec3<F64>], triangles: [[Size; 3]], rates: [F64]?) -> Cover {
   // Side k of triangle t runs from its corner k to the next, and is number 3t + k.
   var sides_along = Map<(Size, Size), List<Size>>()
   for t, corners in triangles {
@@ -73,14 +83,14 @@ fn Cover.new(vertices: [Vec3<F64>], triangles: [[Size; 3]], walls: Set<Size>) ->
   }
 
   // The triangles along one of the mesh's edges are glued in a ring, each to the next.
-  var lengths = List<F64>(), is_open = List<Bool>(), origins = List<Size>()
+  var lengths = List<F64>(), bottlenecks = List<F64>(), origins = List<Size>()
   var fronts = List<Size>.filled(3 * triangles.size, 0)
   var backs = List<Size>.filled(3 * triangles.size, 0)
   for (low, high), sides in sides_along {
     first = lengths.size
     for i, side in sides {
       lengths.push((vertices[high] - vertices[low]).length())
-      is_open.push(not walls.has(low) and not walls.has(high))
+      bottlenecks.push(rates.map(each => min(each[low], each[high])) else F64.infinity())
       origins.extend([low, high])
       (upward, downward) = (2 * (first + i), 2 * (first + (i + 1) % sides.size) + 1)
       runs_upward = triangles[side / 3][side % 3] == low
@@ -99,7 +109,7 @@ fn Cover.new(vertices: [Vec3<F64>], triangles: [[Size; 3]], walls: Set<Size>) ->
     next[backs[following]] = backs[side]
   }
 
-  Cover { lengths, is_open, origins, next }
+  Cover { lengths, bottlenecks, origins, next }
 }
 
 fn Cover.add_slack(edit self) {
@@ -141,9 +151,11 @@ fn Cover.flip(edit self, a_to_b: Size, b_to_a: Size) {
   (ac, ad) = (@lengths[c_to_a / 2], @lengths[a_to_d / 2])
   @lengths[a_to_b / 2] = (ac - ad).hypot(2.0 * (ac * ad).sqrt() * (angle / 2.0).sin())
 
-  // The new edge is a shortcut for going around by a or by b, so one of those ways has to be open.
-  @is_open[a_to_b / 2] = (@is_open[c_to_a / 2] and @is_open[a_to_d / 2])
-    or (@is_open[b_to_c / 2] and @is_open[d_to_b / 2])
+  // The new edge is a shortcut for going around by a or by b, and is as fast as the better way.
+  @bottlenecks[a_to_b / 2] = max(
+    min(@bottlenecks[c_to_a / 2], @bottlenecks[a_to_d / 2]),
+    min(@bottlenecks[b_to_c / 2], @bottlenecks[d_to_b / 2]),
+  )
 
   (d_to_c, c_to_d) = (a_to_b, b_to_a)
   @origins[d_to_c] = @origins[d_to_b]

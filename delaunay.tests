@@ -61,7 +61,7 @@ test "the fan of an ellipse takes many flips, which stop early only if they reac
     .filled_by(120, i => tau * F64(i) / 120.0)
     .map(angle => vec3(3.0 * angle.cos(), angle.sin(), 0.0))
   fan = List<[Size; 3]>.filled_by(118, i => [0, i + 1, i + 2])
-  var cover = Cover.new(rim, fan, Set())
+  var cover = Cover.new(rim, fan, none)
   cover.flip_until_delaunay(most_flips: 2)
   expect not cover.is_delaunay()
   cover.flip_until_delaunay(most_flips: cover.lengths.size / 15)

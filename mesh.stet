@@ -41,11 +41,13 @@ pub fn Mesh.new(vertices: [Vec3<F64>], given: [[Int; 3]]) -> Mesh fails Problem 
   Mesh { vertices, triangles, areas: found.areas, links: found.links }
 }
 
-// Returns the links for a substance that can't enter the walls. A link may cut across the mesh's
-// edges, and so could jump a line of walls. Only the flips that made it can tell, so they're
-// redone.
-pub fn Mesh.links_avoiding(self, walls: Set<Size>) -> List<Link> {
-  if walls.is_empty() { @links } else { delaunay.weights(@vertices, @triangles, walls).links }
+// Returns the links for a substance that spreads at these rates. A link may cut across the mesh's
+// edges, and so could jump a line of slow cells. Only the flips that made it can tell, so they're
+// redone, unless the rates are too alike for any link to be limited.
+pub fn Mesh.links_for(self, rates: [F64]) -> List<Link> {
+  slowest = rates.min() else panic("a mesh has at least one vertex")
+  if rates.all(rate => rate <= 2.0 * slowest) { return @links }
+  delaunay.weights(@vertices, @triangles, rates).links
 }
 
 fn sides<T: Plain>(corners: [T; 3]) -> [(T, T); 3] {

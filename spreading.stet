@@ -166,15 +166,10 @@ type MeshWeights {
 fn MeshWeights.new(mesh: Mesh, rates: [F64]) -> MeshWeights {
   require rates.size == mesh.areas.size
 
-  var walls = Set<Size>()
-  for cell, rate in rates {
-    if rate == 0.0 { walls.add(cell) }
-  }
-
-  pipes = mesh.links_avoiding(walls).map(link => Pipe {
+  pipes = mesh.links_for(rates).map(link => Pipe {
     from: u32(link.a),
     to: u32(link.b),
-    weight: link.conductance * rate_between(rates[link.a], rates[link.b]),
+    weight: link.conductance * min(rate_between(rates[link.a], rates[link.b]), link.most_rate),
   })
 
   var around = List.filled(rates.size, List<Pipe>())

@@ -1,4 +1,4 @@
-// Cells whose rate is 0, on meshes, where a substance can also flow across an edge.
+// Cells whose rate is 0 or small, on meshes, where a substance can also flow across an edge.
 
 import random
 import turing { Budget, Simulation, Substance, Surface }
@@ -39,16 +39,19 @@ test "a wall with a door in it only lets a substance through the door" {
   expect end.u[21] > 0.0 and end.u[10 * 21..] == start[10 * 21..]
 }
 
-test "a substance flows across an edge unless both of its ends are walls" {
+test "a substance flows across an edge at up to twice the rate of its faster end" {
   rhombus = Surface.mesh(
     [vec3(-2.0, 0.0, 0.0), vec3(2.0, 0.0, 0.0), vec3(0.0, 1.0, 0.0), vec3(0.0, -1.0, 0.0)],
     [[0, 1, 2], [1, 0, 3]],
   )
 
-  // Next to nothing can go around by the ends.
-  (left, right) = (each(0.0, 1e-30), each(0.0, 1e-30))
-  end = spread(rhombus, [left, right, 1.0, 1.0], [0.0, 0.0, 1.0, 0.0], Budget { time: 20.0 })
-  expect end.u[3].is_near(if left + right == 0.0 { 0.0 } else { 0.5 }, 1e-6)
+  // The link across has a conductance of 0.75, and each of the four sides has 0.25.
+  (left, right, rate) =
+    each((0.0, 0.0, 0.0), (0.0, 1e-30, 2e-30), (1e-3, 1e-4, 2e-3), (0.0, 0.6, 1.0))
+
+  end = spread(rhombus, [left, right, 1.0, 1.0], [0.0, 0.0, 1.0, 0.0], Budget { time: 1e-6 })
+  expected = 0.75 * rate * 1e-6
+  expect (end.u[3] * rhombus.areas[3]).is_near(expected, 1e-5 * expected)
 }
 
 // Returns which cells a walk from `start` can reach along the triangles' sides, without a wall.
