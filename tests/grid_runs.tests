@@ -181,3 +181,22 @@ test "a pattern settles when it has been within the caller's imbalance for half 
   balanced_at = (3.0 * (0.5 + imbalance) / (4.0 * imbalance)).ln()
   expect ending == :settled and 2.0 * balanced_at <= run.time <= 2.0 * balanced_at + 0.25
 }
+
+test "a tank isn't settled while a tap is filling it" {
+  empty = Substance { rate: :everywhere(1.0), amounts: List.filled(400, 0.0) }
+  var run = Simulation.new(Surface.grid(20, 20), empty, empty)
+  ending = run.advance((cell, _, _) => (F64(Int(cell == 210)), 0.0), Budget { time: 100.0 })
+  expect ending == :out_of_time
+}
+
+test "ripples that are plain to see aren't settled while they grow" {
+  var run = Simulation.new(
+    Surface.grid(2, 1),
+    Substance { rate: :everywhere(0.25), amounts: [0.99, 1.01] },
+    Substance { rate: :everywhere(2.5), amounts: [0.995, 1.005] },
+  )
+
+  ending =
+    run.advance((_, u, v) => (u - v, 3.49 * (u - 1.0) - 2.0 * (v - 1.0)), Budget { time: 650.0 })
+  expect ending == :out_of_time
+}
