@@ -1,0 +1,49 @@
+// Runs whose ends are known exactly, to see that "settled" is only said near those ends.
+
+import turing { Budget, Simulation, Substance, Surface }
+
+type Percent = Int where 0 <= it <= 100
+
+// Returns a number from low to high, evenly in its digits.
+fn between(low: F64, high: F64, part: Percent) -> F64 { low * (high / low).pow(F64(part) / 100.0) }
+
+// In the end as much leaks out as the tap lets in, wherever the tap is.
+test "a leaky tank settles at its final level, whether it fills or drains" (
+  tap: u8,
+  leakage: Percent,
+  fullness: Percent,
+) {
+  surface = Surface.grid(12, 12)
+  leak = between(0.002, 0.1, leakage)
+  level = 1.0 / (144.0 * leak)
+  tank = Substance {
+    rate: :everywhere(0.1),
+    amounts: List.filled(144, level * F64(fullness) / 50.0),
+  }
+
+  var run = Simulation.new(surface, tank, tank)
+  ending = run.advance((cell, u, _) => (F64(Int(cell == tap % 144)) - leak * u, 0.0))
+  expect ending == :settled and surface.total(run.amounts.u).is_near(144.0 * level, 2.0 * level)
+}
+
+// The reaction widens the gap between the cells a little faster than spreading closes it, so it
+// grows without end. v's own gap fades, which makes the run seem to be calming down at first.
+test "a ripple that grows never settles, however large or slow it is" (
+  size: Percent,
+  slowness: Percent,
+  other_gap: Percent,
+) {
+  (gap, growth) = (between(1e-3, 0.5, size), between(0.05, 1e-4, slowness))
+  v_gap = 0.009 * F64(other_gap) / 100.0
+  var run = Simulation.new(
+    Surface.grid(2, 1),
+    Substance { rate: :everywhere(0.5), amounts: [1.0 - gap / 2.0, 1.0 + gap / 2.0] },
+    Substance { rate: :everywhere(5.0), amounts: [0.0, 1.0 + v_gap] },
+  )
+
+  ending = run.advance((cell, u, _) => ((1.0 + growth) * (u - 1.0), F64(10 * cell - 5)), Budget {
+    time: min(0.5 / growth, 50.0),
+  })
+
+  expect ending == :out_of_time
+}
