@@ -5,7 +5,9 @@
   spots here, so that a pattern has the same label whichever substance is read.
 - SPEC.md has three labels, so a mixture of spots and stripes gets the label of its larger part.
 - SPEC.md doesn't say what "settles" means. README.md gives the rule. Where it's unsure, it goes on
-  until the budget ends.
+  until the budget ends. A settled pattern can still slide or shuffle: if it ran for as long again,
+  a Gray-Scott pattern's cells could change by most of its contrast. Should that count? Waiting for
+  it to stop would send many ordinary runs to the end of their budget.
 
 ## Rules that must always hold
 1. No amount is ever negative, infinite or NaN. A step that would make one is retried smaller or
@@ -40,4 +42,7 @@
 - A substance is at rest if going on for as long again would change it by less than 1e-12 of its
   peak, or by no more than rounding. Ripples under 1%, and a substance that doesn't spread, only
   settle that way. Settling is looked for every 16 steps.
+- A spell of balance starts again if a substance's mean, or its mean distance from that, moves by
+  more than 5% of that distance (five times `imbalance`). It has to last for as long as the fastest
+  spreading would take to level the pattern, and end with each substance's least slope so far.
 - A threshold, tolerance or budget that's outside its type's range panics where it's made.

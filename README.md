@@ -52,7 +52,8 @@ zebra's and a tapering tail in the terminal: `stet build demo/main.stet -o tmp/d
   at half its length. If no length works, the call fails with a `Refusal`, and the simulation keeps
   its last good amounts.
 - **Settled** means that nothing is changing, or that spreading and reaction have canceled to within
-  1% for the latter half of the run. Some patterns drift forever, and end by their budget.
+  1% for the latter half of the run, while the pattern has neither grown nor faded. It may still be
+  sliding slowly. Some patterns drift faster than that forever, and end by their budget.
   `Tolerances { accuracy, imbalance }` makes the steps or the settling stricter or looser.
 - **A reading** chooses the substance (u by default) and the threshold (by default, halfway between
   the smallest amount and the largest). Each blob has its `cells`, `area`, `outline` and `roundness`.
@@ -86,8 +87,8 @@ These are proved of the calls that return or fail. They don't rule out a panic.
 - **Settled.** A call only says so if each substance is at rest or in balance. At rest, no cell's
   slope, kept up for as long again, would change it by more than a trace of the recorded peak. In
   balance, there's a pattern, and no cell's slope is over `imbalance` times the fastest spreading.
-  This says little until time has passed. Recording the peak, and that the balance has lasted for
-  half of the run, are only tested.
+  That alone would let a growing pattern pass. That the balance has lasted, that the pattern hasn't
+  grown meanwhile, and recording the peak are only tested.
 - **`run`** keeps all that `advance` and `pattern` promise, and returns the simulation's own amounts
   and their pattern. A new simulation starts from the amounts and the tolerances that you gave.
 - **`Surface.mesh` always comes to an end.** That's because it limits how often it flips each edge.

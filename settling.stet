@@ -13,15 +13,22 @@ pub type Imbalance = F64 where 0.0 <= it < 1.0
 // Ripples are faint if they're less than this fraction of the amount.
 const faint = 0.01
 
+// While it's in balance, a substance's mean and deviation may each change by this many times the
+// allowed imbalance, as a fraction of the deviation.
+const most_growth_per_imbalance = 5.0
+
 // A change of less than this fraction of a substance's peak amount counts as none.
 const negligible = 1e-12
 
 // Rounding alone can leave a slope that's worth this fraction of the amount in each step.
 const rounding_per_step = 64.0 * F64.epsilon()
 
-// What a substance is doing at one moment. Each field is the largest over all the cells, or NaN if
-// one of them is.
+// What a substance is doing at one moment.
 pub data Activity {
+  // The cells' mean amount, and their mean distance from it. A pattern that only slides keeps both.
+  mean: F64 = 0.0,
+  deviation: F64 = 0.0,
+  // Each of the rest is the largest over all the cells, or NaN if one of them is.
   amount: F64 = 0.0,
   // How far the amount is from the first cell's.
   unevenness: F64 = 0.0,
@@ -74,7 +81,7 @@ pub fn measure(
   spreading.u.write_slopes(amounts.u, 0, edit u_slopes)
   spreading.v.write_slopes(amounts.v, 0, edit v_slopes)
 
-  var u = Activity {}, v = Activity {}
+  var u = Activity.of_levels(amounts.u), v = Activity.of_levels(amounts.v)
   for cell in 0..amounts.u.size {
     invariant u.is_found_in(amounts.u, spreading.u) and v.is_found_in(amounts.v, spreading.v)
 
@@ -84,6 +91,15 @@ pub fn measure(
   }
 
   Pair { u, v }
+}
+
+fn Activity.of_levels(amounts: [F64]) -> Activity {
+  claim identical(result, Activity { mean: result.mean, deviation: result.deviation })
+
+  // Each amount is scaled first, since their plain sum could overflow.
+  share = 1.0 / F64(amounts.size)
+  mean = amounts.sum(amount => amount * share)
+  Activity { mean, deviation: amounts.sum(amount => (amount - mean).abs() * share) }
 }
 
 fn Activity.include(edit self, amount: F64, first: F64, spreading: F64, reaction: F64) {
@@ -102,8 +118,8 @@ pub type Watch {
 
 pub fn Watch.new() -> Watch { Watch {} }
 
-// An unbroken spell of balance: the time when it began, and the least imbalance in it.
-data Balance { since: F64, calmest: F64 }
+// An unbroken spell of balance: when and how it began, and each substance's least slope in it.
+data Balance { since: F64, start: Pair<Activity>, calmest: Pair<F64> }
 
 // Each substance would stay as it is for this span of time, or else there's a pattern and the
 // substance's spreading and reaction cancel.
@@ -136,11 +152,11 @@ pub fn Watch.look(
   @peaks = Pair { u: max(@peaks.u, activity.u.amount), v: max(@peaks.v, activity.v.amount) }
 
   // At the start no time has passed, so look as far ahead as the first step would go.
-  moving = Which.all
-    .filter(which => not activity.of(which).is_at_rest(@peaks.of(which), max(time, step), steps))
-    .map(which => activity.of(which))
+  moving = Which.all.filter(
+    which => not activity.of(which).is_at_rest(@peaks.of(which), max(time, step), steps)
+  )
 
-  imbalance = moving.map(each => each.net / each.spreading).max() else return true
+  imbalance = moving.map(which => activity.of(which).imbalance()).max() else return true
 
   // Faint ripples that grow slowly enough are nearly balanced too, so they have to grow or fade.
   has_pattern = [activity.u, activity.v].any(
@@ -152,11 +168,32 @@ pub fn Watch.look(
     return false
   }
 
+  // One busy cell, such as a tap, makes every other slope seem small while the whole surface fills.
+  if @balance is some(earlier)
+      and moving.any(which => activity.of(which).has_outgrown(earlier.start.of(which), allowed)) {
+    @balance = none
+  }
+
+  nets = Pair { u: activity.u.net, v: activity.v.net }
+  spell = @balance else Balance { since: time, start: activity, calmest: nets }
+  calmest = Pair { u: min(spell.calmest.u, nets.u), v: min(spell.calmest.v, nets.v) }
+  @balance = Balance { ..spell, calmest }
+
   // A pattern can pause and then go on, as a stripe does that meets another and later buckles. So
-  // the balance has to have held for half of the run, and not be slipping.
-  spell = @balance else Balance { since: time, calmest: imbalance }
-  @balance = Balance { ..spell, calmest: min(spell.calmest, imbalance) }
-  spell.since <= time / 2.0 and imbalance <= spell.calmest
+  // the balance has to have held for half of the run, and not be slipping. Half of a short run
+  // shows nothing, so it also has to have held for as long as spreading takes to act.
+  spell.since <= time / 2.0 and moving.all(which => {
+    each = activity.of(which)
+    each.net <= calmest.of(which) and time - spell.since >= each.unevenness / each.spreading
+  })
+}
+
+fn Activity.imbalance(self) -> F64 { @net / @spreading }
+
+// Whether there's more or less of the substance than there was, or more or less of a pattern.
+fn Activity.has_outgrown(self, earlier: Activity, allowed: Imbalance) -> Bool {
+  change = max((@mean - earlier.mean).abs(), (@deviation - earlier.deviation).abs())
+  change > most_growth_per_imbalance * allowed * @deviation
 }
 
 // Whether the substance would stay as it is if the run went on for as long again. This is how one

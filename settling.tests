@@ -7,8 +7,16 @@ fn activity_with(reaction: pure fn(Int, F64, F64) -> (F64, F64)) -> Pair<Activit
 
 test "the net slope is 0 where the reaction undoes the spreading" {
   activity = activity_with((_, u, _) => (2.0 * (u - 2.0), -0.5))
-  expect activity.u == Activity { amount: 3.0, unevenness: 2.0, spreading: 2.0, net: 0.0 }
-  expect activity.v == Activity { amount: 5.0, spreading: 0.0, net: 0.5 }
+  expect activity.u == Activity {
+    mean: 2.0,
+    deviation: 1.0,
+    amount: 3.0,
+    unevenness: 2.0,
+    spreading: 2.0,
+    net: 0.0,
+  }
+
+  expect activity.v == Activity { mean: 5.0, amount: 5.0, spreading: 0.0, net: 0.5 }
 }
 
 // Returns the times, from 1 on, at which a pattern with these imbalances counts as settled.
@@ -29,6 +37,38 @@ test "a pattern settles once it has been balanced for half of the run" {
 
 test "a pattern that's picking up speed isn't settled" {
   expect settled_times([0.5, 0.009, 0.001, 0.003, 0.002, 0.0005]) == [6]
+}
+
+test "a balance starts again if the mean or the deviation moves by a twentieth of the deviation" {
+  (change, settles) = each((0.004, true), (-0.004, true), (0.006, false), (-0.006, false))
+  first = Activity {
+    mean: 0.7,
+    deviation: 0.1,
+    amount: 1.0,
+    unevenness: 0.5,
+    spreading: 1.0,
+    net: 0.001,
+  }
+
+  later =
+    each(Activity { ..first, mean: 0.7 + change }, Activity { ..first, deviation: 0.1 + change })
+  var watch = Watch {}
+  expect not watch.look(Pair { u: first, v: first }, 1.0, 0.1, 16, 0.01)
+  activity = each(Pair { u: later, v: first }, Pair { u: first, v: later })
+  expect watch.look(activity, 2.0, 0.1, 32, 0.01) == settles
+  expect watch.look(activity, 4.0, 0.1, 64, 0.01)
+}
+
+test "a run that starts in balance lasts for as long as spreading takes to act" {
+  activity = Pair {
+    u: Activity { amount: 1.0, unevenness: 0.5, spreading: 0.25, net: 0.001 },
+    v: Activity {},
+  }
+
+  var watch = Watch {}
+  for time in [0.0, 1.0, 1.9, 2.0] {
+    expect watch.look(activity, time, 0.1, 16, 0.01) == (time == 2.0)
+  }
 }
 
 test "faint ripples only settle by coming to rest" {

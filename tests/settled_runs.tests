@@ -28,6 +28,7 @@ test "a leaky tank settles at its final level, whether it fills or drains" (
 
 // The reaction widens the gap between the cells a little faster than spreading closes it, so it
 // grows without end. v's own gap fades, which makes the run seem to be calming down at first.
+// The run has to be short, since this reaction also multiplies the rounding of u's mean by e^time.
 test "a ripple that grows never settles, however large or slow it is" (
   size: Percent,
   slowness: Percent,
@@ -42,7 +43,7 @@ test "a ripple that grows never settles, however large or slow it is" (
   )
 
   ending = run.advance((cell, u, _) => ((1.0 + growth) * (u - 1.0), F64(10 * cell - 5)), Budget {
-    time: min(0.5 / growth, 50.0),
+    time: min(0.5 / growth, 20.0),
   })
 
   expect ending == :out_of_time
