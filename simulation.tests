@@ -122,3 +122,9 @@ test "a reaction with a jump in it gets past the jump" {
 
 expect Tolerances {} == Tolerances { accuracy: 1e-3, imbalance: 1e-2 }
 expect Budget {}.steps == 100_000
+
+test "a substance that's coming back from nearly nothing isn't at rest" {
+  var run = beaker(1.0, 100.0)
+  expect run.advance((_, u, v) => (u * (1.0 - u - v), -v)) == :settled
+  expect run.amounts.u[0].is_near(1.0, 1e-9)
+}
