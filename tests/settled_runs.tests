@@ -48,3 +48,20 @@ test "a ripple that grows never settles, however large or slow it is" (
 
   expect ending == :out_of_time
 }
+
+// v poisons u and then fades. u comes back if it grows faster than it's washed out.
+test "a poisoned substance settles where it ends up, however far it falls first" (
+  dose: Percent,
+  washout: u8,
+  rate: Percent,
+) {
+  loss = F64(washout % 4) * 0.4
+  var run = Simulation.new(
+    Surface.grid(3, 1),
+    Substance { rate: :everywhere(F64(rate) / 100.0), amounts: [1.0, 0.5, 0.25] },
+    Substance { rate: :everywhere(0.0), amounts: List.filled(3, between(1.0, 200.0, dose)) },
+  )
+
+  expect run.advance((_, u, v) => (u * (1.0 - loss - u - v), -v)) == :settled
+  expect run.amounts.u.all(amount => amount.is_near(max(1.0 - loss, 0.0), 1e-9))
+}
