@@ -40,8 +40,9 @@
   forth across a discontinuity makes the steps tiny, and uses up the budget.
 - An amount below 2.2e-308, the smallest normal float, becomes 0.
 - A substance is at rest if going on for as long again would change it by less than 1e-12 of its
-  peak, or by no more than rounding. Ripples under 1%, and a substance that doesn't spread, only
-  settle that way. Settling is looked for every 16 steps.
+  peak, or by no more than rounding, and raise it by as little of its largest amount now. Ripples
+  under 1%, and a substance that doesn't spread, only settle that way. Settling is looked for every
+  16 steps.
 - A spell of balance starts again if a substance's mean, or its mean distance from that, moves by
   more than 5% of that distance (five times `imbalance`). It has to last for as long as the fastest
   spreading would take to level the pattern, and end with each substance's least slope so far.

@@ -85,8 +85,8 @@ These are proved of the calls that return or fail. They don't rule out a panic.
 - **Budgets.** A call never takes more steps or simulated time than its budget, and it only says that
   it ran out of one when it has.
 - **Settled.** A call only says so if each substance is at rest or in balance. At rest, no cell's
-  slope, kept up for as long again, would change it by more than a trace of the recorded peak. In
-  balance, there's a pattern, and no cell's slope is over `imbalance` times the fastest spreading.
+  slope, kept up for as long again, would change it by more than a trace of the recorded peak, or
+  raise it by more than a trace of the most that there is now. In balance, there's a pattern, and no cell's slope is over `imbalance` times the fastest spreading.
   That alone would let a growing pattern pass. That the balance has lasted, that the pattern hasn't
   grown meanwhile, and recording the peak are only tested.
 - **`run`** keeps all that `advance` and `pattern` promise, and returns the simulation's own amounts

@@ -36,10 +36,12 @@ pub data Activity {
   spreading: F64 = 0.0,
   // The slope from spreading and reaction together.
   net: F64 = 0.0,
+  // The same, in the cells where it's upward.
+  gain: F64 = 0.0,
 }
 
 // The activity doesn't make a run seem calmer than it is. No cell's change is overlooked, and its
-// spreading and unevenness aren't overstated.
+// amount, spreading and unevenness aren't overstated.
 pub spec fn describes(
   activity: Pair<Activity>,
   spreading: Pair<Spreading>,
@@ -57,13 +59,16 @@ pub spec fn describes(
 }
 
 spec fn Activity.covers(self, amount: F64, slope: F64) -> Bool {
-  (amount <= @amount or @amount.is_nan()) and (slope.abs() <= @net or @net.is_nan())
+  (amount <= @amount or @amount.is_nan())
+    and (slope.abs() <= @net or @net.is_nan())
+    and (slope <= @gain or @gain.is_nan())
 }
 
 spec fn Activity.is_found_in(self, amounts: [F64], spreading: Spreading) -> Bool {
   (identical(@spreading, 0.0)
       or @spreading.is_nan()
       or any cell in 0..amounts.size { spreading.slope_at(amounts, cell).abs() == @spreading })
+    and (not (@amount > 0.0) or any amount in amounts { amount == @amount })
     and (not (@unevenness > 0.0)
       or any amount in amounts { (amount - amounts[0]).abs() == @unevenness })
 }
@@ -107,6 +112,7 @@ fn Activity.include(edit self, amount: F64, first: F64, spreading: F64, reaction
   @unevenness = max(@unevenness, (amount - first).abs())
   @spreading = max(@spreading, spreading.abs())
   @net = max(@net, (spreading + reaction).abs())
+  @gain = max(@gain, spreading + reaction)
 }
 
 // Remembers what earlier looks at a run have seen.
@@ -133,7 +139,8 @@ pub spec fn is_calm(
   has_pattern = any each in [activity.u, activity.v] { each.unevenness > 0.01 * each.amount }
   every which in Which.all {
     each = activity.of(which)
-    each.net * span <= peaks.of(which) * (1e-12 + 64.0 * F64.epsilon() * F64(steps))
+    trace = 1e-12 + 64.0 * F64.epsilon() * F64(steps)
+    (each.net * span <= peaks.of(which) * trace and each.gain * span <= each.amount * trace)
       or (has_pattern and each.net / each.spreading <= allowed)
   }
 }
@@ -199,5 +206,9 @@ fn Activity.has_outgrown(self, earlier: Activity, allowed: Imbalance) -> Bool {
 // Whether the substance would stay as it is if the run went on for as long again. This is how one
 // settles that's uniform, has died out or doesn't spread.
 fn Activity.is_at_rest(self, peak: F64, time: F64, steps: Size) -> Bool {
-  @net * time <= peak * (negligible + rounding_per_step * F64(steps))
+  trace = negligible + rounding_per_step * F64(steps)
+
+  // A gain is compared with what there is now, since a remnant that grows can come all the way
+  // back.
+  @net * time <= peak * trace and @gain * time <= @amount * trace
 }
