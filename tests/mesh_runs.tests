@@ -3,7 +3,7 @@
 import math { pi }
 import random
 import turing { Budget, Simulation, Substance, Surface }
-import vectors { vec3 }
+import vectors { Vec3, vec3 }
 import ./shapes
 
 test "a wave on a sphere fades as the heat equation says" {
@@ -61,4 +61,17 @@ test "a triangle with no area doesn't shorten the steps" {
   expect surface.areas.sum().is_near(4.0, 1e-4)
   level = surface.total(substance.amounts) / surface.areas.sum()
   expect run.amounts.u.all(x => x.is_near(level, 1e-9))
+}
+
+// Modeling tools make a sphere from rings, and the ring at each pole is only a rounding error wide.
+test "a wave isn't settled because a sphere's poles make the steps tiny" {
+  tube = shapes.tube(17, 32)
+  points = tube.points.map(p => {
+    latitude = pi * (p.z / 16.0 - 0.5)
+    Vec3.of(p.xy().normalize_or_zero() * latitude.cos(), latitude.sin())
+  })
+
+  wave = Substance { rate: :everywhere(1.0), amounts: points.map(p => 2.0 + p.x) }
+  var run = Simulation.new(Surface.mesh(points, tube.triangles), wave, wave)
+  expect run.advance(turing.no_reaction, Budget { steps: 100 }) == :out_of_steps
 }
