@@ -1,6 +1,7 @@
 // Runs whose ends are known exactly, to see that "settled" is only said near those ends.
 
 import turing { Budget, Simulation, Substance, Surface }
+import ./shapes
 
 type Percent = Int where 0 <= it <= 100
 
@@ -64,4 +65,32 @@ test "a poisoned substance settles where it ends up, however far it falls first"
 
   expect run.advance((_, u, v) => (u * (1.0 - loss - u - v), -v)) == :settled
   expect run.amounts.u.all(amount => amount.is_near(max(1.0 - loss, 0.0), 1e-9))
+}
+
+// One vertex's neighbors are drawn in toward it, which shortens the steps by the square of that.
+test "a pinched mesh is only settled once it's level, however tiny its steps are" (
+  seed: u16,
+  pinch: Percent,
+  reacts: Bool,
+) {
+  sheet = shapes.sheet(5, 0.2, seed)
+  var points = sheet.points
+  for near in [6, 7, 11, 13, 17, 18] {
+    points[near] = points[12].mix(points[near], between(1.0, 1e-12, pinch))
+  }
+
+  // Either a slope has to level out, or a level substance has to die away.
+  substance = Substance {
+    rate: :everywhere(1.0),
+    amounts: points.map(p => if reacts { 1.0 } else { 1.0 + p.x }),
+  }
+
+  var run = Simulation.new(Surface.mesh(points, sheet.triangles), substance, substance)
+  decay = F64(Int(reacts))
+  if run.advance((_, u, v) => (-decay * u, -decay * v), Budget { steps: 2000 }) == :settled {
+    level = if reacts { 0.0 } else { run.amounts.u[0] }
+    expect run.amounts.u.all(amount => amount.is_near(level, 1e-6))
+  } else {
+    expect pinch > 0
+  }
 }
