@@ -43,6 +43,8 @@
   peak, or by no more than rounding, and raise it by as little of its largest amount now. Ripples
   under 1%, and a substance that doesn't spread, only settle that way. Settling is looked for every
   16 steps.
+- "As long again" is at least one step, of the length that it would have if a mesh's cells were even.
+  So a change that's over 1e12 times slower than the fastest spreading passes for rest.
 - A spell of balance starts again if a substance's mean, or its mean distance from that, moves by
   more than 5% of that distance (five times `imbalance`). It has to last for as long as the fastest
   spreading would take to level the pattern, and end with each substance's least slope so far.

@@ -145,7 +145,7 @@ pub spec fn is_calm(
   }
 }
 
-// Takes a look at the run, and returns true if it has settled. `step` is the next step's length.
+// Takes a look at the run, and returns true if it has settled. It looks at least `step` ahead.
 pub fn Watch.look(
   edit self,
   activity: Pair<Activity>,

@@ -164,7 +164,10 @@ fn Simulation.look(edit self, reaction: pure fn(Int, F64, F64) -> (F64, F64)) ->
   claim if result { @is_calm(reaction) }
 
   activity = settling.measure(@spreading, reaction, @amounts)
-  @watch.look(activity, @time, @next_step(reaction), @steps, @tolerances.imbalance)
+
+  // A few tiny cells can make the steps so short that nothing seems to move.
+  usual_step = @next_step(reaction) * max(@spreading.u.stiffness, @spreading.v.stiffness)
+  @watch.look(activity, @time, usual_step, @steps, @tolerances.imbalance)
 }
 
 // Returns the length of step to try first.

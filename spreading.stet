@@ -19,6 +19,8 @@ pub type Spreading {
   // In a step of this length or less, a cell's new amount is a weighted mean of the old amounts
   // around it. It's infinite if nothing spreads, and 0 if the rates are too large for a float.
   pub readonly longest_step: F64,
+  // How many times longer that could be if the cells were equal squares. It's at least 1.
+  pub readonly stiffness: F64,
 }
 
 // Takes the substance's spreading rate in each cell.
@@ -32,7 +34,9 @@ pub fn Spreading.new(surface: Surface, rates: [F64]) -> Spreading {
     :mesh(mesh) => :mesh(MeshWeights.new(mesh, rates))
   }
 
-  var fastest_drain = 0.0
+  mean_area = surface.areas.sum(area => area / F64(rates.size))
+  top_rate = rates.max() else panic("a surface has at least one cell")
+  var fastest_drain = 0.0, stiffness = 1.0
   for cell, area in surface.areas {
     total = match weights {
       :grid(grid) => grid.total_at(cell)
@@ -40,9 +44,12 @@ pub fn Spreading.new(surface: Surface, rates: [F64]) -> Spreading {
     }
 
     fastest_drain = max(fastest_drain, total / area)
+    if total > 0.0 {
+      stiffness = max(stiffness, total / top_rate / 4.0 * (mean_area / area))
+    }
   }
 
-  Spreading { weights, longest_step: safety_margin / fastest_drain }
+  Spreading { weights, longest_step: safety_margin / fastest_drain, stiffness }
 }
 
 fn Spreading.cell_count(self) -> Int {

@@ -94,3 +94,12 @@ test "a pinched mesh is only settled once it's level, however tiny its steps are
     expect pinch > 0
   }
 }
+
+test "a pinched mesh that's level settles at once" {
+  sheet = shapes.sheet(5, 0.2, 1)
+  var points = sheet.points
+  points[13] = points[12].mix(points[13], 1e-15)
+  level = Substance { rate: :everywhere(each(0.0, 1.0)), amounts: List.filled(25, 0.3) }
+  var run = Simulation.new(Surface.mesh(points, sheet.triangles), level, level)
+  expect run.advance(turing.no_reaction, Budget { steps: 0 }) == :settled
+}
