@@ -128,3 +128,9 @@ test "a substance that's coming back from nearly nothing isn't at rest" {
   expect run.advance((_, u, v) => (u * (1.0 - u - v), -v)) == :settled
   expect run.amounts.u[0].is_near(1.0, 1e-9)
 }
+
+test "a substance that has faded away can be switched back on" {
+  var run = beaker(0.0, 1.0)
+  expect run.advance((_, u, v) => ((2.0 - u) / 100.0, max(u - 1.0, 0.0) - v)) == :settled
+  expect run.amounts.v[0].is_near(1.0, 1e-9)
+}
