@@ -134,3 +134,23 @@ test "a substance that has faded away can be switched back on" {
   expect run.advance((_, u, v) => ((2.0 - u) / 100.0, max(u - 1.0, 0.0) - v)) == :settled
   expect run.amounts.v[0].is_near(1.0, 1e-9)
 }
+
+// u passes 1 at time `delay`, and from then on v is made, at once or more and more.
+test "a switch is followed however little there was before it, in any units" (
+  digits: u8,
+  slowness: u8,
+  unit_digits: u8,
+  power: u8,
+) {
+  before = if digits == 0 { 0.0 } else { 10.0.powi(-5 - Int(digits % 40)) }
+  (delay, unit) = (10.0.powi(Int(slowness % 19) - 9), 10.0.powi(Int(unit_digits % 19) - 9))
+  order = Int(power % 3)
+  var run = beaker(0.0, before * unit)
+  ending = run.advance(
+    (_, u, _) => (1.0 / delay, if u > 1.0 { (u - 1.0).powi(order) * unit / delay } else { 0.0 }),
+    Budget { time: 2.0 * delay },
+  )
+
+  expect ending == :out_of_time
+  expect (run.amounts.v[0] / unit).is_near(1.0 / F64(order + 1), 2e-3)
+}
