@@ -26,6 +26,9 @@ const rounding = 8.0 * F64.epsilon()
 // this fraction of the other's.
 const borrowed_scale = 1e-9
 
+// A step that's this fraction of the run so far is as good as an instant.
+const instant = 1e-9
+
 // Returns a first guess: the time in which either substance could change by the accuracy.
 pub fn first_step(activity: Pair<Activity>, accuracy: Accuracy) -> F64 {
   guesses = [activity.u, activity.v].map(each => accuracy * each.amount / each.net)
@@ -33,6 +36,16 @@ pub fn first_step(activity: Pair<Activity>, accuracy: Accuracy) -> F64 {
 }
 
 pub fn is_accurate(motion: Pair<Motion>, accuracy: Accuracy) -> Bool { error(motion) <= accuracy }
+
+// Whether the step is only inaccurate because a reaction switched on during it. If there was next
+// to none of the substance, that's so for any step across the switch, so a very short one has to
+// do.
+pub fn is_switch(motion: Pair<Motion>, step: F64, time: F64, accuracy: Accuracy) -> Bool {
+  step <= instant * time and [(motion.u, motion.v), (motion.v, motion.u)].all(((own, other)) => {
+    was_still = own.change <= accuracy * own.before
+    was_still or 0.5 * own.bend / scale(own, other) <= accuracy
+  })
+}
 
 // Returns the step to try next, after one of length `taken` succeeded. That's less than `planned`
 // if a budget of time cut it short, which is no reason to slow down.

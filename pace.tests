@@ -13,6 +13,12 @@ test "accuracy is measured against the substance's own amount" {
   expect not is_accurate(Pair { ..motion_of_u(0.0, 0.0), v: scarce }, 1e-3)
 }
 
+test "only an instant's step gets past a switch, and only for a substance that was still" {
+  expect is_switch(motion_of_u(0.0019, 1.0), 1e-9, 1.0, 1e-3)
+  expect not is_switch(motion_of_u(0.0019, 1.0), 2e-9, 1.0, 1e-3)
+  expect not is_switch(motion_of_u(0.0021, 1.0), 1e-9, 1.0, 1e-3)
+}
+
 test "steps grow while all is smooth, or nothing moves" {
   expect next_step(4.0, 4.0, motion_of_u(0.1, 1e-6), 1e-3) == 5.0
   expect next_step(4.0, 4.0, motion_of_u(0.0, 0.0), 1e-3) == 5.0

@@ -216,7 +216,8 @@ fn Simulation.take_step(
       continue
     }
 
-    if not pace.is_accurate(motion, @tolerances.accuracy) {
+    accuracy = @tolerances.accuracy
+    if not (pace.is_accurate(motion, accuracy) or pace.is_switch(motion, step, @time, accuracy)) {
       (refusal, planned) = (Refusal.too_fast, 0.5 * step)
       continue
     }
@@ -227,7 +228,7 @@ fn Simulation.take_step(
     @time = if is_last { end_time } else { min(@time + step, end_time) }
     @steps += 1
     @retries += halvings
-    @planned_step = pace.next_step(planned, step, motion, @tolerances.accuracy)
+    @planned_step = pace.next_step(planned, step, motion, accuracy)
     return
   }
 
