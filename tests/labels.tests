@@ -194,3 +194,13 @@ test "the long end of a slightly tapered tube isn't a spot" {
   pattern = pattern_of(Surface.mesh(points, tube.triangles), points.map(p => F64(Int(p.z < 30.0))))
   expect pattern.label == :stripes
 }
+
+test "dots with hard edges are spots on an uneven mesh" {
+  sheet = shapes.sheet(40, 0.4, 1)
+  amounts = sheet.points.map(
+    p => F64(Int((p.x.floor_mod(20.0) - 10.0).hypot(p.y.floor_mod(20.0) - 10.0) < 6.0))
+  )
+
+  pattern = pattern_of(sheet.surface(), amounts)
+  expect pattern.blobs.size == 4 and pattern.label == :spots
+}
