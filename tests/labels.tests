@@ -204,3 +204,23 @@ test "dots with hard edges are spots on an uneven mesh" {
   pattern = pattern_of(sheet.surface(), amounts)
   expect pattern.blobs.size == 4 and pattern.label == :spots
 }
+
+test "a shape's label doesn't depend on the mesh, or on how hard its edge is" (
+  seed: u16,
+  unevenness: u8,
+  direction: u8,
+  is_hard: Bool,
+) {
+  (half_length, label) = each((0.0, turing.Label.spots), (2.0, :spots), (13.0, :stripes))
+  sheet = shapes.sheet(38, 0.4 * F64(unevenness) / 255.0, seed)
+  angle = tau * F64(direction) / 256.0
+  axis = vec3(angle.cos(), angle.sin(), 0.0)
+  amounts = sheet.points.map(p => {
+    offset = p - vec3(18.5, 18.5, 0.0)
+    depth = 4.0 - (offset - axis * offset.dot(axis).clamp(-half_length, half_length)).length()
+    50.0 + if is_hard { F64(Int(depth > 0.0)) - 0.5 } else { depth }
+  })
+
+  reading = Reading { threshold: 50.0 }
+  expect pattern_of(sheet.surface(), amounts, reading).label == label
+}
