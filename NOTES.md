@@ -27,6 +27,7 @@
 - Amounts are flat if they differ by at most 1% of the largest (`Reading.least_contrast`), and have
   died out at a millionth of their peak. Either way there are no blobs unless a threshold is given.
 - A straight border between two halves, a ring, and a band on a line or a tube are stripes.
+- A blob's roundness leaves out the zigzags of a hard edge. Its `outline` includes them.
 - Between cells with different rates, a substance spreads at their harmonic mean.
 - On a mesh, a substance can flow straight across an edge whose two facing angles add up to more than
   180 degrees, at no more than twice the rate of the edge's faster end.

@@ -8,6 +8,7 @@
 
 import math { pi }
 import vectors { Vec3 }
+import ./contours { Contours }
 import ./surface { Surface }
 
 // A spot with round ends that's three times as long as it's wide is just rounder than this.
@@ -17,11 +18,21 @@ const least_roundness = 2.0 / 3.0
 // turns less, though its area can be large enough to make it seem round.
 const least_turning = pi / 4.0
 
-pub data Shape { area: F64 = 0.0, outline: F64 = 0.0, turning: F64 = 0.0 }
+pub data Shape {
+  area: F64 = 0.0,
+  outline: F64 = 0.0,
+  turning: F64 = 0.0,
+  // How many straight segments the outline has, and its length once they've been smoothed.
+  segments: Size = 0,
+  smoothed: F64 = 0.0,
+}
 
 pub fn Shape.roundness(self) -> F64 {
   if @outline == 0.0 or @turning < least_turning { return 0.0 }
-  2.0 * @turning * (@area / @outline) / @outline
+
+  // Smoothing takes out the zigzags, but also shrinks a small disc, and that part is put back.
+  length = min(@outline, @smoothed / contours.left_by_smoothing(@turning / F64(@segments)))
+  2.0 * @turning * (@area / length) / length
 }
 
 pub fn Shape.is_round(self) -> Bool { @roundness() >= least_roundness }
@@ -29,6 +40,7 @@ pub fn Shape.is_round(self) -> Bool { @roundness() >= least_roundness }
 // Returns a list that has each region's shape at the position of its root.
 pub fn measure(surface: Surface, amounts: [F64], threshold: F64, roots: [Size]) -> List<Shape> {
   var shapes = List.filled(roots.size, Shape {}), piece = List<Vec3<F64>>()
+  var outlines = Contours.new()
   surface.each_facet((cells, points) => {
     if cells.all(cell => roots[cell] == roots[cells[0]]) {
       shapes[roots[cells[0]]].area += area_of(points)
@@ -49,10 +61,15 @@ pub fn measure(surface: Surface, amounts: [F64], threshold: F64, roots: [Size]) 
         at = (at + 1) % count
       }
 
-      piece.push(crossing(cells, points, amounts, threshold, (at + count - 1) % count))
+      last = (at + count - 1) % count
+      piece.push(crossing(cells, points, amounts, threshold, last))
+      span = piece[piece.size - 1] - piece[0]
+      outlines.add(roots[cell], (cell, cells[previous]), (cells[last], cells[at]), span)
+
       edit shape = shapes[roots[cell]]
       shape.area += area_of(piece)
-      shape.outline += (piece[piece.size - 1] - piece[0]).length()
+      shape.outline += span.length()
+      shape.segments += 1
 
       // This is the turning of a curve that crosses the facet's sides at right angles.
       shape.turning += pi
@@ -60,6 +77,7 @@ pub fn measure(surface: Surface, amounts: [F64], threshold: F64, roots: [Size]) 
     }
   })
 
+  for root, length in outlines.smoothed_lengths(roots.size) { shapes[root].smoothed = length }
   shapes
 }
 

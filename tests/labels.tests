@@ -224,3 +224,16 @@ test "a shape's label doesn't depend on the mesh, or on how hard its edge is" (
   reading = Reading { threshold: 50.0 }
   expect pattern_of(sheet.surface(), amounts, reading).label == label
 }
+
+test "a mesh that lists each face's front and back has the same labels" {
+  (half_length, label) = each((0.0, turing.Label.spots), (12.0, :stripes))
+  sheet = shapes.sheet(30, 0.2, 1)
+  both = Surface.mesh(sheet.points, sheet.triangles.flat_map(t => List<[Int; 3]>.filled_by(2, k => [
+    t[k],
+    t[1 - k],
+    t[2],
+  ])))
+  amounts =
+    sheet.points.map(p => 50.0 - max((p.x - 14.5).abs() - half_length, 0.0).hypot(p.y - 14.5))
+  expect pattern_of(both, amounts, Reading { threshold: 48.0 }).label == label
+}
