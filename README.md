@@ -71,24 +71,27 @@ These are proved of the calls that return or fail. They don't rule out a panic.
 - **Blobs.** Every cell above the threshold is listed in exactly one blob, once. No other cell is
   listed, and no blob is empty. Two such cells share a blob exactly when a path of such cells joins
   them. A threshold that you ask for is the one that's used.
-- **Touching.** A grid's cells touch exactly along their sides, including those that wrap, and a
-  mesh's along the sides of the triangles that it kept. Which it keeps is only tested.
+- **Touching.** A grid has the width, height and wrap that you asked for. Its cells touch exactly
+  along their sides, including those that wrap, and a mesh's along the sides of the triangles that it
+  kept. Which it keeps is only tested.
 - **Valid amounts.** A simulation never holds an amount that's negative, infinite or NaN. That's
   because every step is checked as it runs. The proof shows that the check covers every cell and can't
   be skipped, and that a refused step leaves the amounts and the time alone.
 - **Conservation, flow by flow.** Each flow that a cell loses is gained by exactly one cell, as the
   very same number if its weight is finite. A cell's net flow is divided by the area that
   `surface.total` multiplies by. A step changes an amount only by that and the reaction, by Heun's
-  method, except that a subnormal float becomes 0. How much rounding a total gathers is only tested.
+  method, except that a subnormal float becomes 0. How much rounding a total gathers is only tested,
+  and so is that a call changes the amounts by nothing but its steps.
 - **Step length.** No step is longer than the stable limit that was worked out for either substance.
   That those limits are right is only tested.
 - **Budgets.** A call never takes more steps or simulated time than its budget, and it only says that
-  it ran out of one when it has.
+  it ran out of one when it has. Each step moves the clock by its own length.
 - **Settled.** A call only says so if each substance is at rest or in balance. At rest, no cell's
   slope, kept up for as long again, would change it by more than a trace of the recorded peak, or
-  raise it by more than a trace of the most that there is now. In balance, there's a pattern, and no cell's slope is over `imbalance` times the fastest spreading.
-  That alone would let a growing pattern pass. That the balance has lasted, that the pattern hasn't
-  grown meanwhile, and recording the peak are only tested.
+  raise it by more than a trace of the most that there is now. In balance, there's a pattern, and no
+  cell's slope is over `imbalance` times the fastest spreading. That alone would let a run pass that's
+  growing, or has only just begun. That the balance has lasted, that the pattern hasn't grown
+  meanwhile, how far ahead a short run looks, and recording the peak are only tested.
 - **`run`** keeps all that `advance` and `pattern` promise, and returns the simulation's own amounts
   and their pattern. A new simulation starts from the amounts and the tolerances that you gave.
 - **`Surface.mesh` always comes to an end.** That's because it limits how often it flips each edge.

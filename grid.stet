@@ -28,11 +28,17 @@ pub spec fn Grid.is_next(self, a: Int, b: Int) -> Bool {
     or (a_x == b_x and follows(a_y, b_y, @height, @wrap is :y | :both))
 }
 
+pub spec fn Grid.is_as_asked(self, width: Int, height: Int, wrap: Wrap) -> Bool {
+  @width == width and @height == height and @wrap == wrap
+}
+
 spec fn follows(a: Int, b: Int, count: Int, wraps: Bool) -> Bool {
   b == a + 1 or (wraps and a == count - 1 and b == 0)
 }
 
 pub fn Grid.new(width: Int, height: Int, wrap: Wrap, spacing: F64) -> Grid fails Problem {
+  claim if succeeds { result.is_as_asked(width, height, wrap) }
+
   if width < 1 or height < 1 or width > max_cells / height { fail :bad_grid_size(width, height) }
   if not (spacing > 0.0 and F64.smallest_normal() <= spacing * spacing <= F64.max_value()) {
     fail :bad_spacing(spacing)

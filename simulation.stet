@@ -198,9 +198,12 @@ fn Simulation.take_step(
     @steps == old @steps and @time == old @time and identical(@amounts, old @amounts)
   }
 
+  // The clock moves by the same step as the amounts do, or the budget of time would mean nothing.
   claim if succeeds {
     any step: F64 {
       stepper.stepped(@spreading, reaction, old @amounts, @amounts, step)
+        and (@time == min(old @time + step, end_time)
+          or (@time == end_time and step == end_time - old @time))
     }
   }
 

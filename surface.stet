@@ -19,6 +19,10 @@ pub type Surface { pub readonly areas: List<F64>, internal readonly layout: Layo
 // number `y * width + x`.
 pub fn Surface.grid(width: Int, height: Int, wrap: Wrap = :neither, spacing: F64 = 1.0) -> Surface
     fails Problem {
+  claim if succeeds {
+    result.layout is :grid(made) and made.is_as_asked(width, height, wrap)
+  }
+
   grid = Grid.new(width, height, wrap, spacing)
   Surface { areas: grid.areas(), layout: :grid(grid) }
 }
@@ -44,6 +48,9 @@ pub fn Surface.total(self, amounts: [F64]) -> F64 {
 
 // Returns the pairs of cells that touch.
 pub fn Surface.edges(self) -> List<Edge> {
+  claim if @layout is :grid(grid) { identical(result, grid.edges()) }
+  claim if @layout is :mesh(mesh) { identical(result, mesh.edges()) }
+
   match @layout {
     :grid(grid) => grid.edges()
     :mesh(mesh) => mesh.edges()
