@@ -135,7 +135,7 @@ test "a substance that has faded away can be switched back on" {
   expect run.amounts.v[0].is_near(1.0, 1e-9)
 }
 
-// u passes 1 at time `delay`, and from then on v is made, at once or more and more.
+// u starts at 1 or passes it at time `delay`. From then on v is made, at once or more and more.
 test "a switch is followed however little there was before it, in any units" (
   digits: u8,
   slowness: u8,
@@ -145,10 +145,11 @@ test "a switch is followed however little there was before it, in any units" (
   before = if digits == 0 { 0.0 } else { 10.0.powi(-5 - Int(digits % 40)) }
   (delay, unit) = (10.0.powi(Int(slowness % 19) - 9), 10.0.powi(Int(unit_digits % 19) - 9))
   order = Int(power % 3)
-  var run = beaker(0.0, before * unit)
+  start = each(0.0, 1.0)
+  var run = beaker(start, before * unit)
   ending = run.advance(
     (_, u, _) => (1.0 / delay, if u > 1.0 { (u - 1.0).powi(order) * unit / delay } else { 0.0 }),
-    Budget { time: 2.0 * delay },
+    Budget { time: (2.0 - start) * delay },
   )
 
   expect ending == :out_of_time
