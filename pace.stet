@@ -39,12 +39,10 @@ pub fn is_accurate(motion: Pair<Motion>, accuracy: Accuracy) -> Bool { error(mot
 
 // Whether the step is only inaccurate because a reaction switched on during it. If there was next
 // to none of the substance, that's so for any step across the switch, so a very short one has to
-// do.
+// do. `time` is when the step would have ended if it had never been halved.
 pub fn is_switch(motion: Pair<Motion>, step: F64, time: F64, accuracy: Accuracy) -> Bool {
-  step <= instant * time and [(motion.u, motion.v), (motion.v, motion.u)].all(((own, other)) => {
-    was_still = own.change <= accuracy * own.before
-    was_still or 0.5 * own.bend / scale(own, other) <= accuracy
-  })
+  were_still = [motion.u, motion.v].all(each => each.change <= accuracy * each.before)
+  were_still and step <= instant * time
 }
 
 // Returns the step to try next, after one of length `taken` succeeded. That's less than `planned`

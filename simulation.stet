@@ -208,6 +208,7 @@ fn Simulation.take_step(
   }
 
   var planned = @next_step(reaction), refusal = Refusal.too_fast
+  planned_end = min(@time + planned, end_time)
   for halvings in 0..=most_halvings {
     invariant not (planned > @spreading.u.longest_step or planned > @spreading.v.longest_step)
 
@@ -220,7 +221,8 @@ fn Simulation.take_step(
     }
 
     accuracy = @tolerances.accuracy
-    if not (pace.is_accurate(motion, accuracy) or pace.is_switch(motion, step, @time, accuracy)) {
+    if not (pace.is_accurate(motion, accuracy)
+        or pace.is_switch(motion, step, planned_end, accuracy)) {
       (refusal, planned) = (Refusal.too_fast, 0.5 * step)
       continue
     }
