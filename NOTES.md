@@ -8,6 +8,17 @@
   until the budget ends. A settled pattern can still slide or shuffle: if it ran for as long again,
   a Gray-Scott pattern's cells could change by most of its contrast. Should that count? Waiting for
   it to stop would send many ordinary runs to the end of their budget.
+- Has a substance died out if it holds a steady pattern at under a millionth of its peak? Here it has,
+  so dots of 1 that are left after a start of 1e7 are `uniform`. The alternative is a setting in
+  `Reading`. For now, a new simulation that starts from those amounts reads them.
+- Should labels go by eye where a shape is one cell thin or meets a border? Here a diagonal line of
+  single cells is spots, and so is a square grid that's halved from corner to corner. A disc that
+  only grazes a border is a stripe, since it's measured as if it touched its mirror image.
+- Should two cells that touch on a mesh always exchange a substance? Here they don't across an edge
+  whose facing angles add up to 180 degrees or more, so a corridor between walls that's one vertex
+  wide can be closed. Forcing a flow there would skew how fast substances spread.
+- Should a mesh be rejected, or mended, if two vertices nearly coincide? Here it's accepted, and its
+  steps are so short that a run ends by its budget with almost no time passed.
 
 ## Rules that must always hold
 1. No amount is ever negative, infinite or NaN. A step that would make one is retried smaller or
@@ -26,13 +37,14 @@
 - A cell that's exactly at the threshold is in no blob.
 - Amounts are flat if they differ by at most 1% of the largest (`Reading.least_contrast`), and have
   died out at a millionth of their peak. Either way there are no blobs unless a threshold is given.
-- A straight border between two halves, a ring, and a band on a line or a tube are stripes.
+- A straight border between opposite sides, a ring, and a band on a line or a tube are stripes.
 - A blob's roundness leaves out the zigzags of a hard edge. Its `outline` includes them.
 - Between cells with different rates, a substance spreads at their harmonic mean.
 - On a mesh, a substance can flow straight across an edge whose two facing angles add up to more than
   180 degrees, at no more than twice the rate of the edge's faster end.
-- A triangle that names a vertex twice is skipped, and one with no area is given a sliver. A mesh is
-  rejected if a vertex is in no triangle, or if a triangle has two vertices in the same place.
+- A triangle that names a vertex twice is skipped, and one that's thinner than about 1e-5 of its
+  length is thickened to that. A mesh is rejected if a vertex is in no triangle, or if a triangle has
+  two vertices in the same place.
 - On a mesh, two slow cells that are near each other may also slow a flow that would cut between them.
 - While a mesh is weighed, no edge is flipped more than a million times plus three for each triangle.
   One that reaches that is left as it is, which can only cost accuracy or get the mesh rejected.

@@ -64,7 +64,8 @@ zebra's and a tapering tail in the terminal: `stet build demo/main.stet -o tmp/d
 On four cores, a step takes 5 to 10 ns a cell on a grid, and about 35 ns on a mesh. The fastest cell
 sets the step for all, so halving the spacing takes four times the steps, and so does halving a
 mesh's shortest edges. On a mesh, each substance whose rates differ by more than a factor of two makes
-`Simulation.new` repeat the work of `Surface.mesh`.
+`Simulation.new` repeat the work of `Surface.mesh`. That work can grow as the square of a fan of long,
+thin triangles: an ellipse that's one fan of 16,000 takes about 15 s.
 
 ## What's proved, and what isn't
 These are proved of the calls that return or fail. They don't rule out a panic.
@@ -107,9 +108,10 @@ Only tested:
 - Walls hold, on grids, on generated meshes and on one of 160,000 vertices. On generated meshes, slow
   cells let through no more than their rate allows.
 - How fast a substance spreads, and a mesh's areas. Runs match exact solutions: decay, and waves that
-  fade on a line and on a sphere.
+  fade on a line and on a sphere. Reactions that switch on are followed, in any units.
 - A blob's area, outline and roundness, the default threshold, and what's flat or has died out.
 - The labels, on drawn and grown patterns.
 - That good input is accepted, that steps are retried before they're refused, and that a run which
-  has stopped changing does settle. Settling is a judgment from the run so far, so a pattern that
-  pauses for long enough can still pass for settled.
+  has stopped changing does settle. Generated runs with known ends (a leaky tank, a growing ripple, a
+  substance that comes back, a pinched mesh) only settle at those ends. Settling is a judgment from
+  the run so far, so a pattern that pauses for long enough can still pass for settled.
