@@ -49,3 +49,16 @@ test "a mesh whose areas don't fit in a float is rejected" {
   scale = each(1e-200, 1e200)
   expect Surface.mesh(square.map(p => p * scale), [[0, 1, 2], [0, 2, 3]]) fails :no_area(0)
 }
+
+test "a triangle's shortest side has to be a millionth of its longest, in any units" {
+  (gap, unit) = (each(5e-7, 2e-6), each(1e-6, 1.0, 1e6))
+  points = [square[0], square[1], square[3], vec3(1.0, -gap, 0.0)].map(point => point * unit)
+  if gap < 1e-6 {
+    expect Surface.mesh(points, [[0, 1, 2], [0, 3, 1]]) fails :doubled_corner(1)
+  } else {
+    expect Surface.mesh(points, [[0, 1, 2], [0, 3, 1]]) succeeds
+  }
+}
+
+expect "{Problem.doubled_corner(1)}"
+  == "triangle 1 has a side that's under a millionth of its longest, so merge its close vertices"

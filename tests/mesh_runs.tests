@@ -1,5 +1,6 @@
 // Whole runs on meshes, through the package's public names.
 
+import arrays
 import math { pi }
 import random
 import turing { Budget, Simulation, Substance, Surface }
@@ -63,15 +64,31 @@ test "a triangle with no area doesn't shorten the steps" {
   expect run.amounts.u.all(x => x.is_near(level, 1e-9))
 }
 
-// Modeling tools make a sphere from rings, and the ring at each pole is only a rounding error wide.
-test "a wave isn't settled because a sphere's poles make the steps tiny" {
+// Modeling tools make a sphere from rings. If those span pi radians of latitude, the ring at each
+// pole is only a rounding error wide.
+fn ringed_sphere(span: F64) -> shapes.Shape {
   tube = shapes.tube(17, 32)
   points = tube.points.map(p => {
-    latitude = pi * (p.z / 16.0 - 0.5)
-    Vec3.of(p.xy().normalize_or_zero() * latitude.cos(), latitude.sin())
+    latitude = span * (p.z / 16.0 - 0.5)
+    Vec3.of(p.xy().normalize_or_zero() * latitude.cos(), latitude.sin()) * 10.0
   })
 
-  wave = Substance { rate: :everywhere(1.0), amounts: points.map(p => 2.0 + p.x) }
-  var run = Simulation.new(Surface.mesh(points, tube.triangles), wave, wave)
+  shapes.Shape { points, triangles: tube.triangles }
+}
+
+test "a wave isn't settled because a sphere's poles make the steps tiny" {
+  sphere = ringed_sphere(pi)
+  wave = Substance { rate: :everywhere(1.0), amounts: sphere.points.map(p => 20.0 + p.x) }
+  var run = Simulation.new(sphere.surface(), wave, wave)
   expect run.advance(turing.no_reaction, Budget { steps: 100 }) == :out_of_steps
+}
+
+test "a sphere of rings is rejected until each pole's ring is merged" {
+  sphere = ringed_sphere(pi)
+  expect sphere.surface() fails :doubled_corner(0)
+
+  // The rings at the poles are the first 32 vertices and the last.
+  merged =
+    sphere.triangles.map(corners => arrays.map(corners, corner => corner.clamp(31, 512) - 31))
+  expect Surface.mesh(sphere.points[31..513], merged).areas.sum().is_near(400.0 * pi, 15.0)
 }
