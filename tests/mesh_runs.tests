@@ -92,3 +92,28 @@ test "a sphere of rings is rejected until each pole's ring is merged" {
     sphere.triangles.map(corners => arrays.map(corners, corner => corner.clamp(31, 512) - 31))
   expect Surface.mesh(sphere.points[31..513], merged).areas.sum().is_near(400.0 * pi, 15.0)
 }
+
+// One vertex is moved toward a neighbor, until the gap is from 0.3 to 3e-19 of what it was.
+test "a mesh is rejected at its first pinched triangle, and only if it has one" (
+  seed: u16,
+  closeness: u8,
+  unit_digits: u8,
+) {
+  var rng = random.new(seed)
+  sheet = shapes.sheet(4, 0.1, seed)
+  (gap, unit) = (0.3 * 10.0.powi(-Int(closeness % 19)), 10.0.powi(Int(unit_digits) - 128))
+  neighbor = [0, 1, 4, 6, 9, 10][rng.below(6)]
+  var points = sheet.points, triangles = sheet.triangles + [[5, neighbor, 5]]
+  points[5] = points[neighbor].mix(points[5], gap)
+  points = points.map(point => point * unit)
+  rng.shuffle(edit triangles)
+  for edit corners in triangles { rng.shuffle(edit corners) }
+
+  if gap < 1e-6 {
+    first = triangles.find_where(t => t.count(corner => corner == 5) == 1 and t.has(neighbor))
+      else panic("they touch")
+    expect Surface.mesh(points, triangles) fails :doubled_corner(first)
+  } else {
+    expect Surface.mesh(points, triangles) succeeds
+  }
+}
