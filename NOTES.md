@@ -17,8 +17,6 @@
 - Should two cells that touch on a mesh always exchange a substance? Here they don't across an edge
   whose facing angles add up to 180 degrees or more, so a corridor between walls that's one vertex
   wide can be closed. Forcing a flow there would skew how fast substances spread.
-- Should a mesh be rejected, or mended, if two vertices nearly coincide? Here it's accepted, and its
-  steps are so short that a run ends by its budget with almost no time passed.
 
 ## Rules that must always hold
 1. No amount is ever negative, infinite or NaN. A step that would make one is retried smaller or
@@ -43,8 +41,8 @@
 - On a mesh, a substance can flow straight across an edge whose two facing angles add up to more than
   180 degrees, at no more than twice the rate of the edge's faster end.
 - A triangle that names a vertex twice is skipped, and one that's thinner than about 1e-5 of its
-  length is thickened to that. A mesh is rejected if a vertex is in no triangle, or if a triangle has
-  two vertices in the same place.
+  length is thickened to that. A mesh is rejected if a vertex is in no triangle. Of the triangles
+  whose vertices are too close, or in the same place, `:doubled_corner` names the first.
 - On a mesh, two slow cells that are near each other may also slow a flow that would cut between them.
 - While a mesh is weighed, no edge is flipped more than a million times plus three for each triangle.
   One that reaches that is left as it is, which can only cost accuracy or get the mesh rejected.

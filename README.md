@@ -38,7 +38,7 @@ zebra's and a tapering tail in the terminal: `stet build demo/main.stet -o tmp/d
 | Call | What it does |
 |-|-|
 | `Surface.grid(width, height, wrap, spacing)` | Makes square cells, numbered row by row. `wrap` is `:neither` (the default), `:x`, `:y` or `:both`. |
-| `Surface.mesh(vertices, triangles)` | Makes a cell for each vertex. Obtuse triangles, borders, fins and either winding are fine. Merge the vertices along a texture seam first, or the seam is a border. Merge a sphere's poles too, since vertices that nearly coincide make the steps too short to get anywhere. |
+| `Surface.mesh(vertices, triangles)` | Makes a cell for each vertex. Obtuse triangles, borders, fins and either winding are fine. Merge the vertices along a texture seam first, or the seam is a border. Merge a sphere's poles too: a mesh is rejected if a triangle's shortest side is under a millionth of its longest, since its steps would be too short to get anywhere. |
 | `surface.total(amounts)` | Adds up a substance. An amount is per unit of area, and `surface.areas` has the areas. |
 | `Substance { rate, amounts }` | The rate is `:everywhere(rate)` or `:by_cell(rates)`. A cell whose rate is 0 is a wall, and nothing spreads past a line of walls that touch. A line of slow cells holds a substance back. |
 | `Simulation.new(surface, u, v, tolerances)` | Checks the input. Like the surfaces, it fails with a `Problem` that says what's wrong. |

@@ -5,6 +5,10 @@ import ./cells { Edge, Link, max_cells }
 import ./delaunay
 import ./problem { Problem }
 
+// A triangle's shortest side has to be this fraction of its longest. Two cells with next to no
+// distance between them make the steps so short that a run gets nowhere.
+const least_side = 1e-6
+
 pub type Mesh {
   vertices: List<Vec3<F64>>,
   triangles: List<[Size; 3]>,
@@ -28,8 +32,10 @@ pub fn Mesh.new(vertices: [Vec3<F64>], given: [[Int; 3]]) -> Mesh fails Problem 
     // Strips and the poles of spheres often have such triangles, and they cover nothing.
     if sides(corners).any(((a, b)) => a == b) { continue }
 
-    // Two cells with no distance between them would need steps of no length.
-    if sides(corners).any(((a, b)) => vertices[a] == vertices[b]) { fail :doubled_corner(index) }
+    if is_pinched(vertices[corners[0]], vertices[corners[1]], vertices[corners[2]]) {
+      fail :doubled_corner(index)
+    }
+
     triangles.push([corners[0], corners[1], corners[2]])
   }
 
@@ -39,6 +45,12 @@ pub fn Mesh.new(vertices: [Vec3<F64>], given: [[Int; 3]]) -> Mesh fails Problem 
   }
 
   Mesh { vertices, triangles, areas: found.areas, links: found.links }
+}
+
+fn is_pinched(a: Vec3<F64>, b: Vec3<F64>, c: Vec3<F64>) -> Bool {
+  var lengths = [b - a, c - b, a - c].map(side => side.x.hypot(side.y).hypot(side.z))
+  lengths.sort()
+  lengths[0] == 0.0 or lengths[0] < least_side * lengths[2]
 }
 
 // Returns the links for a substance that spreads at these rates. A link may cut across the mesh's

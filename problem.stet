@@ -10,7 +10,7 @@ pub type Problem =
   | bad_vertex(Size)
   // This triangle names a vertex that doesn't exist.
   | missing_corner(Size)
-  // This triangle has two different vertices in the same place.
+  // This triangle has two different vertices in the same place, or nearly so.
   | doubled_corner(Size)
   // This vertex is in no triangle, or its area is out of a float's range.
   | no_area(Size)
@@ -31,7 +31,8 @@ Problem is Shown {
       :bad_vertex_count(count) => "a mesh needs from 1 to 2^32 vertices, and can't have {count}"
       :bad_vertex(vertex) => "vertex {vertex} isn't at a finite position"
       :missing_corner(triangle) => "triangle {triangle} names a vertex that doesn't exist"
-      :doubled_corner(triangle) => "triangle {triangle} has two vertices in the same place"
+      :doubled_corner(triangle) =>
+        "triangle {triangle} has a side under a millionth of its longest: merge its close vertices"
       :no_area(vertex) => "vertex {vertex} is in no triangle, or its area is too small or large"
       :wrong_count(which) => "{which.name} needs one amount for each cell, and likewise its rates"
       :bad_amount(which, cell) => "{which.name}'s amount in cell {cell} is negative or isn't finite"

@@ -40,6 +40,7 @@ test "a broken mesh is rejected" {
   expect Surface.mesh(square, [[0, 1, 2], [0, 2, each(-1, 4)]]) fails :missing_corner(1)
   expect Surface.mesh(square, [[0, 1, 2]]) fails :no_area(3)
   expect Surface.mesh([square[0], square[1], square[1]], [[0, 1, 2]]) fails :doubled_corner(0)
+  expect Surface.mesh([square[1]; 3], [[0, 1, 2]]) fails :doubled_corner(0)
 
   nowhere = vec3(0.0, 0.0, each(F64.nan(), F64.infinity()))
   expect Surface.mesh([square[0], square[1], nowhere], [[0, 1, 2]]) fails :bad_vertex(2)
@@ -61,4 +62,4 @@ test "a triangle's shortest side has to be a millionth of its longest, in any un
 }
 
 expect "{Problem.doubled_corner(1)}"
-  == "triangle 1 has a side that's under a millionth of its longest, so merge its close vertices"
+  == "triangle 1 has a side under a millionth of its longest: merge its close vertices"

@@ -77,7 +77,7 @@ fn ringed_sphere(span: F64) -> shapes.Shape {
 }
 
 test "a wave isn't settled because a sphere's poles make the steps tiny" {
-  sphere = ringed_sphere(pi)
+  sphere = ringed_sphere(pi - 4e-6)
   wave = Substance { rate: :everywhere(1.0), amounts: sphere.points.map(p => 20.0 + p.x) }
   var run = Simulation.new(sphere.surface(), wave, wave)
   expect run.advance(turing.no_reaction, Budget { steps: 100 }) == :out_of_steps

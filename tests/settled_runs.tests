@@ -1,6 +1,8 @@
 // Runs whose ends are known exactly, to see that "settled" is only said near those ends.
 
+import random
 import turing { Budget, Simulation, Substance, Surface }
+import vectors { vec3 }
 import ./shapes
 
 type Percent = Int where 0 <= it <= 100
@@ -67,25 +69,33 @@ test "a poisoned substance settles where it ends up, however far it falls first"
   expect run.amounts.u.all(amount => amount.is_near(max(1.0 - loss, 0.0), 1e-9))
 }
 
-// One vertex's neighbors are drawn in toward it, which shortens the steps by the square of that.
+// Returns a flat ring whose cells shrink toward its middle, where they're `pinch` times their size.
+// That shortens the steps by its square. It's gradual, or the mesh would be rejected.
+fn pinched(pinch: F64, seed: u16) -> shapes.Shape {
+  var rng = random.new(seed)
+  tube = shapes.tube(4, 6)
+  points = tube.points.map(p => {
+    radius = (1.0 + p.z + 0.2 * rng.float()) * pinch.pow(1.0 - p.z / 3.0)
+    vec3(p.x, p.y, 0.0) * radius
+  })
+
+  shapes.Shape { points, triangles: tube.triangles }
+}
+
 test "a pinched mesh is only settled once it's level, however tiny its steps are" (
   seed: u16,
   pinch: Percent,
   reacts: Bool,
 ) {
-  sheet = shapes.sheet(5, 0.2, seed)
-  var points = sheet.points
-  for near in [6, 7, 11, 13, 17, 18] {
-    points[near] = points[12].mix(points[near], between(1.0, 1e-12, pinch))
-  }
+  ring = pinched(between(1.0, 1e-12, pinch), seed)
 
   // Either a slope has to level out, or a level substance has to die away.
   substance = Substance {
     rate: :everywhere(1.0),
-    amounts: points.map(p => if reacts { 1.0 } else { 1.0 + p.x }),
+    amounts: ring.points.map(p => if reacts { 1.0 } else { 5.0 + p.x }),
   }
 
-  var run = Simulation.new(Surface.mesh(points, sheet.triangles), substance, substance)
+  var run = Simulation.new(ring.surface(), substance, substance)
   decay = F64(Int(reacts))
   if run.advance((_, u, v) => (-decay * u, -decay * v), Budget { steps: 2000 }) == :settled {
     level = if reacts { 0.0 } else { run.amounts.u[0] }
@@ -96,10 +106,7 @@ test "a pinched mesh is only settled once it's level, however tiny its steps are
 }
 
 test "a pinched mesh that's level settles at once" {
-  sheet = shapes.sheet(5, 0.2, 1)
-  var points = sheet.points
-  points[13] = points[12].mix(points[13], 1e-15)
-  level = Substance { rate: :everywhere(each(0.0, 1.0)), amounts: List.filled(25, 0.3) }
-  var run = Simulation.new(Surface.mesh(points, sheet.triangles), level, level)
+  level = Substance { rate: :everywhere(each(0.0, 1.0)), amounts: List.filled(24, 0.3) }
+  var run = Simulation.new(pinched(1e-15, 1).surface(), level, level)
   expect run.advance(turing.no_reaction, Budget { steps: 0 }) == :settled
 }
