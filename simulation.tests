@@ -155,3 +155,10 @@ test "a switch is followed however little there was before it, in any units" (
   expect ending == :out_of_time
   expect (run.amounts.v[0] / unit).is_near(1.0 / F64(order + 1), 2e-3)
 }
+
+test "a run that starts exactly on a switch follows it, at any accuracy" {
+  var run = beaker(1.0, each(0.0, 1e-20), Tolerances { accuracy: each(1e-3, 1e-7, 1e-8, 1e-10) })
+  ending = run.advance((_, u, _) => (1.0, F64(Int(u > 1.0))), Budget { time: 1.0 })
+  expect ending == :out_of_time
+  expect run.amounts.u[0].is_near(2.0, 1e-6) and run.amounts.v[0].is_near(1.0, 1e-6)
+}
