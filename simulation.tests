@@ -162,3 +162,35 @@ test "a run that starts exactly on a switch follows it, at any accuracy" {
   expect ending == :out_of_time
   expect run.amounts.u[0].is_near(2.0, 1e-6) and run.amounts.v[0].is_near(1.0, 1e-6)
 }
+
+// u rises or falls to a switch that's no more than a hair away, and from then on v is made faster.
+// The run may be too short to change u by much.
+test "a switch at the start is followed at any accuracy, however large the amount that trips it" (
+  accuracy_digits: u8,
+  level_digits: u8,
+  hair_digits: u8,
+  falls: Bool,
+  was_making: Bool,
+) {
+  accuracy = 1.0 / 10.0.powi(Int(accuracy_digits % 11))
+  (level, way) = (2.0 * 10.0.powi(Int(level_digits % 10)), if falls { -1.0 } else { 1.0 })
+  hair = level * 10.0.powi(Int(hair_digits % 5) - 17)
+  var run = beaker(level - way * hair, each(0.0, 1e-20), Tolerances { accuracy })
+  ending = run.advance(
+    (_, u, _) => (way, F64(Int(was_making) + Int(way * (u - level) > 0.0))),
+    Budget { steps: 1000, time: 1.0 },
+  )
+
+  expect ending == :out_of_time and run.amounts.u[0].is_near(level + way * (1.0 - hair), 1e-5)
+  expect run.amounts.v[0].is_near(F64(Int(was_making)) + 1.0 - hair, 1e-5 + 2.0 * accuracy)
+}
+
+test "a switch at 0 is followed when both substances start from nothing" {
+  (accuracy, speed) = (each(1e-3, 1e-10), each(1e-20, 1.0, 1e20))
+  var run = beaker(0.0, 0.0, Tolerances { accuracy })
+  ending = run.advance((_, u, _) => (speed, if u > 0.0 { speed } else { 0.0 }), Budget {
+    time: 1.0 / speed,
+  })
+
+  expect ending == :out_of_time and run.amounts.v[0].is_near(1.0, 1e-6)
+}
