@@ -50,7 +50,8 @@
 - A reaction is only ever given amounts that are finite and not negative. One that jumps back and
   forth across a discontinuity makes the steps tiny, and uses up the budget.
 - A reaction that switches on is placed in time to within a billionth of the run so far and its
-  next step, if the accuracy can't be met sooner.
+  next step, if the accuracy can't be met sooner. If that's too short to move the amount that trips
+  it, it's placed to within that amount's rounding.
 - An amount below 2.2e-308, the smallest normal float, becomes 0.
 - A substance is at rest if going on for as long again would change it by less than 1e-12 of its
   peak, or by no more than rounding, and raise it by as little of its largest amount now. Ripples

@@ -3,7 +3,7 @@
 
 import ./amounts { Pair }
 import ./settling { Activity }
-import ./stepper { Motion }
+import ./stepper { Motion, rounding }
 
 // A step's estimated error may be this fraction of a substance's largest amount.
 pub type Accuracy = F64 where 1e-10 <= it <= 1.0
@@ -19,15 +19,16 @@ const accuracy_margin = 0.9
 // keep up a jitter that never settles.
 const most_bend_per_change = 0.5
 
-// A bend of less than this fraction of the amounts may be nothing but rounding.
-const rounding = 8.0 * F64.epsilon()
-
 // A substance that starts from nothing has no amount to measure its error against, so it borrows
 // this fraction of the other's.
 const borrowed_scale = 1e-9
 
 // A step that's this fraction of the run so far is as good as an instant.
 const instant = 1e-9
+
+// A substance that starts from nothing has no pace to judge an instant by, so it takes one that's
+// short in any units.
+const first_instant = 1e-50
 
 // Returns a first guess: the time in which either substance could change by the accuracy.
 pub fn first_step(activity: Pair<Activity>, accuracy: Accuracy) -> F64 {
@@ -41,7 +42,11 @@ pub fn is_accurate(motion: Pair<Motion>, accuracy: Accuracy) -> Bool { error(mot
 // to none of the substance, that's so for any step across the switch, so a very short one has to
 // do. `time` is when the step would have ended if it had never been halved.
 pub fn is_switch(motion: Pair<Motion>, step: F64, time: F64, accuracy: Accuracy) -> Bool {
-  were_still = [motion.u, motion.v].all(each => each.change <= accuracy * each.before)
+  were_still = [motion.u, motion.v].all(
+    each => each.change <= accuracy * each.before
+      or (each.before == 0.0 and step <= first_instant * time)
+  )
+
   were_still and step <= instant * time
 }
 

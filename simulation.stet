@@ -222,7 +222,8 @@ fn Simulation.take_step(
 
     accuracy = @tolerances.accuracy
     if not (pace.is_accurate(motion, accuracy)
-        or pace.is_switch(motion, step, planned_end, accuracy)) {
+        or pace.is_switch(motion, step, planned_end, accuracy)
+        or pace.is_accurate(stepper.avoidable(motion, reaction, @amounts, step), accuracy)) {
       (refusal, planned) = (Refusal.too_fast, 0.5 * step)
       continue
     }

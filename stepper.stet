@@ -9,6 +9,9 @@ import ./spreading { Spreading }
 // of cores.
 const block_size = 2048
 
+// A change of less than this fraction of an amount may be nothing but rounding.
+pub const rounding = 8.0 * F64.epsilon()
+
 // Why a step couldn't be taken. The numbers are cells.
 pub type Refusal = negative(Which, Size) | not_finite(Which, Size) | too_fast
 
@@ -151,6 +154,35 @@ pub fn Stepper.try_step(
 
   if is_valid.has(false) { check(@end) }
   Pair { u: combine(motions.map(each => each.u)), v: combine(motions.map(each => each.v)) }
+}
+
+// Returns the last step's motion, less the bend that came from amounts that moved by no more than
+// rounding. That's a switch which no shorter step could cross, since it would leave them unmoved.
+pub fn Stepper.avoidable(
+  self,
+  motion: Pair<Motion>,
+  reaction: pure fn(Int, F64, F64) -> (F64, F64),
+  start: Amounts,
+  step: F64,
+) -> Pair<Motion> {
+  var u_jump = 0.0, v_jump = 0.0
+  for cell, u in start.u {
+    v = start.v[cell]
+    (next_u, next_v) = (if_barely_moved(u, @middle.u[cell]), if_barely_moved(v, @middle.v[cell]))
+    if next_u == u and next_v == v { continue }
+    (before, after) = (reaction(cell, u, v), reaction(cell, next_u, next_v))
+    u_jump = max(u_jump, (after.0 - before.0).abs())
+    v_jump = max(v_jump, (after.1 - before.1).abs())
+  }
+
+  Pair {
+    u: Motion { ..motion.u, bend: motion.u.bend - step * u_jump },
+    v: Motion { ..motion.v, bend: motion.v.bend - step * v_jump },
+  }
+}
+
+fn if_barely_moved(from: F64, to: F64) -> F64 {
+  if (to - from).abs() <= rounding * from { to } else { from }
 }
 
 // Writes the new amounts of one block of cells, which starts with `first`.
