@@ -194,3 +194,8 @@ test "a switch at 0 is followed when both substances start from nothing" {
 
   expect ending == :out_of_time and run.amounts.v[0].is_near(1.0, 1e-6)
 }
+
+test "a substance isn't at rest because a thermostat makes the steps tiny" {
+  var run = beaker(1.0, 1.0, Tolerances { accuracy: 1e-10 })
+  expect run.advance((_, u, _) => (if u > 1.0 { -1.0 } else { 1.0 }, 1.0)) == :out_of_steps
+}
