@@ -110,3 +110,25 @@ test "a pinched mesh that's level settles at once" {
   var run = Simulation.new(pinched(1e-15, 1).surface(), level, level)
   expect run.advance(turing.no_reaction, Budget { steps: 0 }) == :settled
 }
+
+// One substance snaps to a level, which sets the length of the steps. The other has a long way to
+// go, by its reaction or by spreading, at a pace that's far above the limit for spreading.
+test "a run isn't settled while a substance is on its way, however fast the other reacts" (
+  speed: Percent,
+  fineness: Percent,
+  fast: turing.Which,
+  slope: i8,
+) {
+  (snap, drift) = (between(1e3, 1e30, speed), F64(slope % 2))
+  snapping = Substance { rate: :everywhere(0.0), amounts: [1.0, 1.0] }
+  slow = Substance { rate: :everywhere(1.0 - drift.abs()), amounts: [1.0, 2.0] }
+  (u, v) = if fast == :u { (snapping, slow) } else { (slow, snapping) }
+  accuracy = between(1e-5, 1.0, fineness)
+  var run = Simulation.new(Surface.grid(2, 1), u, v, turing.Tolerances { accuracy })
+  ending = run.advance(
+    (_, a, b) => if fast == :u { (snap * (2.0 - a), drift) } else { (drift, snap * (2.0 - b)) },
+    Budget { steps: 1000, time: 0.5 },
+  )
+
+  expect ending != :settled
+}
