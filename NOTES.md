@@ -58,7 +58,8 @@
   under 1%, and a substance that doesn't spread, only settle that way. Settling is looked for every
   16 steps.
 - "As long again" is at least one step, of the length that it would have if a mesh's cells were even.
-  So a change that's over 1e12 times slower than the fastest spreading passes for rest.
+  If a reaction shortens the steps, a substance also has to stay at rest for the step that spreading
+  would allow, unless changing an amount by 1e-9 of its peak makes its slope ten times steeper.
 - A spell of balance starts again if a substance's mean, or its mean distance from that, moves by
   more than 5% of that distance (five times `imbalance`). It has to last for as long as the fastest
   spreading would take to level the pattern, and end with each substance's least slope so far.

@@ -54,6 +54,8 @@ zebra's and a tapering tail in the terminal: `stet build demo/main.stet -o tmp/d
 - **Settled** means that nothing is changing, or that spreading and reaction have canceled to within
   1% for the latter half of the run, while the pattern has neither grown nor faded. It may still be
   sliding slowly. Some patterns drift faster than that forever, and end by their budget.
+  Change that's about 1e12 times slower than the fastest spreading, or than the same substance's
+  fastest reaction, passes for rest. So starting noise of 1e-11 may never grow.
   `Tolerances { accuracy, imbalance }` makes the steps or the settling stricter or looser.
 - **A reading** chooses the substance (u by default) and the threshold (by default, halfway between
   the smallest amount and the largest). Each blob has its `cells`, `area`, `outline` and `roundness`.

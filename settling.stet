@@ -23,6 +23,12 @@ const negligible = 1e-12
 // Rounding alone can leave a slope that's worth this fraction of the amount in each step.
 const rounding_per_step = 64.0 * F64.epsilon()
 
+// A nudge is this fraction of a substance's peak, which is well above what passes for rest.
+const nudge = 1e-9
+
+// Near a state of rest, a nudge makes the slope at least this many times steeper.
+const least_steepening = 10.0
+
 // What a substance is doing at one moment.
 pub data Activity {
   // The cells' mean amount, and their mean distance from it. A pattern that only slides keeps both.
@@ -193,6 +199,38 @@ pub fn Watch.look(
     each = activity.of(which)
     each.net <= calmest.of(which) and time - spell.since >= each.unevenness / each.spreading
   })
+}
+
+// Whether a substance only seems to be at rest because the run is so short, as it is when a switch
+// or a very fast reaction makes the steps tiny. Its slope would tell within `span`, and is much the
+// same if the amounts are nudged, so it's neither rounding nor the last of a fall to rest.
+pub fn Watch.is_too_soon(
+  self,
+  activity: Pair<Activity>,
+  amounts: Amounts,
+  time: F64,
+  steps: Size,
+  span: F64,
+  activity_at: fn(Amounts) -> Pair<Activity>,
+) -> Bool {
+  Which.all.any(which => {
+    (each, peak) = (activity.of(which), @peaks.of(which))
+    each.is_at_rest(peak, time, steps)
+      and each.net * span > negligible * peak
+      and [(1.0, 0.0), (-1.0, 0.0), (0.0, 1.0), (0.0, -1.0)].all(((u_way, v_way)) => {
+        near = Amounts {
+          u: nudged(amounts.u, u_way * @peaks.u),
+          v: nudged(amounts.v, v_way * @peaks.v),
+        }
+
+        activity_at(near).of(which).net < least_steepening * each.net
+      })
+  })
+}
+
+// A reaction is only ever given valid amounts.
+fn nudged(amounts: [F64], scale: F64) -> List<F64> {
+  amounts.map(amount => (amount + nudge * scale).clamp(0.0, F64.max_value()))
 }
 
 fn Activity.imbalance(self) -> F64 { @net / @spreading }

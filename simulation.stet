@@ -166,8 +166,16 @@ fn Simulation.look(edit self, reaction: pure fn(Int, F64, F64) -> (F64, F64)) ->
   activity = settling.measure(@spreading, reaction, @amounts)
 
   // A few tiny cells can make the steps so short that nothing seems to move.
-  usual_step = @next_step(reaction) * max(@spreading.u.stiffness, @spreading.v.stiffness)
-  @watch.look(activity, @time, usual_step, @steps, @tolerances.imbalance)
+  stiffness = max(@spreading.u.stiffness, @spreading.v.stiffness)
+  @watch.look(activity, @time, @next_step(reaction) * stiffness, @steps, @tolerances.imbalance)
+    and not @watch.is_too_soon(
+      activity,
+      @amounts,
+      @time,
+      @steps,
+      min(@spreading.u.longest_step, @spreading.v.longest_step) * stiffness,
+      near => settling.measure(@spreading, reaction, near),
+    )
 }
 
 // Returns the length of step to try first.
