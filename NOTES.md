@@ -8,9 +8,6 @@
   until the budget ends. A settled pattern can still slide or shuffle: if it ran for as long again,
   a Gray-Scott pattern's cells could change by most of its contrast. Should that count? Waiting for
   it to stop would send many ordinary runs to the end of their budget.
-- Has a substance died out if it holds a steady pattern at under a millionth of its peak? Here it has,
-  so dots of 1 that are left after a start of 1e7 are `uniform`. The alternative is a setting in
-  `Reading`. For now, a new simulation that starts from those amounts reads them.
 - Should labels go by eye where a shape is one cell thin or meets a border? Here a diagonal line of
   single cells is spots, and so is a square grid that's halved from corner to corner. A disc that
   only grazes a border is a stripe, since it's measured as if it touched its mirror image.
@@ -33,8 +30,10 @@
 ## Other rules
 - A grid's cells touch along their sides, and not at their corners. A mesh's touch along its edges.
 - A cell that's exactly at the threshold is in no blob.
-- Amounts are flat if they differ by at most 1% of the largest (`Reading.least_contrast`), and have
-  died out at a millionth of their peak. Either way there are no blobs unless a threshold is given.
+- Amounts are flat if they differ by at most 1% of the largest (`Reading.least_contrast`). If they're
+  flat or have died out, there are no blobs unless a threshold is given.
+- A substance is fading if its largest amount would lose a quarter by going on at the last step's pace
+  for as long again, and is under half of any remnant at which it has stopped before.
 - A straight border between opposite sides, a ring, and a band on a line or a tube are stripes.
 - A blob's roundness leaves out the zigzags of a hard edge. Its `outline` includes them.
 - Between cells with different rates, a substance spreads at their harmonic mean.
@@ -54,9 +53,9 @@
   it, it's placed to within that amount's rounding.
 - An amount below 2.2e-308, the smallest normal float, becomes 0.
 - A substance is at rest if going on for as long again would change it by less than 1e-12 of its
-  peak, or by no more than rounding, and raise it by as little of its largest amount now. Ripples
-  under 1%, and a substance that doesn't spread, only settle that way. Settling is looked for every
-  16 steps.
+  peak, or by no more than rounding, and raise it by as little of its largest amount now. Above
+  1e-12 of its peak, the change also has to be under 1% of that amount. Ripples under 1%, and a
+  substance that doesn't spread, only settle that way. Settling is looked for every 16 steps.
 - "As long again" is at least one step, of the length that it would have if a mesh's cells were even.
   If a reaction shortens the steps, a substance also has to stay at rest for the step that spreading
   would allow, unless changing an amount by 1e-9 of its peak makes its slope ten times steeper.

@@ -24,7 +24,7 @@ const most_bend_per_change = 0.5
 const borrowed_scale = 1e-9
 
 // A step that's this fraction of the run so far is as good as an instant.
-const instant = 1e-9
+pub const instant = 1e-9
 
 // A substance that starts from nothing has no pace to judge an instant by, so it takes one that's
 // short in any units.

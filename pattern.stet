@@ -6,10 +6,6 @@ import ./regions
 import ./shape { Shape }
 import ./surface { Surface }
 
-// A substance that has fallen to this fraction of its peak has died out. What's left of it may be
-// very uneven, but isn't a pattern.
-const died_out = 1e-6
-
 pub type Threshold = F64 where it.is_finite()
 pub type Contrast = F64 where 0.0 <= it <= 1.0
 
@@ -94,15 +90,15 @@ pub spec fn has_right_blobs(
     and (reading.threshold is none or reading.threshold == pattern.threshold)
 }
 
-// The peak is the most that there has been of the substance in any cell.
-pub fn classify(surface: Surface, amounts: [F64], peak: F64, reading: Reading) -> Pattern {
+// The substance has died out if no cell has more than `died_out_at`.
+pub fn classify(surface: Surface, amounts: [F64], died_out_at: F64, reading: Reading) -> Pattern {
   require amounts.size == surface.areas.size
 
   claim has_right_blobs(result, amounts, surface.edges(), reading)
 
   low = amounts.min() else panic("a surface has at least one cell")
   high = amounts.max() else panic("a surface has at least one cell")
-  is_flat = high - low <= reading.least_contrast * high or high <= died_out * peak
+  is_flat = high - low <= reading.least_contrast * high or high <= died_out_at
   threshold: F64 = reading.threshold else if is_flat { high } else { low + (high - low) / 2.0 }
 
   is_above = amounts.map(amount => amount > threshold)

@@ -18,7 +18,7 @@ const faint = 0.01
 const most_growth_per_imbalance = 5.0
 
 // A change of less than this fraction of a substance's peak amount counts as none.
-const negligible = 1e-12
+pub const negligible = 1e-12
 
 // Rounding alone can leave a slope that's worth this fraction of the amount in each step.
 const rounding_per_step = 64.0 * F64.epsilon()
@@ -248,5 +248,8 @@ fn Activity.is_at_rest(self, peak: F64, time: F64, steps: Size) -> Bool {
 
   // A gain is compared with what there is now, since a remnant that grows can come all the way
   // back.
-  @net * time <= peak * trace and @gain * time <= @amount * trace
+  if not (@net * time <= peak * trace and @gain * time <= @amount * trace) { return false }
+
+  // A remnant that's still falling may yet stop, and leave a pattern.
+  @net * time <= faint * @amount or @amount <= negligible * peak
 }

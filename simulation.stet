@@ -1,6 +1,7 @@
 // Runs two substances forward in time.
 
 import ./amounts { Amounts, Pair, all_valid }
+import ./fading { Decline }
 import ./pace { Accuracy }
 import ./pattern { Pattern, Reading }
 import ./problem { Problem }
@@ -37,6 +38,7 @@ pub type Simulation {
   spreading: Pair<Spreading>,
   tolerances: Tolerances,
   watch: Watch = Watch.new(),
+  declines: Pair<Decline> = Pair { u: Decline.new(), v: Decline.new() },
   planned_step: F64? = none,
 }
   claim all_valid(@amounts.u) and all_valid(@amounts.v)
@@ -131,7 +133,7 @@ pub fn Simulation.pattern(self, reading: Reading = Reading {}) -> Pattern {
   pattern.classify(
     @surface,
     @amounts.of(reading.substance),
-    @watch.peaks.of(reading.substance),
+    @declines.of(reading.substance).died_out_at(@watch.peaks.of(reading.substance)),
     reading,
   )
 }
@@ -152,7 +154,12 @@ pub fn Simulation.advance(
   end_time = min(@time + budget.time, F64.max_value())
   var stepper = Stepper.new(@surface.cell_count())
   loop {
-    if @steps % steps_between_looks == 0 and @look(reaction) { return :settled }
+    if @steps % steps_between_looks == 0 and @look(reaction) {
+      // Whatever the last step showed, it may have been under another reaction.
+      @declines = Pair { u: Decline.new(), v: Decline.new() }
+      return :settled
+    }
+
     if @time >= end_time { return :out_of_time }
     if @steps >= last_step { return :out_of_steps }
     @take_step(reaction, edit stepper, end_time)
@@ -242,6 +249,8 @@ fn Simulation.take_step(
     @time = if is_last { end_time } else { min(@time + step, end_time) }
     @steps += 1
     @retries += halvings
+    @declines.u.follow(motion.u, step, @time, @watch.peaks.u)
+    @declines.v.follow(motion.v, step, @time, @watch.peaks.v)
     @planned_step = pace.next_step(planned, step, motion, accuracy)
     return
   }
