@@ -1,0 +1,44 @@
+// The labels of shapes that meet a border of the surface.
+
+import turing { Pattern, Simulation, Substance, Surface }
+import vectors { Vec3, vec3 }
+import ./shapes
+
+// A rolled sheet is bent around a tube, and a two-sided one lists each face's front and back.
+type Canvas = grid | sheet | uneven | rolled | two_sided
+
+// Draws a function of x and y on a square, and reads it at a threshold of 0.
+fn drawn(canvas: Canvas, side: Size, depth: fn(Vec3<F64>) -> F64, seed: u16 = 0) -> Pattern {
+  sheet = shapes.sheet(side, if canvas == :uneven { 0.25 } else { 0.0 }, seed)
+  surface = match canvas {
+    :grid => Surface.grid(side, side)
+    :sheet | :uneven => sheet.surface()
+    :rolled => {
+      radius = F64(side) / 5.0
+      points = sheet.points.map(p => vec3((p.x / radius).cos(), (p.x / radius).sin(), p.y / radius))
+      Surface.mesh(points, sheet.triangles)
+    }
+    :two_sided => {
+      var faces = List<[Int; 3]>()
+      for t in sheet.triangles { faces.extend([t, [t[1], t[0], t[2]]]) }
+      Surface.mesh(sheet.points, faces)
+    }
+  }
+
+  substance = Substance { rate: :everywhere(0.0), amounts: sheet.points.map(p => 200.0 + depth(p)) }
+  Simulation.new(surface, substance, substance)
+    .pattern(turing.Reading { threshold: 200.0, least_contrast: 0.0 })
+}
+
+fn hard(is_inside: Bool) -> F64 {
+  if is_inside { 0.5 } else { -0.5 }
+}
+
+test "discs that graze a border are spots, and a band between borders is still a stripe" {
+  canvas = each(Canvas.grid, :sheet)
+  centers = [(7.5, 24.0), (39.5, 24.0), (24.0, 7.5), (24.0, 39.5)]
+  discs = drawn(canvas, 48, p => hard(centers.any(((x, y)) => (p.x - x).hypot(p.y - y) < 8.0)))
+  expect discs.label == :spots and discs.blobs.size == 4
+  expect drawn(canvas, 48, p => hard(p.length() < 8.0)).label == :spots
+  expect drawn(canvas, 48, p => hard(16.0 <= p.x <= 31.0)).label == :stripes
+}
