@@ -1,5 +1,6 @@
 // The labels of shapes that meet a border of the surface.
 
+import math { tau }
 import turing { Pattern, Simulation, Substance, Surface }
 import vectors { Vec3, vec3 }
 import ./shapes
@@ -41,4 +42,45 @@ test "discs that graze a border are spots, and a band between borders is still a
   expect discs.label == :spots and discs.blobs.size == 4
   expect drawn(canvas, 48, p => hard(p.length() < 8.0)).label == :spots
   expect drawn(canvas, 48, p => hard(16.0 <= p.x <= 31.0)).label == :stripes
+}
+
+// Returns a number from 0 to 1.
+fn fraction(n: u8) -> F64 { F64(n) / 255.0 }
+
+// The disc can be cut or grazed by one border, or by two that meet.
+test "a disc or a round hole is a spot wherever its center is on the surface" (
+  canvas: Canvas,
+  seed: u16,
+  size: u8,
+  place: (u8, u8),
+  corner: (Bool, Bool),
+  is_hard: Bool,
+  is_hole: Bool,
+) {
+  radius = 3.0 + 7.0 * fraction(size)
+  (x, y) = (1.2 * radius * fraction(place.0), 1.2 * radius * fraction(place.1))
+  center = vec3(if corner.0 { x } else { 25.0 - x }, if corner.1 { y } else { 25.0 - y }, 0.0)
+  pattern = drawn(canvas, 26, p => {
+    depth = (radius - (p - center).length()) * if is_hole { -1.0 } else { 1.0 }
+    if is_hard { hard(depth > 0.0) } else { depth }
+  }, seed)
+
+  expect pattern.label == :spots
+}
+
+test "a stripe that ends at a border is still a stripe" (
+  canvas: Canvas,
+  seed: u16,
+  slant: u8,
+  is_hard: Bool,
+) {
+  angle = tau * (fraction(slant) - 0.5) / 4.0
+  axis = vec3(angle.sin(), angle.cos(), 0.0)
+  pattern = drawn(canvas, 30, p => {
+    offset = p - vec3(14.5, 0.0, 0.0)
+    depth = 2.0 - (offset - axis * min(offset.dot(axis), 14.0)).length()
+    if is_hard { hard(depth > 0.0) } else { depth }
+  }, seed)
+
+  expect pattern.label == :stripes
 }
