@@ -9,8 +9,7 @@
   a Gray-Scott pattern's cells could change by most of its contrast. Should that count? Waiting for
   it to stop would send many ordinary runs to the end of their budget.
 - Should labels go by eye where a shape is one cell thin or meets a border? Here a diagonal line of
-  single cells is spots, and so is a square grid that's halved from corner to corner. A disc that
-  only grazes a border is a stripe, since it's measured as if it touched its mirror image.
+  single cells is spots, and so is a square grid that's halved from corner to corner.
 - Should two cells that touch on a mesh always exchange a substance? Here they don't across an edge
   whose facing angles add up to 180 degrees or more, so a corridor between walls that's one vertex
   wide can be closed. Forcing a flow there would skew how fast substances spread.
@@ -35,6 +34,8 @@
 - A substance is fading if its largest amount would lose a quarter by going on at the last step's pace
   for as long again, and is under half of any remnant at which it has stopped before.
 - A straight border between opposite sides, a ring, and a band on a line or a tube are stripes.
+- A stripe's stub that ends at a border is measured with its mirror image, so it's a spot only up to
+  about twice as long as it's wide.
 - A blob's roundness leaves out the zigzags of a hard edge. Its `outline` includes them.
 - Between cells with different rates, a substance spreads at their harmonic mean.
 - On a mesh, a substance can flow straight across an edge whose two facing angles add up to more than

@@ -62,6 +62,8 @@ zebra's and a tapering tail in the terminal: `stet build demo/main.stet -o tmp/d
 - **The label** is `uniform` if the amounts are flat, have died out or nowhere cross the threshold.
   It's `spots` if most of the outline goes around blobs or holes that are at most about three times
   as long as they're wide, and otherwise `stripes`. `pattern.spot_share` shows how close that was.
+  A disc that a border cuts or grazes is a spot, so long as its center is on the surface. A
+  hard-edged one can be misread if it's only a few cells across, or is in a ragged corner of a mesh.
 - **A substance has died out** if it's under a millionth of its peak and still fading away. A steady
   pattern is read down to 1e-12 of the peak, and below that it counts as having died out too. To read
   one that's fainter, start a new simulation from its amounts.

@@ -5,10 +5,13 @@
 // the region. That's 1 for a disc, and also for the half or quarter of one that a border leaves.
 // It falls toward 0 as a spot is stretched, and is 0 for a ring, or a band that goes around a tube
 // or from side to side, however short and wide, since such an outline doesn't bend at all.
+//
+// The turning is taken as if the outline met each border at a right angle, as a grown pattern's
+// does. A disc that's drawn near a border needn't, so its outline's own turning is tried too.
 
 import math { pi }
 import vectors { Vec3 }
-import ./contours { Contours }
+import ./contours { Contours, Segment }
 import ./surface { Surface }
 
 // A spot with round ends that's three times as long as it's wide is just rounder than this.
@@ -18,21 +21,45 @@ const least_roundness = 2.0 / 3.0
 // turns less, though its area can be large enough to make it seem round.
 const least_turning = pi / 4.0
 
+// Zigzags, a bowed front or a stripe's blunt end can add up to this much to an outline's turning.
+const most_stray_turning = 2.0 * pi / 3.0
+
+// With that, the stub of a stripe may seem round, but it doesn't measure this much.
+const nearly_a_disc = 0.9
+
+// By its own turning, a disc that borders cut measures from 1 to 1.7. A region that measures more
+// has too much area to be one, like a band with round ends that fills a strip.
+const most_roundness = 2.0
+
 pub data Shape {
   area: F64 = 0.0,
   outline: F64 = 0.0,
   turning: F64 = 0.0,
+  // How many of its contours end at borders, and how much further they really turn because they
+  // meet those at a slant.
+  arcs: Size = 0,
+  extra_turning: F64 = 0.0,
   // How many straight segments the outline has, and its length once they've been smoothed.
   segments: Size = 0,
   smoothed: F64 = 0.0,
 }
 
 pub fn Shape.roundness(self) -> F64 {
-  if @outline == 0.0 or @turning < least_turning { return 0.0 }
+  own_turning = @turning + @extra_turning
+  (squared_off, own) = (@roundness_by(@turning), @roundness_by(own_turning))
+  stray = most_stray_turning * F64(@arcs)
+  is_front = squared_off == 0.0 and own_turning <= most_stray_turning
+  is_stub = @turning > stray and @extra_turning <= stray and own < nearly_a_disc
+  may_be_disc = not is_front and not is_stub and own <= most_roundness
+  if may_be_disc { max(squared_off, min(own, 1.0)) } else { squared_off }
+}
+
+fn Shape.roundness_by(self, turning: F64) -> F64 {
+  if @outline == 0.0 or turning < least_turning { return 0.0 }
 
   // Smoothing takes out the zigzags, but also shrinks a small disc, and that part is put back.
-  length = min(@outline, @smoothed / contours.left_by_smoothing(@turning / F64(@segments)))
-  2.0 * @turning * (@area / length) / length
+  length = min(@outline, @smoothed / contours.left_by_smoothing(turning / F64(@segments)))
+  2.0 * turning * (@area / length) / length
 }
 
 pub fn Shape.is_round(self) -> Bool { @roundness() >= least_roundness }
@@ -64,18 +91,26 @@ pub fn measure(surface: Surface, amounts: [F64], threshold: F64, roots: [Size]) 
       last = (at + count - 1) % count
       piece.push(crossing(cells, points, amounts, threshold, last))
       span = piece[piece.size - 1] - piece[0]
-      outlines.add(roots[cell], (cell, cells[previous]), (cells[last], cells[at]), span)
+
+      // This is the turning of a curve that crosses the facet's sides at right angles.
+      var turning = pi
+      for k in 0..piece.size - 2 { turning -= outer_angle(points, (first + k) % count) }
+      slant = angle_between(points[previous] - points[first], span)
+      segment = Segment { root: roots[cell], span, slant, turning }
+      outlines.add(segment, (cell, cells[previous]), (cells[last], cells[at]))
 
       edit shape = shapes[roots[cell]]
       shape.area += area_of(piece)
       shape.outline += span.length()
+      shape.turning += turning
       shape.segments += 1
-
-      // This is the turning of a curve that crosses the facet's sides at right angles.
-      shape.turning += pi
-      for k in 0..piece.size - 2 { shape.turning -= outer_angle(points, (first + k) % count) }
     }
   })
+
+  for root, arcs in outlines.arcs() {
+    shapes[root].arcs = arcs.count
+    shapes[root].extra_turning = arcs.turning() - arcs.squared_off
+  }
 
   for root, length in outlines.smoothed_lengths(roots.size) { shapes[root].smoothed = length }
   shapes
@@ -96,10 +131,13 @@ fn crossing(
 
 // Returns how far a walk around a polygon turns at one corner.
 fn outer_angle(polygon: [Vec3<F64>], corner: Int) -> F64 {
-  arriving =
-    (polygon[corner] - polygon[(corner + polygon.size - 1) % polygon.size]).normalize_or_zero()
-  leaving = (polygon[(corner + 1) % polygon.size] - polygon[corner]).normalize_or_zero()
-  arriving.cross(leaving).length().atan2(arriving.dot(leaving))
+  (before, after) = ((corner + polygon.size - 1) % polygon.size, (corner + 1) % polygon.size)
+  angle_between(polygon[corner] - polygon[before], polygon[after] - polygon[corner])
+}
+
+fn angle_between(a: Vec3<F64>, b: Vec3<F64>) -> F64 {
+  (from, to) = (a.normalize_or_zero(), b.normalize_or_zero())
+  from.cross(to).length().atan2(from.dot(to))
 }
 
 // The polygon has to be convex.

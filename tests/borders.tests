@@ -5,15 +5,23 @@ import turing { Pattern, Simulation, Substance, Surface }
 import vectors { Vec3, vec3 }
 import ./shapes
 
-// A rolled sheet is bent around a tube, and a two-sided one lists each face's front and back.
-type Canvas = grid | sheet | uneven | rolled | two_sided
+// An uneven sheet has straight borders, and a ragged one doesn't. A rolled sheet is bent around a
+// tube, and a two-sided one lists each face's front and back.
+type Canvas = grid | sheet | uneven | ragged | rolled | two_sided
 
 // Draws a function of x and y on a square, and reads it at a threshold of 0.
 fn drawn(canvas: Canvas, side: Size, depth: fn(Vec3<F64>) -> F64, seed: u16 = 0) -> Pattern {
-  sheet = shapes.sheet(side, if canvas == :uneven { 0.25 } else { 0.0 }, seed)
+  var sheet = shapes.sheet(side, if canvas is :uneven | :ragged { 0.25 } else { 0.0 }, seed)
+  if canvas == :uneven {
+    for i, edit p in sheet.points {
+      if i % side % (side - 1) == 0 { p.x = F64(i % side) }
+      if i / side % (side - 1) == 0 { p.y = F64(i / side) }
+    }
+  }
+
   surface = match canvas {
     :grid => Surface.grid(side, side)
-    :sheet | :uneven => sheet.surface()
+    :sheet | :uneven | :ragged => sheet.surface()
     :rolled => {
       radius = F64(side) / 5.0
       points = sheet.points.map(p => vec3((p.x / radius).cos(), (p.x / radius).sin(), p.y / radius))
@@ -47,7 +55,8 @@ test "discs that graze a border are spots, and a band between borders is still a
 // Returns a number from 0 to 1.
 fn fraction(n: u8) -> F64 { F64(n) / 255.0 }
 
-// The disc can be cut or grazed by one border, or by two that meet.
+// The disc can be cut or grazed by one border, or by two that meet. Where they are ragged, that
+// can leave too little of its edge to go by.
 test "a disc or a round hole is a spot wherever its center is on the surface" (
   canvas: Canvas,
   seed: u16,
@@ -58,7 +67,8 @@ test "a disc or a round hole is a spot wherever its center is on the surface" (
   is_hole: Bool,
 ) {
   radius = 3.0 + 7.0 * fraction(size)
-  (x, y) = (1.2 * radius * fraction(place.0), 1.2 * radius * fraction(place.1))
+  x = 1.2 * radius * fraction(place.0)
+  y = if canvas == :ragged { 12.0 + fraction(place.1) } else { 1.2 * radius * fraction(place.1) }
   center = vec3(if corner.0 { x } else { 25.0 - x }, if corner.1 { y } else { 25.0 - y }, 0.0)
   pattern = drawn(canvas, 26, p => {
     depth = (radius - (p - center).length()) * if is_hole { -1.0 } else { 1.0 }
@@ -83,4 +93,25 @@ test "a stripe that ends at a border is still a stripe" (
   }, seed)
 
   expect pattern.label == :stripes
+}
+
+// Gray-Scott grows this comb. Each gap is a stub that's 2.3 times as long as it's wide.
+test "a comb whose gaps open on a border is stripes" {
+  pattern = drawn(each(Canvas.grid, :sheet, :two_sided), 25, p => {
+    in_gap = 3.5 - (p.x.floor_mod(12.0) - 6.0).hypot(max(p.y - 12.5, 0.0))
+    min(-in_gap, 20.5 - p.y)
+  })
+
+  expect pattern.label == :stripes
+}
+
+test "a band that fills a strip is a stripe, even with round ends" {
+  amounts = List.filled_by(60 * 9, i => {
+    60.0 - max((F64(i % 60) - 29.5).abs() - 15.0, 0.0).hypot(F64(i / 60) - 4.0)
+  })
+
+  band = Substance { rate: :everywhere(0.0), amounts }
+  pattern =
+    Simulation.new(Surface.grid(60, 9), band, band).pattern(turing.Reading { threshold: 55.9 })
+  expect pattern.label == :stripes and pattern.blobs.size == 1
 }
