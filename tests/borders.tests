@@ -115,3 +115,10 @@ test "a band that fills a strip is a stripe, even with round ends" {
     Simulation.new(Surface.grid(60, 9), band, band).pattern(turing.Reading { threshold: 55.9 })
   expect pattern.label == :stripes and pattern.blobs.size == 1
 }
+
+test "a square that's halved from corner to corner is stripes" {
+  canvas = each(Canvas.grid, :sheet)
+  is_slope = each(false, true)
+  pattern = drawn(canvas, 48, p => if is_slope { p.x + p.y - 47.0 } else { hard(p.x > p.y) })
+  expect pattern.label == :stripes and pattern.blobs.size == 1
+}
