@@ -122,3 +122,57 @@ test "a square that's halved from corner to corner is stripes" {
   pattern = drawn(canvas, 48, p => if is_slope { p.x + p.y - 47.0 } else { hard(p.x > p.y) })
   expect pattern.label == :stripes and pattern.blobs.size == 1
 }
+
+// The line passes within a cell of the center, and often ends near two corners.
+test "halves are stripes at any angle" (
+  canvas: Canvas,
+  seed: u16,
+  size: u8,
+  eighths: u8,
+  tilt: i8,
+  shift: u8,
+  is_hard: Bool,
+) {
+  side = 16 + size % 16
+  angle = tau * (F64(eighths) + (F64(tilt) / 128.0).powi(3) / 2.0) / 8.0
+  center = vec3(1.0, 1.0, 0.0) * (F64(side - 1) / 2.0)
+  pattern = drawn(canvas, side, p => {
+    depth = (p - center).dot(vec3(angle.cos(), angle.sin(), 0.0)) + 2.0 * fraction(shift) - 1.0
+    if is_hard { hard(depth > 0.0) } else { depth }
+  }, seed)
+
+  expect pattern.label == :stripes
+}
+
+test "a corner that's cut off straight is a spot if it's under a tenth of the rest" (
+  seed: u16,
+  is_hole: Bool,
+) {
+  canvas = each(Canvas.grid, :sheet, :uneven, :rolled, :two_sided)
+  (part, label) =
+    each((0.01, turing.Label.spots), (0.09, :spots), (0.11, :stripes), (0.5, :stripes))
+  leg = 39.0 * (2.0 * part / (1.0 + part)).sqrt()
+  sign = if is_hole { -1.0 } else { 1.0 }
+  expect drawn(canvas, 40, p => sign * (leg - p.x - p.y), seed).label == label
+}
+
+test "a quarter of a disc is a spot, however much of the surface it covers" (
+  seed: u16,
+  size: u8,
+  is_hard: Bool,
+) {
+  canvas = each(Canvas.grid, :sheet, :uneven, :rolled, :two_sided)
+  radius = 8.0 + 14.0 * fraction(size)
+  corner = vec3(each(0.0, 23.0), 0.0, 0.0)
+  pattern = drawn(canvas, 24, p => {
+    depth = radius - (p - corner).length()
+    if is_hard { hard(depth > 0.0) } else { depth }
+  }, seed)
+
+  expect pattern.label == :spots
+}
+
+test "a diagonal line of single cells that don't touch is spots" {
+  pattern = drawn(each(Canvas.grid, :sheet), 24, p => hard(p.x + p.y == 23.0))
+  expect pattern.label == :spots and pattern.blobs.size == 24
+}
