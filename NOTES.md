@@ -8,8 +8,6 @@
   until the budget ends. A settled pattern can still slide or shuffle: if it ran for as long again,
   a Gray-Scott pattern's cells could change by most of its contrast. Should that count? Waiting for
   it to stop would send many ordinary runs to the end of their budget.
-- Should labels go by eye where a shape is one cell thin or meets a border? Here a diagonal line of
-  single cells is spots, and so is a square grid that's halved from corner to corner.
 - Should two cells that touch on a mesh always exchange a substance? Here they don't across an edge
   whose facing angles add up to 180 degrees or more, so a corridor between walls that's one vertex
   wide can be closed. Forcing a flow there would skew how fast substances spread.
@@ -33,7 +31,8 @@
   flat or have died out, there are no blobs unless a threshold is given.
 - A substance is fading if its largest amount would lose a quarter by going on at the last step's pace
   for as long again, and is under half of any remnant at which it has stopped before.
-- A straight border between opposite sides, a ring, and a band on a line or a tube are stripes.
+- A straight border between two halves, at any angle, a ring, and a band on a line or a tube are
+  stripes. A border is straight if it turns by less than 30 degrees.
 - A stripe's stub that ends at a border is measured with its mirror image, so it's a spot only up to
   about twice as long as it's wide.
 - A blob's roundness leaves out the zigzags of a hard edge. Its `outline` includes them.

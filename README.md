@@ -64,6 +64,8 @@ zebra's and a tapering tail in the terminal: `stet build demo/main.stet -o tmp/d
   as long as they're wide, and otherwise `stripes`. `pattern.spot_share` shows how close that was.
   A disc that a border cuts or grazes is a spot, so long as its center is on the surface. A
   hard-edged one can be misread if it's only a few cells across, or is in a ragged corner of a mesh.
+  Two halves with a straight border are stripes, at any angle. So is a corner that's cut off straight,
+  unless it has under a tenth of the area beyond the cut. Then it goes by its length and width.
 - **A substance has died out** if it's under a millionth of its peak and still fading away. A steady
   pattern is read down to 1e-12 of the peak, and below that it counts as having died out too. To read
   one that's fainter, start a new simulation from its amounts.

@@ -12,8 +12,10 @@ pub type Crossing = (Size, Size)
 
 // The part of a contour that's in one facet.
 pub data Segment {
-  // The region that it goes around, and the way from its first end to its second.
+  // The region that it goes around, the one beyond it, and the way from its first end to its
+  // second.
   root: Size,
+  beyond: Size,
   span: Vec3<F64>,
   // The angle to the span from the way out of the region, along the side that it starts on.
   slant: F64,
@@ -58,6 +60,8 @@ fn Contours.join(edit self, a: Size, b: Size) { (@joined_to[a], @joined_to[b]) =
 
 // Sums over the contours around one region that run from a border to a border.
 pub data Arcs {
+  // The region beyond the first of them.
+  beyond: Size,
   count: Size = 0,
   length: F64 = 0.0,
   // How far they would turn if they met the borders at right angles.
@@ -78,7 +82,8 @@ pub fn Contours.arcs(self) -> Map<Size, Arcs> {
   var found = Map<Size, Arcs>(), far_ends = Set<Size>()
   for end, other in @joined_to {
     if other is none and not far_ends.has(end) {
-      _ = far_ends.add(@walk(end, edit found.get_or_insert(@segments[end / 2].root, Arcs {})))
+      Segment { root, beyond, .. } = @segments[end / 2]
+      _ = far_ends.add(@walk(end, edit found.get_or_insert(root, Arcs { beyond })))
     }
   }
 

@@ -7,7 +7,8 @@
 // or from side to side, however short and wide, since such an outline doesn't bend at all.
 //
 // The turning is taken as if the outline met each border at a right angle, as a grown pattern's
-// does. A disc that's drawn near a border needn't, so its outline's own turning is tried too.
+// does. A disc that's drawn near a border needn't, so its outline's own turning is tried too. Nor
+// does a straight cut across a corner, which has none of its own.
 
 import math { pi }
 import vectors { Vec3 }
@@ -31,6 +32,13 @@ const nearly_a_disc = 0.9
 // has too much area to be one, like a band with round ends that fills a strip.
 const most_roundness = 2.0
 
+// The steps of a hard edge can make a straight contour seem to turn this far.
+const most_straight_turning = pi / 6.0
+
+// A corner that's cut off straight is a spot if it has less than this fraction of the area beyond
+// the cut. A small one is hard to tell from a quarter of a dot.
+const small_corner = 0.1
+
 pub data Shape {
   area: F64 = 0.0,
   outline: F64 = 0.0,
@@ -39,6 +47,8 @@ pub data Shape {
   // meet those at a slant.
   arcs: Size = 0,
   extra_turning: F64 = 0.0,
+  // The area of the region beyond those.
+  area_beyond: F64 = 0.0,
   // How many straight segments the outline has, and its length once they've been smoothed.
   segments: Size = 0,
   smoothed: F64 = 0.0,
@@ -46,6 +56,9 @@ pub data Shape {
 
 pub fn Shape.roundness(self) -> F64 {
   own_turning = @turning + @extra_turning
+  is_straight = @arcs > 0 and own_turning < most_straight_turning * F64(@arcs)
+  if is_straight and @area >= small_corner * @area_beyond { return 0.0 }
+
   (squared_off, own) = (@roundness_by(@turning), @roundness_by(own_turning))
   stray = most_stray_turning * F64(@arcs)
   is_front = squared_off == 0.0 and own_turning <= most_stray_turning
@@ -96,7 +109,7 @@ pub fn measure(surface: Surface, amounts: [F64], threshold: F64, roots: [Size]) 
       var turning = pi
       for k in 0..piece.size - 2 { turning -= outer_angle(points, (first + k) % count) }
       slant = angle_between(points[previous] - points[first], span)
-      segment = Segment { root: roots[cell], span, slant, turning }
+      segment = Segment { root: roots[cell], beyond: roots[cells[previous]], span, slant, turning }
       outlines.add(segment, (cell, cells[previous]), (cells[last], cells[at]))
 
       edit shape = shapes[roots[cell]]
@@ -108,6 +121,7 @@ pub fn measure(surface: Surface, amounts: [F64], threshold: F64, roots: [Size]) 
   })
 
   for root, arcs in outlines.arcs() {
+    shapes[root].area_beyond = shapes[arcs.beyond].area
     shapes[root].arcs = arcs.count
     shapes[root].extra_turning = arcs.turning() - arcs.squared_off
   }
