@@ -39,19 +39,39 @@ test "a wall with a door in it only lets a substance through the door" {
   expect end.u[21] > 0.0 and end.u[10 * 21..] == start[10 * 21..]
 }
 
-test "a substance flows across an edge at up to twice the rate of its faster end" {
+// Returns how fast u flows across the long edge of a rhombus, as a rate. The edge's ends are the
+// first two cells.
+fn rate_across(rates: [F64]) -> F64 {
   rhombus = Surface.mesh(
     [vec3(-2.0, 0.0, 0.0), vec3(2.0, 0.0, 0.0), vec3(0.0, 1.0, 0.0), vec3(0.0, -1.0, 0.0)],
-    [[0, 1, 2], [1, 0, 3]],
+    [[0, 1, 2], each([1, 0, 3], [0, 1, 3])],
   )
 
   // The link across has a conductance of 0.75, and each of the four sides has 0.25.
-  (left, right, rate) =
-    each((0.0, 0.0, 0.0), (0.0, 1e-30, 2e-30), (1e-3, 1e-4, 2e-3), (0.0, 0.6, 1.0))
+  end = spread(rhombus, rates, [0.0, 0.0, 1.0, 0.0], Budget { time: 1e-6 })
+  end.u[3] * rhombus.areas[3] / (0.75 * 1e-6)
+}
 
-  end = spread(rhombus, [left, right, 1.0, 1.0], [0.0, 0.0, 1.0, 0.0], Budget { time: 1e-6 })
-  expected = 0.75 * rate * 1e-6
-  expect (end.u[3] * rhombus.areas[3]).is_near(expected, 1e-5 * expected)
+test "a substance flows across an edge at up to twice the rate of its faster end" {
+  (left, right, rate) = each(
+    (0.0, 0.0, 0.0),
+    (0.0, 1e-30, 2e-30),
+    (1e-3, 1e-4, 2e-3),
+    (0.1, 0.1, 0.2),
+    (0.499, 0.499, 0.998),
+    (0.0, 0.6, 1.0),
+  )
+
+  expect rate_across([left, right, 1.0, 1.0]).is_near(rate, 1e-5 * rate)
+}
+
+test "an edge's ends limit the flow across it, however alike the rates are" (
+  slowness: [u8; 4],
+  digits: u8,
+) {
+  rates = slowness.map(n => 10.0.pow(-F64(1 + digits % 4) * F64(n % 16) / 15.0))
+  rate = min(2.0 / (1.0 / rates[2] + 1.0 / rates[3]), 2.0 * max(rates[0], rates[1]))
+  expect rate_across(rates).is_near(rate, 1e-4 * rate)
 }
 
 // Returns which cells a walk from `start` can reach along the triangles' sides, without a wall.
