@@ -132,3 +132,33 @@ test "a run isn't settled while a substance is on its way, however fast the othe
 
   expect ending != :settled
 }
+
+// Beside a sheet lies one tiny triangle. Only the substance that spreads is stiff because of it.
+fn run_beside_a_speck(leg: F64, spreads: turing.Which, other_rate: F64) -> turing.Ending {
+  sheet = shapes.sheet(5, 0.0, 1)
+  speck = [vec3(0.0, 0.0, 9.0), vec3(leg, 0.0, 9.0), vec3(0.0, leg, 9.0)]
+  surface = Surface.mesh(sheet.points + speck, sheet.triangles + [[25, 26, 27]])
+  sloped = Substance {
+    rate: :everywhere(1.0),
+    amounts: sheet.points.map(p => 1.0 + p.x) + [1.0; 3],
+  }
+
+  level = Substance {
+    rate: :by_cell(List.filled(25, other_rate) + [0.0; 3]),
+    amounts: List.filled(28, 1.0),
+  }
+
+  (u, v) = if spreads == :u { (sloped, level) } else { (level, sloped) }
+  var run = Simulation.new(surface, u, v)
+  run.advance(turing.no_reaction, Budget { steps: 100 })
+}
+
+expect run_beside_a_speck(1e-7, each(turing.Which.all), 0.0) == :out_of_steps
+
+test "a slope isn't settled, whichever substance makes the steps tiny" (
+  size: Percent,
+  spreads: turing.Which,
+  other_rate: u8,
+) {
+  expect run_beside_a_speck(between(1.0, 1e-30, size), spreads, F64(other_rate)) == :out_of_steps
+}
