@@ -90,8 +90,8 @@ These are proved of the calls that return or fail. They don't rule out a panic.
 - **Conservation, flow by flow.** Each flow that a cell loses is gained by exactly one cell, as the
   very same number if its weight is finite. A cell's net flow is divided by the area that
   `surface.total` multiplies by. A step changes an amount only by that and the reaction, by Heun's
-  method, except that a subnormal float becomes 0. How much rounding a total gathers is only tested,
-  and so is that a call changes the amounts by nothing but its steps.
+  method, except that a subnormal float becomes 0. However long it runs, a call changes the amounts
+  by nothing but the steps that it counts. How much rounding a total gathers is only tested.
 - **Step length.** No step is longer than the stable limit that was worked out for either substance.
   That those limits are right is only tested.
 - **Budgets.** A call never takes more steps or simulated time than its budget, and it only says that

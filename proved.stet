@@ -20,6 +20,7 @@ pub fn advance_by_any_reaction(edit run: Simulation, answers: Answers, budget: B
     fails Refusal {
   claim all_valid(run.amounts.u) and all_valid(run.amounts.v)
   claim run.kept_to(budget, old run)
+  claim run.came_by_steps((cell, u, v) => look_up(answers, cell, u, v), budget, old run)
   claim if succeeds {
     run.ended_as_told(result, (cell, u, v) => look_up(answers, cell, u, v), budget, old run)
   }
@@ -35,6 +36,7 @@ pub fn run_any_reaction(
 ) -> Outcome fails Refusal {
   claim all_valid(run.amounts.u) and all_valid(run.amounts.v)
   claim run.kept_to(budget, old run)
+  claim run.came_by_steps((cell, u, v) => look_up(answers, cell, u, v), budget, old run)
   claim if succeeds {
     run.ended_as_told(result.ending, (cell, u, v) => look_up(answers, cell, u, v), budget, old run)
       and identical(result.amounts, run.amounts)

@@ -46,14 +46,67 @@ pub type Simulation {
   claim 0.0 <= @time <= F64.max_value()
   claim @spreading.u.has_areas_of(@surface) and @spreading.v.has_areas_of(@surface)
 
-// A call went no further than its budget, and changed the amounts and the time only by steps that
-// succeeded.
+// A call went no further than its budget, and changed nothing unless it took a step.
 pub spec fn Simulation.kept_to(self, budget: Budget, start: Simulation) -> Bool {
   start.steps <= @steps <= start.steps + budget.steps
     and start.time <= @time <= start.time + budget.time
     and (@steps > start.steps or (identical(@amounts, start.amounts) and @time == start.time))
     and identical(@surface, start.surface)
+    and identical(@spreading, start.spreading)
     and identical(@tolerances, start.tolerances)
+}
+
+// The amounts and the time before and after each of a call's steps.
+spec data Trail { stages: List<Stage> }
+spec data Stage { amounts: Amounts, time: F64 }
+
+spec fn Simulation.stage(self) -> Stage { Stage { amounts: @amounts, time: @time } }
+
+// The amounts and the time came from the start's by a chain of steps, one for each that was
+// counted, and by nothing else.
+pub spec fn Simulation.came_by_steps(
+  self,
+  reaction: pure fn(Int, F64, F64) -> (F64, F64),
+  budget: Budget,
+  start: Simulation,
+) -> Bool {
+  end_time = min(start.time + budget.time, F64.max_value())
+  any trail: Trail { trail.leads_to(self, reaction, start, end_time) }
+}
+
+spec fn Trail.leads_to(
+  self,
+  end: Simulation,
+  reaction: pure fn(Int, F64, F64) -> (F64, F64),
+  start: Simulation,
+  end_time: F64,
+) -> Bool {
+  count = end.steps - start.steps
+  count >= 0
+    and @stages.size == count + 1
+    and identical(@stages[0], start.stage())
+    and identical(@stages[count], end.stage())
+    and every i in 0..count {
+      @stages[i + 1].is_a_step_after(@stages[i], start.spreading, reaction, end_time)
+    }
+}
+
+// The clock moves by the same step as the amounts do, or the budget of time would mean nothing.
+spec fn Stage.is_a_step_after(
+  self,
+  before: Stage,
+  spreading: Pair<Spreading>,
+  reaction: pure fn(Int, F64, F64) -> (F64, F64),
+  end_time: F64,
+) -> Bool {
+  opaque
+  any stepper: Stepper {
+    any step: F64 {
+      stepper.stepped(spreading, reaction, before.amounts, @amounts, step)
+        and (@time == min(before.time + step, end_time)
+          or (@time == end_time and step == end_time - before.time))
+    }
+  }
 }
 
 // A call that ran out of steps or time has used them all, and one that settled is calm now.
@@ -108,6 +161,7 @@ pub fn Simulation.run(
   reading: Reading = Reading {},
 ) -> Outcome fails Refusal {
   claim @kept_to(budget, old self)
+  claim @came_by_steps(reaction, budget, old self)
   claim if succeeds { @ended_as_told(result.ending, reaction, budget, old self) }
   claim if succeeds { identical(result.amounts, @amounts) }
   claim if succeeds { all_valid(result.amounts.u) and all_valid(result.amounts.v) }
@@ -148,12 +202,17 @@ pub fn Simulation.advance(
   budget: Budget = Budget {},
 ) -> Ending fails Refusal {
   claim @kept_to(budget, old self)
+  claim @came_by_steps(reaction, budget, old self)
   claim if succeeds { @ended_as_told(result, reaction, budget, old self) }
 
   last_step = Int(@steps) + budget.steps
   end_time = min(@time + budget.time, F64.max_value())
   var stepper = Stepper.new(@surface.cell_count())
+  spec var trail = Trail { stages: [@stage()] }
   loop {
+    invariant trail.leads_to(self, reaction, old self, end_time)
+    invariant identical(@spreading, old @spreading)
+
     if @steps % steps_between_looks == 0 and @look(reaction) {
       // Whatever the last step showed, it may have been under another reaction.
       @declines = Pair { u: Decline.new(), v: Decline.new() }
@@ -163,6 +222,7 @@ pub fn Simulation.advance(
     if @time >= end_time { return :out_of_time }
     if @steps >= last_step { return :out_of_steps }
     @take_step(reaction, edit stepper, end_time)
+    spec trail = Trail { stages: trail.stages + [@stage()] }
   }
 }
 
@@ -213,13 +273,8 @@ fn Simulation.take_step(
     @steps == old @steps and @time == old @time and identical(@amounts, old @amounts)
   }
 
-  // The clock moves by the same step as the amounts do, or the budget of time would mean nothing.
   claim if succeeds {
-    any step: F64 {
-      stepper.stepped(@spreading, reaction, old @amounts, @amounts, step)
-        and (@time == min(old @time + step, end_time)
-          or (@time == end_time and step == end_time - old @time))
-    }
+    @stage().is_a_step_after((old self).stage(), old @spreading, reaction, end_time)
   }
 
   var planned = @next_step(reaction), refusal = Refusal.too_fast

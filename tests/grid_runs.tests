@@ -200,3 +200,15 @@ test "ripples that are plain to see aren't settled while they grow" {
     run.advance((_, u, v) => (u - v, 3.49 * (u - 1.0) - 2.0 * (v - 1.0)), Budget { time: 650.0 })
   expect ending == :out_of_time
 }
+
+test "a long run keeps each total" {
+  var run = Simulation.new(
+    Surface.grid(400, 1),
+    Substance { rate: :everywhere(1.0), amounts: List.filled_by(400, cell => F64(Int(cell == 0))) },
+    Substance { rate: :everywhere(1.0), amounts: List.filled(400, 1.0) },
+  )
+
+  expect run.advance(turing.no_reaction, Budget { steps: 60_000 }) == :out_of_steps
+  expect run.surface.total(run.amounts.u).is_near(1.0, 1e-9)
+  expect run.amounts.v == List.filled(400, 1.0)
+}
