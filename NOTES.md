@@ -1,31 +1,28 @@
 # Notes
 
 ## Open questions
-- SPEC.md doesn't say whether round *holes* in one connected blob are spots or stripes. They are
-  spots here, so that a pattern has the same label whichever substance is read.
-- SPEC.md has three labels, so a mixture of spots and stripes gets the label of its larger part.
-- SPEC.md doesn't say what "settles" means. README.md gives the rule. Where it's unsure, it goes on
-  until the budget ends. A settled pattern can still slide or shuffle: if it ran for as long again,
-  a Gray-Scott pattern's cells could change by most of its contrast. Should that count? Waiting for
-  it to stop would send many ordinary runs to the end of their budget.
-- Should two cells that touch on a mesh always exchange a substance? Here they don't across an edge
-  whose facing angles add up to 180 degrees or more, so a corridor between walls that's one vertex
-  wide can be closed. Forcing a flow there would skew how fast substances spread.
+None.
 
 ## Rules that must always hold
 1. No amount is ever negative, infinite or NaN. A step that would make one is retried smaller or
    refused, and a refused step changes nothing.
-2. With reactions off, spreading neither makes nor loses any of a substance, up to rounding.
+2. With reactions off, each total stays the same up to rounding, however long the run. Nothing but a
+   step changes the amounts.
 3. Steps are stable: spreading alone never makes a new peak or a new dip, on any grid or mesh.
 4. Every cell above the threshold is in exactly one blob, and no other cell is in any.
 5. Cells above the threshold share a blob exactly when a path of such cells joins them.
-6. A run never goes past its budget, and doesn't call faint ripples or a growing pattern settled.
-7. A pattern that anyone would call spots, stripes or uniform gets that label.
+6. A run never goes past its budget, and doesn't call faint ripples or a growing pattern settled. Nor
+   is it settled while its amounts are plainly changing, within the limits that README.md gives.
+7. A pattern that anyone would call spots, stripes or uniform gets that label. Plain dots are spots
+   and plain halves are stripes, wherever they lie and however much of the substance there once was,
+   within the limits that README.md gives.
 8. A cell whose rate is 0 is a wall. Nothing spreads into it or out of it, or between two cells unless
    a path of touching cells that aren't walls joins them.
 
 ## Other rules
 - A grid's cells touch along their sides, and not at their corners. A mesh's touch along its edges.
+- Round holes are spots, so a pattern has the same label whichever substance is read. A mixture gets
+  the label of its larger part.
 - A cell that's exactly at the threshold is in no blob.
 - Amounts are flat if they differ by at most 1% of the largest (`Reading.least_contrast`). If they're
   flat or have died out, there are no blobs unless a threshold is given.
@@ -38,7 +35,8 @@
 - A blob's roundness leaves out the zigzags of a hard edge. Its `outline` includes them.
 - Between cells with different rates, a substance spreads at their harmonic mean.
 - On a mesh, a substance can flow straight across an edge whose two facing angles add up to more than
-  180 degrees, at no more than twice the rate of the edge's faster end.
+  180 degrees, at no more than twice the rate of the edge's faster end. Nothing flows along such an
+  edge, or one whose facing angles add up to exactly 180.
 - A triangle that names a vertex twice is skipped, and one that's thinner than about 1e-5 of its
   length is thickened to that. A mesh is rejected if a vertex is in no triangle. Of the triangles
   whose vertices are too close, or in the same place, `:doubled_corner` names the first.
@@ -51,6 +49,7 @@
 - A reaction that switches on is placed in time to within a billionth of the run so far and its
   next step, if the accuracy can't be met sooner. If that's too short to move the amount that trips
   it, it's placed to within that amount's rounding.
+- One that switches on as both substances start from nothing is placed to within 1e-50 of a step.
 - An amount below 2.2e-308, the smallest normal float, becomes 0.
 - A substance is at rest if going on for as long again would change it by less than 1e-12 of its
   peak, or by no more than rounding, and raise it by as little of its largest amount now. Above

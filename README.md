@@ -54,21 +54,26 @@ zebra's and a tapering tail in the terminal: `stet build demo/main.stet -o tmp/d
 - **Settled** means that nothing is changing, or that spreading and reaction have canceled to within
   1% for the latter half of the run, while the pattern has neither grown nor faded. It may still be
   sliding slowly. Some patterns drift faster than that forever, and end by their budget.
-  Change that's about 1e12 times slower than the fastest spreading, or than the same substance's
-  fastest reaction, passes for rest. So starting noise of 1e-11 may never grow.
   `Tolerances { accuracy, imbalance }` makes the steps or the settling stricter or looser.
 - **A reading** chooses the substance (u by default) and the threshold (by default, halfway between
   the smallest amount and the largest). Each blob has its `cells`, `area`, `outline` and `roundness`.
 - **The label** is `uniform` if the amounts are flat, have died out or nowhere cross the threshold.
   It's `spots` if most of the outline goes around blobs or holes that are at most about three times
   as long as they're wide, and otherwise `stripes`. `pattern.spot_share` shows how close that was.
-  A disc that a border cuts or grazes is a spot, so long as its center is on the surface. A
-  hard-edged one can be misread if it's only a few cells across, or is in a ragged corner of a mesh.
-  Two halves with a straight border are stripes, at any angle. So is a corner that's cut off straight,
-  unless it has under a tenth of the area beyond the cut. Then it goes by its length and width.
+- **At a border,** a disc that's cut or grazed is a spot, so long as its center is on the surface. Two
+  halves with a straight line between them are stripes, at any angle. So is a corner that's cut off
+  straight, unless it has under a tenth of the area beyond the cut. Then it goes by its length and width.
 - **A substance has died out** if it's under a millionth of its peak and still fading away. A steady
   pattern is read down to 1e-12 of the peak, and below that it counts as having died out too. To read
   one that's fainter, start a new simulation from its amounts.
+
+Watch out for these:
+- Change that's about 1e12 times slower than the fastest spreading, or than the same substance's
+  fastest reaction, passes for rest. So starting noise of 1e-11 may never grow.
+- A diagonal line of single cells that don't touch is `spots`.
+- A hard-edged shape at a border can be misread if it's only a few cells across, or is in a ragged
+  corner of a mesh.
+- On a mesh, a corridor between walls that's one vertex wide may be closed.
 
 On four cores, a step takes 5 to 10 ns a cell on a grid, and about 35 ns on a mesh. The fastest cell
 sets the step for all, so halving the spacing takes four times the steps, and so does halving a
@@ -113,14 +118,17 @@ reaction acts like some table during a call. That last step is an argument, whic
 
 Only tested:
 - With reactions off, each total stays the same up to rounding, and there's no new peak or dip.
-  That's tried on generated grids and crumpled meshes, and totals also on a million cells.
+  That's tried on generated grids and crumpled meshes, and totals also on a million cells and over
+  60,000 steps.
 - Walls hold, on grids, on generated meshes and on one of 160,000 vertices. On generated meshes, slow
   cells let through no more than their rate allows.
 - How fast a substance spreads, and a mesh's areas. Runs match exact solutions: decay, and waves that
-  fade on a line and on a sphere. Reactions that switch on are followed, in any units.
+  fade on a line and on a sphere. Reactions that switch on are followed, in any units, and at any
+  accuracy if the run starts on the switch.
 - A blob's area, outline and roundness, the default threshold, and what's flat or has died out.
-- The labels, on drawn and grown patterns.
+- The labels, on drawn and grown patterns, and on generated discs and halves at borders.
+- Which meshes are rejected as pinched.
 - That good input is accepted, that steps are retried before they're refused, and that a run which
   has stopped changing does settle. Generated runs with known ends (a leaky tank, a growing ripple, a
-  substance that comes back, a pinched mesh) only settle at those ends. Settling is a judgment from
-  the run so far, so a pattern that pauses for long enough can still pass for settled.
+  substance that comes back, tiny cells, a very fast reaction) only settle at those ends. Settling is
+  a judgment from the run so far, so a pattern that pauses for long enough can still pass for settled.
