@@ -64,8 +64,8 @@ zebra's and a tapering tail in the terminal: `stet build demo/main.stet -o tmp/d
   halves with a straight line between them are stripes, at any angle. So is a corner that's cut off
   straight, unless it has under a tenth of the area beyond the cut. Then it goes by its length and width.
 - **A substance has died out** if it's under a millionth of its peak and still fading away. A steady
-  pattern is read down to 1e-12 of the peak, and below that it counts as having died out too. To read
-  one that's fainter, start a new simulation from its amounts.
+  pattern is read down to 1e-12 of the peak. Below that it counts as having died out too, and passes
+  for settled even if it's still falling. To go further, start a new simulation from its amounts.
 
 Watch out for these:
 - Change that's about 1e12 times slower than the fastest spreading, or than the same substance's

@@ -7,8 +7,8 @@
 // or from side to side, however short and wide, since such an outline doesn't bend at all.
 //
 // The turning is taken as if the outline met each border at a right angle, as a grown pattern's
-// does. A disc that's drawn near a border needn't, so its outline's own turning is tried too. Nor
-// does a straight cut across a corner, which has none of its own.
+// does. A drawn shape's needn't, so the outline's own turning is measured too. A disc that grazes a
+// border has more of that, and a straight cut across a corner has none.
 
 import math { pi }
 import vectors { Vec3 }
