@@ -1,6 +1,5 @@
 // Whole runs on meshes, through the package's public names.
 
-import arrays
 import math { pi }
 import random
 import turing { Budget, Simulation, Substance, Surface }
@@ -88,8 +87,11 @@ test "a sphere of rings is rejected until each pole's ring is merged" {
   expect sphere.surface() fails :doubled_corner(0)
 
   // The rings at the poles are the first 32 vertices and the last.
-  merged =
-    sphere.triangles.map(corners => arrays.map(corners, corner => corner.clamp(31, 512) - 31))
+  var merged = sphere.triangles
+  for edit corners in merged {
+    for edit corner in corners { corner = corner.clamp(31, 512) - 31 }
+  }
+
   expect Surface.mesh(sphere.points[31..513], merged).areas.sum().is_near(400.0 * pi, 15.0)
 }
 
