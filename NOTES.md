@@ -18,6 +18,10 @@ None.
    within the limits that README.md gives.
 8. A cell whose rate is 0 is a wall. Nothing spreads into it or out of it, or between two cells unless
    a path of touching cells that aren't walls joins them.
+9. A seam is never a border. However a model's vertices are split, and however finely it's divided,
+   it keeps its area and its number of separate pieces. Rules 2 and 8 hold across its seams, and a
+   wall that's painted on its vertices still holds after dividing.
+10. Every covered texel is filled, and no texel's number is outside the range of those given.
 
 ## Other rules
 - A grid's cells touch along their sides, and not at their corners. A mesh's touch along its edges.
@@ -62,3 +66,19 @@ None.
   more than 5% of that distance (five times `imbalance`). It has to last for as long as the fastest
   spreading would take to level the pattern, and end with each substance's least slope so far.
 - A threshold, tolerance or budget that's outside its type's range panics where it's made.
+
+## Other rules for models
+- A vertex that no triangle names is ignored, even if its position, its texture coordinates or its
+  number to carry isn't finite. One that only a dropped triangle names still counts: it's checked,
+  it's in the bounding box, it can link a chain, and its number can be a merged cell's least.
+- Merged cells are numbered in the order of their lowest vertices, and those that dividing made come
+  after them.
+- A merge distance, a longest side or a margin that isn't finite is a problem. A margin needn't be whole.
+- The merged surface has to be a valid mesh before it's divided.
+- Triangles with the same three cells, like the front and back of a face, share the cells that
+  dividing makes. Each still counts toward the area, as on a plain mesh.
+- A center within about 1e-14 of a triangle's edge in the texture is on that edge, and a triangle
+  that's no wider than that has no area there.
+- The margin doesn't wrap around the picture's sides.
+- A PNG's least and greatest numbers are those of its texels that aren't empty. A level that's
+  halfway between two is rounded up.
