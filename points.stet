@@ -16,7 +16,10 @@ pub fn Bounds.around(points: [Vec3<F64>], chosen: [Size]) -> Bounds {
   require not chosen.is_empty()
 
   var low = points[chosen[0]], high = points[chosen[0]]
-  for index in chosen { (low, high) = (low.min(points[index]), high.max(points[index])) }
+  for index in chosen {
+    (low, high) = (low.min(points[index]), high.max(points[index]))
+  }
+
   Bounds { low, high }
 }
 

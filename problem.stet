@@ -1,4 +1,4 @@
-// The reasons why a caller's surface or amounts are rejected.
+// The reasons why a caller's surface, amounts, model or picture is rejected.
 
 import ./amounts { Which }
 
@@ -21,6 +21,11 @@ pub type Problem =
   | bad_rate(Which, Size)
   // No step is short enough for these rates on cells of this size.
   | rates_too_high(Which)
+  // This vertex's s or t isn't finite.
+  | bad_texture_coordinates(Size)
+  | bad_merge_distance(F64)
+  // None of a model's triangles has three different cells.
+  | no_triangles
 
 Problem is Shown {
   fn text(self) -> Text {
@@ -38,6 +43,9 @@ Problem is Shown {
       :bad_amount(which, cell) => "{which.name}'s amount in cell {cell} is negative or isn't finite"
       :bad_rate(which, cell) => "{which.name}'s rate in cell {cell} is negative or isn't finite"
       :rates_too_high(which) => "{which.name} spreads too fast for any time step to be stable"
+      :bad_texture_coordinates(vertex) => "vertex {vertex}'s texture coordinates aren't finite"
+      :bad_merge_distance(distance) => "a merge distance of {distance} is negative or isn't finite"
+      :no_triangles => "no triangle has three corners that are left apart by merging"
     }
   }
 }

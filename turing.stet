@@ -6,6 +6,7 @@ pub module
 import ./amounts
 import ./cells
 import ./grid
+import ./model
 import ./pace
 import ./pattern
 import ./problem
@@ -19,6 +20,10 @@ import ./surface
 pub type Surface = surface.Surface
 pub type Wrap = grid.Wrap
 pub type Edge = cells.Edge
+
+// An exported model, which gives a surface.
+pub type Model = model.Model
+pub type Vertex = model.Vertex
 
 // The substances.
 pub type Substance = substance.Substance

@@ -1,0 +1,118 @@
+// A model as it's exported, with its vertices split along the texture's seams.
+
+import vectors { Vec3 }
+import ./cells { max_cells }
+import ./merging
+import ./points { Bounds, distance }
+import ./problem { Problem }
+import ./surface { Surface }
+
+// The default merge distance, as a fraction of the diagonal of the model's bounding box.
+const default_closeness = 1e-6
+
+// A position, and the texture coordinates there.
+pub data Vertex { position: Vec3<F64>, s: F64, t: F64 }
+
+pub type Model {
+  pub readonly surface: Surface,
+  // Where each cell is.
+  pub readonly positions: List<Vec3<F64>>,
+  // Each vertex's cell, if it has one.
+  pub readonly cells: List<Size?>,
+}
+
+// Vertices that are no farther apart than the merge distance become one cell. By default it's a
+// millionth of the diagonal of the bounding box.
+pub fn Model.new(vertices: [Vertex], triangles: [[Int; 3]], merge_distance: F64? = none) -> Model
+    fails Problem {
+  if merge_distance is some(given) and not (0.0 <= given <= F64.max_value()) {
+    fail :bad_merge_distance(given)
+  }
+
+  named = find_named(vertices, triangles)
+  merged = Merged.new(vertices.map(vertex => vertex.position), triangles, named, merge_distance)
+  surface = Surface.mesh(merged.positions, merged.faces.map(face => face.cells)) catch problem {
+    fail merged.renumber(problem)
+  }
+
+  Model { surface, positions: merged.positions, cells: merged.cells }
+}
+
+// Returns the vertices that some triangle names, in order, once they've been checked.
+fn find_named(vertices: [Vertex], triangles: [[Int; 3]]) -> List<Size> fails Problem {
+  if triangles.is_empty() { fail :no_triangles }
+  if vertices.size > max_cells { fail :bad_vertex_count(vertices.size) }
+
+  var is_named = List.filled(vertices.size, false)
+  for index, corners in triangles {
+    if not corners.all(corner => 0 <= corner < vertices.size) { fail :missing_corner(index) }
+    for corner in corners { is_named[corner] = true }
+  }
+
+  var named = List<Size>()
+  for index, vertex in vertices {
+    if not is_named[index] { continue }
+    if not vertex.position.is_finite() { fail :bad_vertex(index) }
+    if not (vertex.s.is_finite() and vertex.t.is_finite()) { fail :bad_texture_coordinates(index) }
+    named.push(index)
+  }
+
+  named
+}
+
+// A triangle that still has three different cells, and its number among the caller's.
+data Face { triangle: Size, cells: [Int; 3] }
+
+// What's left of a model after merging. Each cell lies at its leader, which is its lowest vertex.
+data Merged {
+  positions: List<Vec3<F64>>,
+  leaders: List<Size>,
+  cells: List<Size?>,
+  faces: List<Face>,
+}
+
+fn Merged.new(
+  positions: [Vec3<F64>],
+  triangles: [[Int; 3]],
+  named: [Size],
+  merge_distance: F64?,
+) -> Merged fails Problem {
+  reach = merge_distance else default_distance(Bounds.around(positions, named))
+  leader_of = merging.find_leaders(positions, named, reach)
+
+  var kept = List<Size>(), is_used = List.filled(positions.size, false)
+  for index, corners in triangles {
+    (a, b, c) = (leader_of[corners[0]], leader_of[corners[1]], leader_of[corners[2]])
+    if a == b or b == c or c == a { continue }
+    kept.push(index)
+    for leader in [a, b, c] { is_used[leader] = true }
+  }
+
+  if kept.is_empty() { fail :no_triangles }
+
+  leaders = named.filter(vertex => is_used[vertex])
+  var cells = List<Size?>.filled(positions.size, none)
+  for cell, leader in leaders { cells[leader] = cell }
+  for vertex in named { cells[vertex] = cells[leader_of[vertex]] }
+
+  faces = kept.map(triangle => {
+    found = triangles[triangle].map(vertex => cells[vertex] else panic("its leader is used"))
+    Face { triangle, cells: [found[0], found[1], found[2]] }
+  })
+
+  Merged { positions: leaders.map(leader => positions[leader]), leaders, cells, faces }
+}
+
+// The corners are quartered first, since the diagonal itself may be too long for a float.
+fn default_distance(bounds: Bounds) -> F64 {
+  4.0 * default_closeness * distance(bounds.low * 0.25, bounds.high * 0.25)
+}
+
+// Restates a mesh's problem in the caller's numbering.
+fn Merged.renumber(self, problem: Problem) -> Problem {
+  match problem {
+    :doubled_corner(face) => :doubled_corner(@faces[face].triangle)
+    :no_area(cell) => :no_area(@leaders[cell])
+    else => problem
+  }
+}
