@@ -19,6 +19,8 @@ pub type Model {
   pub readonly positions: List<Vec3<F64>>,
   // Each vertex's cell, if it has one.
   pub readonly cells: List<Size?>,
+  // The vertices that some triangle names.
+  named: List<Size>,
 }
 
 // Vertices that are no farther apart than the merge distance become one cell. By default it's a
@@ -35,7 +37,23 @@ pub fn Model.new(vertices: [Vertex], triangles: [[Int; 3]], merge_distance: F64?
     fail merged.renumber(problem)
   }
 
-  Model { surface, positions: merged.positions, cells: merged.cells }
+  Model { surface, positions: merged.positions, cells: merged.cells, named }
+}
+
+// Takes a number for each vertex, and returns one for each cell. A merged cell has the least of its
+// vertices' numbers, so a wall that's painted on one side of a seam holds.
+pub fn Model.carry(self, numbers: [F64]) -> List<F64> fails Problem {
+  if numbers.size != @cells.size { fail :not_one_per_vertex(numbers.size, @cells.size) }
+  if @named.first_where(vertex => not numbers[vertex].is_finite()) is some(vertex) {
+    fail :bad_number_at_vertex(vertex)
+  }
+
+  var carried = List.filled(@positions.size, F64.infinity())
+  for vertex, found in @cells {
+    if found is some(cell) { carried[cell] = min(carried[cell], numbers[vertex]) }
+  }
+
+  carried
 }
 
 // Returns the vertices that some triangle names, in order, once they've been checked.

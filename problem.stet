@@ -26,6 +26,10 @@ pub type Problem =
   | bad_merge_distance(F64)
   // None of a model's triangles has three different cells.
   | no_triangles
+  // How many numbers were given, and how many are needed.
+  | not_one_per_vertex(Size, Size)
+  // The number that was given for this vertex isn't finite.
+  | bad_number_at_vertex(Size)
 
 Problem is Shown {
   fn text(self) -> Text {
@@ -46,6 +50,8 @@ Problem is Shown {
       :bad_texture_coordinates(vertex) => "vertex {vertex}'s texture coordinates aren't finite"
       :bad_merge_distance(distance) => "a merge distance of {distance} is negative or isn't finite"
       :no_triangles => "no triangle has three corners that are left apart by merging"
+      :not_one_per_vertex(given, needed) => "{given} numbers were given for {needed} vertices"
+      :bad_number_at_vertex(vertex) => "the number for vertex {vertex} isn't finite"
     }
   }
 }

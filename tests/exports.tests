@@ -51,6 +51,16 @@ pub fn cube(side: F64) -> Export {
   cube
 }
 
+// Returns three triangles whose first corners are in a row, 0.08 apart.
+pub fn three_blades() -> Export {
+  var blades = Export {}
+  for k in [0.0, 1.0, 2.0] {
+    blades.add_triangle([vec3(0.08 * k, 0.0, 0.0), vec3(k, 1.0, 0.0), vec3(k, 1.0, 1.0)])
+  }
+
+  blades
+}
+
 // Returns a sphere of radius 10, with 17 rings of 33 vertices from pole to pole.
 pub fn sphere() -> Export {
   vertices = List.filled_by(17 * 33, i => {

@@ -48,20 +48,11 @@ test "a sphere of rings spreads as it does when it's merged by hand" {
   }
 }
 
-fn three_blades() -> Export {
-  var blades = Export {}
-  for k in [0.0, 1.0, 2.0] {
-    blades.add_triangle([vec3(0.08 * k, 0.0, 0.0), vec3(k, 1.0, 0.0), vec3(k, 1.0, 1.0)])
-  }
-
-  blades
-}
-
 test "a chain of close vertices is one cell, which lies at the first" {
-  model = three_blades().model(merge_distance: 0.1)
+  model = exports.three_blades().model(merge_distance: 0.1)
   expect model.cells == [0, 1, 2, 0, 3, 4, 0, 5, 6]
   expect model.positions.size == 7 and model.positions[0] == vec3(0.0, 0.0, 0.0)
-  expect three_blades().model(merge_distance: 0.05).surface.cell_count() == 9
+  expect exports.three_blades().model(merge_distance: 0.05).surface.cell_count() == 9
 }
 
 test "the default distance is a millionth of the bounding box's diagonal" {
