@@ -26,6 +26,8 @@ pub type Problem =
   | bad_merge_distance(F64)
   // None of a model's triangles has three different cells.
   | no_triangles
+  // Dividing would make more cells than this limit.
+  | too_many_cells(Size)
   // How many numbers were given, and how many are needed.
   | not_one_per_vertex(Size, Size)
   // The number that was given for this vertex isn't finite.
@@ -50,6 +52,7 @@ Problem is Shown {
       :bad_texture_coordinates(vertex) => "vertex {vertex}'s texture coordinates aren't finite"
       :bad_merge_distance(distance) => "a merge distance of {distance} is negative or isn't finite"
       :no_triangles => "no triangle has three corners that are left apart by merging"
+      :too_many_cells(limit) => "dividing would make over {limit} cells: allow longer sides"
       :not_one_per_vertex(given, needed) => "{given} numbers were given for {needed} vertices"
       :bad_number_at_vertex(vertex) => "the number for vertex {vertex} isn't finite"
     }
