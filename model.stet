@@ -1,7 +1,9 @@
 // A model as it's exported, with its vertices split along the texture's seams.
 
 import vectors { Vec3 }
+import ./blending
 import ./cells { max_cells }
+import ./dividing { Blend, Division }
 import ./merging
 import ./points { Bounds, distance }
 import ./problem { Problem }
@@ -21,36 +23,64 @@ pub type Model {
   pub readonly cells: List<Size?>,
   // The vertices that some triangle names.
   named: List<Size>,
+  // How each of the last cells was made by dividing.
+  blends: List<Blend>,
 }
 
 // Vertices that are no farther apart than the merge distance become one cell. By default it's a
-// millionth of the diagonal of the bounding box.
-pub fn Model.new(vertices: [Vertex], triangles: [[Int; 3]], merge_distance: F64? = none) -> Model
-    fails Problem {
+// millionth of the diagonal of the bounding box. If a longest side is given, triangles are then
+// divided until no side is longer.
+pub fn Model.new(
+  vertices: [Vertex],
+  triangles: [[Int; 3]],
+  merge_distance: F64? = none,
+  longest_side: F64? = none,
+) -> Model fails Problem {
   if merge_distance is some(given) and not (0.0 <= given <= F64.max_value()) {
     fail :bad_merge_distance(given)
   }
 
-  named = find_named(vertices, triangles)
-  merged = Merged.new(vertices.map(vertex => vertex.position), triangles, named, merge_distance)
-  surface = Surface.mesh(merged.positions, merged.faces.map(face => face.cells)) catch problem {
-    fail merged.renumber(problem)
+  if longest_side is some(given) and not (0.0 < given <= F64.max_value()) {
+    fail :bad_longest_side(given)
   }
 
-  Model { surface, positions: merged.positions, cells: merged.cells, named }
+  named = find_named(vertices, triangles)
+  merged = Merged.new(vertices.map(vertex => vertex.position), triangles, named, merge_distance)
+
+  // Dividing comes before the slower work on the surface, so that too many cells are told promptly.
+  longest = longest_side else F64.infinity()
+  division = Division.new(merged.positions, merged.faces.map(face => face.cells), longest)
+  var surface = merged.surface()
+  if not division.blends.is_empty() {
+    // The whole triangles were valid, so only rounding can have spoiled their pieces.
+    surface = Surface.mesh(division.positions, division.pieces) catch _ { fail :too_fine(longest) }
+  }
+
+  Model {
+    surface,
+    positions: division.positions,
+    cells: merged.cells,
+    named,
+    blends: division.blends,
+  }
 }
 
 // Takes a number for each vertex, and returns one for each cell. A merged cell has the least of its
-// vertices' numbers, so a wall that's painted on one side of a seam holds.
+// vertices' numbers, so a wall that's painted on one side of a seam holds. One that dividing
+// made has the linear blend of its triangle's three cells.
 pub fn Model.carry(self, numbers: [F64]) -> List<F64> fails Problem {
   if numbers.size != @cells.size { fail :not_one_per_vertex(numbers.size, @cells.size) }
   if @named.first_where(vertex => not numbers[vertex].is_finite()) is some(vertex) {
     fail :bad_number_at_vertex(vertex)
   }
 
-  var carried = List.filled(@positions.size, F64.infinity())
+  var carried = List.filled(@positions.size - @blends.size, F64.infinity())
   for vertex, found in @cells {
     if found is some(cell) { carried[cell] = min(carried[cell], numbers[vertex]) }
+  }
+
+  for blend in @blends {
+    carried.push(blending.between(carried[blend.from], carried[blend.to], blend.share))
   }
 
   carried
@@ -78,8 +108,9 @@ fn find_named(vertices: [Vertex], triangles: [[Int; 3]]) -> List<Size> fails Pro
   named
 }
 
-// A triangle that still has three different cells, and its number among the caller's.
-data Face { triangle: Size, cells: [Int; 3] }
+// A triangle that still has three different cells, in rising order, and its number among the
+// caller's.
+data Face { triangle: Size, cells: [Size; 3] }
 
 // What's left of a model after merging. Each cell lies at its leader, which is its lowest vertex.
 data Merged {
@@ -114,7 +145,8 @@ fn Merged.new(
   for vertex in named { cells[vertex] = cells[leader_of[vertex]] }
 
   faces = kept.map(triangle => {
-    found = triangles[triangle].map(vertex => cells[vertex] else panic("its leader is used"))
+    found =
+      triangles[triangle].map(vertex => cells[vertex] else panic("its leader is used")).sorted()
     Face { triangle, cells: [found[0], found[1], found[2]] }
   })
 
@@ -126,11 +158,14 @@ fn default_distance(bounds: Bounds) -> F64 {
   4.0 * default_closeness * distance(bounds.low * 0.25, bounds.high * 0.25)
 }
 
-// Restates a mesh's problem in the caller's numbering.
-fn Merged.renumber(self, problem: Problem) -> Problem {
-  match problem {
-    :doubled_corner(face) => :doubled_corner(@faces[face].triangle)
-    :no_area(cell) => :no_area(@leaders[cell])
-    else => problem
+// A mesh's problem is restated in the caller's numbering.
+fn Merged.surface(self) -> Surface fails Problem {
+  triangles: List<[Int; 3]> = @faces.map(face => [face.cells[0], face.cells[1], face.cells[2]])
+  Surface.mesh(@positions, triangles) catch problem {
+    fail match problem {
+      :doubled_corner(face) => Problem.doubled_corner(@faces[face].triangle)
+      :no_area(cell) => Problem.no_area(@leaders[cell])
+      else => problem
+    }
   }
 }

@@ -24,10 +24,13 @@ pub type Problem =
   // This vertex's s or t isn't finite.
   | bad_texture_coordinates(Size)
   | bad_merge_distance(F64)
+  | bad_longest_side(F64)
   // None of a model's triangles has three different cells.
   | no_triangles
   // Dividing would make more cells than this limit.
   | too_many_cells(Size)
+  // Sides of this length would be lost in the rounding of the positions or the areas.
+  | too_fine(F64)
   // How many numbers were given, and how many are needed.
   | not_one_per_vertex(Size, Size)
   // The number that was given for this vertex isn't finite.
@@ -51,8 +54,10 @@ Problem is Shown {
       :rates_too_high(which) => "{which.name} spreads too fast for any time step to be stable"
       :bad_texture_coordinates(vertex) => "vertex {vertex}'s texture coordinates aren't finite"
       :bad_merge_distance(distance) => "a merge distance of {distance} is negative or isn't finite"
+      :bad_longest_side(length) => "a longest side of {length} isn't positive and finite"
       :no_triangles => "no triangle has three corners that are left apart by merging"
       :too_many_cells(limit) => "dividing would make over {limit} cells: allow longer sides"
+      :too_fine(length) => "sides of {length} would be lost in rounding: allow longer ones"
       :not_one_per_vertex(given, needed) => "{given} numbers were given for {needed} vertices"
       :bad_number_at_vertex(vertex) => "the number for vertex {vertex} isn't finite"
     }

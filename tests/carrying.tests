@@ -3,7 +3,7 @@
 import random
 import turing { Budget, Substance, Vertex }
 import vectors { vec3 }
-import ./exports { Export }
+import ./exports
 
 test "a merged cell takes the least of its vertices' numbers" {
   model = exports.three_blades().model(merge_distance: 0.1)
@@ -37,17 +37,8 @@ test "there has to be a finite number for each vertex that a triangle names" {
   expect model.carry(numbers) fails :bad_number_at_vertex(17)
 }
 
-fn two_squares() -> Export {
-  var squares = Export {}
-  for x in [0.0, 10.0] {
-    squares.add_square(vec3(x, 0.0, 0.0), vec3(10.0, 0.0, 0.0), vec3(0.0, 10.0, 0.0))
-  }
-
-  squares
-}
-
 test "a wall that's painted on one side of a seam holds, and without it the seam is open" {
-  model = two_squares().model()
+  model = exports.two_squares().model()
   amounts = model.positions.map(p => F64(Int(p.x < 9.0)))
   walled = model.carry([1.0, 0.0, 0.0, 1.0, 1.0, 1.0, 1.0, 1.0])
   end = exports.spread(

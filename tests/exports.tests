@@ -8,8 +8,8 @@ import ./shapes { Shape }
 
 pub data Export { vertices: List<Vertex> = [], triangles: List<[Int; 3]> = [] }
 
-pub fn Export.model(self, merge_distance: F64? = none) -> Model {
-  Model.new(@vertices, @triangles, merge_distance)
+pub fn Export.model(self, merge_distance: F64? = none, longest_side: F64? = none) -> Model {
+  Model.new(@vertices, @triangles, merge_distance, longest_side)
 }
 
 // Adds a triangle with its own vertices.
@@ -38,6 +38,16 @@ pub fn Export.add_square(
   ])
 
   @triangles.extend([[first, first + 1, first + 2], [first, first + 2, first + 3]])
+}
+
+// Returns two squares of side 10, which meet at x = 10.
+pub fn two_squares() -> Export {
+  var squares = Export {}
+  for x in [0.0, 10.0] {
+    squares.add_square(vec3(x, 0.0, 0.0), vec3(10.0, 0.0, 0.0), vec3(0.0, 10.0, 0.0))
+  }
+
+  squares
 }
 
 pub fn cube(side: F64) -> Export {
