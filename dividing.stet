@@ -104,12 +104,12 @@ fn Division.add_line(edit self, from: Size, to: Size) -> List<Size> fails Proble
   var count = (distance(start, end) / @longest).ceil().to_int_clamped(2)
   while count - 1 <= most_divided_cells - @positions.size {
     shares = List.filled_by(count - 1, i => F64(i + 1) / F64(count))
-    points = shares.map(share => blending.point_between(start, end, share))
-    if are_within([start] + points + [end], @longest) {
+    added = shares.map(share => blending.point_between(start, end, share))
+    if are_within([start] + added + [end], @longest) {
       first = @positions.size
-      @positions.extend(points)
+      @positions.extend(added)
       @blends.append(shares.map(share => Blend { from, to, share }))
-      return List.filled_by(points.size, i => first + i)
+      return List.filled_by(added.size, i => first + i)
     }
 
     // Rounding has left a side just too long.
@@ -135,20 +135,17 @@ fn Division.fill(edit self, ring: [Stop]) fails Problem {
   @fill([end] + ring[j + 1..] + ring[..i] + [start] + cut)
 }
 
-// Returns the two stops to cut between, in order. The cut parts two corners, so it never runs along
-// a side, even of a triangle that has no area.
+// Returns the two stops to cut between, in order. The cut is halfway between two corners and square
+// to the line between them, so it never runs along a side, even of a triangle that has no area.
 fn find_waist(ring: [Stop], positions: [Vec3<F64>]) -> (Size, Size) {
   (p, q) = farthest_corners(ring, positions)
-  (one_end, other_end) = (positions[ring[p].cell], positions[ring[q].cell])
+  (start, end) = (positions[ring[p].cell], positions[ring[q].cell])
+  shares = ring.map(stop => points.share_along(start, end, positions[stop.cell]))
   others = List<Size>.filled_by(ring.size, i => i).filter(i => i != p and i != q)
-  middle = others.min_by(i => {
-    here = positions[ring[i].cell]
-    max(distance(here, one_end), distance(here, other_end))
-  }) else panic("a ring has more than two stops")
-
+  middle = others.min_by(i => (shares[i] - 0.5).abs()) else panic("a ring has more than two stops")
   across = others
       .filter(i => (p < i < q) != (p < middle < q))
-      .min_by(i => distance(positions[ring[i].cell], positions[ring[middle].cell]))
+      .min_by(i => (shares[i] - shares[middle]).abs())
     else panic("the corners aren't neighbors")
   (min(middle, across), max(middle, across))
 }

@@ -65,3 +65,15 @@ test "too many cells are refused, whether it's for the area or for the sides" {
   line = [vec3(0.0, 0.0, 0.0), vec3(1.0, 0.0, 0.0), vec3(3.0, 0.0, 0.0)]
   expect Division.new(line, [[0, 1, 2]], each(1e-7, 5e-324)) fails :too_many_cells(2_000_000)
 }
+
+// The shortest sides set the length of a run's steps.
+test "a fat triangle's pieces have no short sides" (seed: u16) {
+  var rng = random.new(seed)
+  size = 2.0 + 8.0 * rng.float()
+  apex = vec3(rng.float(), 0.6 + 0.4 * rng.float(), 0.0)
+  corners = [vec3(0.0, 0.0, 0.0), vec3(1.0, 0.0, 0.0), apex].map(corner => corner * size)
+  division = Division.new(corners, [[0, 1, 2]], 1.0)
+  for piece in division.pieces {
+    expect sides_of(division.corners(piece)).all(side => side > 0.2)
+  }
+}

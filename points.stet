@@ -9,6 +9,12 @@ pub fn distance(a: Vec3<F64>, b: Vec3<F64>) -> F64 {
   if 1e-150 < length < 1e150 { length } else { span.x.hypot(span.y).hypot(span.z) }
 }
 
+// Returns how far along a line the point lies, where its start is 0 and its end is 1.
+pub fn share_along(start: Vec3<F64>, end: Vec3<F64>, point: Vec3<F64>) -> F64 {
+  length = distance(start, end)
+  (point - start).dot((end - start) / length) / length
+}
+
 // A box whose sides follow the axes.
 pub data Bounds { low: Vec3<F64>, high: Vec3<F64> }
 
