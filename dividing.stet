@@ -9,9 +9,13 @@ import vectors { Vec3 }
 import ./blending
 import ./points { distance }
 import ./problem { Problem }
+import ./spacing
 
 // A surface of this many cells takes a few gigabytes to make.
 pub const most_divided_cells = 2_000_000
+
+// A cell as good as lies on a side if it's within this fraction of the longest side.
+const flatness = 1e-3
 
 // A new cell, which is this share of the way between two earlier ones.
 pub data Blend { from: Size, to: Size, share: F64 }
@@ -24,8 +28,11 @@ pub type Division {
   pub readonly pieces: List<[Int; 3]> = [],
 }
 
-// The new cells on the side between two old ones, in order from the lower-numbered.
-type Sides = Map<(Size, Size), List<Size>>
+// The side between two old cells. Its new cells are in order from the lower-numbered end. The
+// others lie on it too, but belong to flat triangles beside it.
+data Side { cells: List<Size>, others: List<Size> }
+
+type Sides = Map<(Size, Size), Side>
 
 // One of the cells around a convex polygon, which is straight between its corners.
 data Stop { cell: Size, is_corner: Bool }
@@ -34,8 +41,12 @@ data Stop { cell: Size, is_corner: Bool }
 pub fn Division.new(positions: [Vec3<F64>], triangles: [[Size; 3]], longest: F64) -> Division
     fails Problem {
   var division = Division { longest, positions }
-  division.check_area(triangles)
-  sides = division.divide_sides(triangles)
+  sides = if triangles.any(corners => division.is_too_long(corners)) {
+    division.check_area(triangles)
+    division.divide_sides(triangles)
+  } else {
+    Sides()
+  }
 
   // The back of a face gets the same pieces as its front, so that they stay one sheet.
   var done = Map<[Size; 3], (Size, Size)>()
@@ -53,35 +64,72 @@ pub fn Division.new(positions: [Vec3<F64>], triangles: [[Size; 3]], longest: F64
   division
 }
 
+fn Division.is_too_long(self, corners: [Size; 3]) -> Bool {
+  any k in 0..3 { @length(corners[k], corners[(k + 1) % 3]) > @longest }
+}
+
 // Fails at once if the cells can't fit. Each has less area than a square of the longest side.
 fn Division.check_area(self, triangles: [[Size; 3]]) fails Problem {
   var squares = 0.0
   for corners in triangles {
+    if not @is_too_long(corners) { continue }
     (a, b, c) = (@positions[corners[0]], @positions[corners[1]], @positions[corners[2]])
-    if max(distance(a, b), max(distance(b, c), distance(c, a))) > @longest {
-      squares += ((b - a) / @longest).cross((c - a) / @longest).length() / 2.0
-    }
+    squares += ((b - a) / @longest).cross((c - a) / @longest).length() / 2.0
   }
 
   if squares > F64(most_divided_cells) { fail :too_many_cells(most_divided_cells) }
 }
 
+// The shortest go first, so that a sliver's longest side can avoid the cells on its other two.
 fn Division.divide_sides(edit self, triangles: [[Size; 3]]) -> Sides fails Problem {
-  var sides = Sides()
+  var facing = Map<(Size, Size), List<Size>>()
   for [a, b, c] in triangles {
-    for (from, to) in [(a, b), (b, c), (a, c)] {
-      is_long = distance(@positions[from], @positions[to]) > @longest
-      if is_long and not sides.has((from, to)) { sides[(from, to)] = @add_line(from, to) }
+    for (from, to, corner) in [(a, b, c), (b, c, a), (a, c, b)] {
+      if @length(from, to) > @longest or @lies_within(flatness, corner, from, to) {
+        facing.get_or_insert((from, to), []).push(corner)
+      }
     }
+  }
+
+  var sides = Sides()
+  for (from, to) in facing.keys().sorted_by(((a, b)) => @length(a, b)) {
+    var near = Set<Size>()
+    for corner in facing[(from, to)] {
+      for cell in [corner] + lying_on(sides, from, corner) + lying_on(sides, corner, to) {
+        if @lies_within(spacing.elbow_room, cell, from, to) { near.add(cell) }
+      }
+    }
+
+    obstacles = near.map(cell => @share_along(cell, from, to)).sorted()
+    others = near.keys().filter(cell => @lies_within(flatness, cell, from, to))
+    sides[(from, to)] = Side { cells: @add_line(from, to, obstacles), others }
   }
 
   sides
 }
 
+fn Division.length(self, from: Size, to: Size) -> F64 { distance(@positions[from], @positions[to]) }
+
+fn Division.share_along(self, cell: Size, from: Size, to: Size) -> F64 {
+  points.share_along(@positions[from], @positions[to], @positions[cell])
+}
+
+// Whether the cell is beside a side, by no more than this fraction of the longest side.
+fn Division.lies_within(self, fraction: F64, cell: Size, from: Size, to: Size) -> Bool {
+  share = @share_along(cell, from, to)
+  foot = blending.point_between(@positions[from], @positions[to], share)
+  0.0 < share < 1.0 and distance(foot, @positions[cell]) <= fraction * @longest
+}
+
+fn lying_on(sides: Sides, a: Size, b: Size) -> List<Size> {
+  side = sides.get((min(a, b), max(a, b))) else return []
+  side.cells + side.others
+}
+
 // Returns the new cells on the way from one old cell to another.
 fn along(sides: Sides, from: Size, to: Size) -> List<Size> {
-  cells = sides.get((min(from, to), max(from, to))) else return []
-  if from < to { cells } else { cells.reversed() }
+  side = sides.get((min(from, to), max(from, to))) else return []
+  if from < to { side.cells } else { side.cells.reversed() }
 }
 
 fn ring_around(corners: [Size; 3], sides: Sides) -> List<Stop> {
@@ -96,14 +144,17 @@ fn ring_around(corners: [Size; 3], sides: Sides) -> List<Stop> {
   ring
 }
 
-// Adds as few cells as it takes along a straight line, and returns them in order.
-fn Division.add_line(edit self, from: Size, to: Size) -> List<Size> fails Problem {
+// Adds the cells that a straight line needs, and returns them in order.
+fn Division.add_line(edit self, from: Size, to: Size, obstacles: [F64] = []) -> List<Size>
+    fails Problem {
   (start, end) = (@positions[from], @positions[to])
   if distance(start, end) <= @longest { return [] }
 
   var count = (distance(start, end) / @longest).ceil().to_int_clamped(2)
   while count - 1 <= most_divided_cells - @positions.size {
-    shares = List.filled_by(count - 1, i => F64(i + 1) / F64(count))
+    shares = spacing.cuts(count, obstacles)
+    if shares.size > most_divided_cells - @positions.size { break }
+
     added = shares.map(share => blending.point_between(start, end, share))
     if are_within([start] + added + [end], @longest) {
       first = @positions.size

@@ -1,7 +1,7 @@
 // Models that are given a longest side.
 
 import random
-import turing { Budget, Model, Substance, Surface }
+import turing { Budget, Model, Simulation, Substance, Surface }
 import vectors { vec3 }
 import ./exports { Export, count_pieces, is_close }
 
@@ -101,4 +101,41 @@ test "dividing doesn't hide a merged surface's problem" {
 test "cells whose areas would be too small for a float are a problem" {
   expect exports.cube(1e-153).model() succeeds
   expect exports.cube(1e-153).model(longest_side: 1e-154) fails :too_fine(_)
+}
+
+// Returns the length of a step at a rate of 1.
+fn step_of(model: Model) -> F64 {
+  slope = Substance { rate: :everywhere(1.0), amounts: model.positions.map(p => 1e3 + p.x) }
+  var run = Simulation.new(model.surface, slope, slope)
+  _ = run.advance(turing.no_reaction, Budget { steps: 1 })
+  run.time
+}
+
+test "a long, thin strip gets few cells, and its steps stay about as long" {
+  var strip = Export {}
+  strip.add_square(vec3(0.0, 0.0, 0.0), vec3(100.0, 0.0, 0.0), vec3(0.0, 0.1, 0.0))
+  model = strip.model(longest_side: each(1.0, 0.9))
+  expect model.surface.cell_count() < 450 and step_of(model) > 0.5 * step_of(strip.model())
+}
+
+// One triangle lies below a line, and several above it. Flat ones close the cracks between them.
+fn patched(count: Size, gap: F64) -> Export {
+  on_line = List.filled_by(count + 1, i => vec3(F64(i), gap * F64(i % count), 0.0))
+  var given = Export {}
+  given.add_triangle([on_line[0], on_line[count], vec3(1.0, -2.0, 0.0)])
+  for i in 0..count {
+    given.add_triangle([on_line[i], on_line[i + 1], vec3(1.0, 2.0, 0.0)])
+    if i > 0 { given.add_triangle([on_line[0], on_line[i], on_line[i + 1]]) }
+  }
+
+  given
+}
+
+test "flat triangles are divided without putting two cells in one place" {
+  (given, longest_side) = (patched(each(2, 3, 4), each(0.0, 1e-8)), each(2.0, 1.0, 0.5, 0.3))
+  model = given.model(longest_side: longest_side)
+  expect longest_edge(model) <= longest_side and count_pieces(model.surface) == 1
+  for cell, p in model.positions {
+    expect model.positions[..cell].all(other => (p - other).length() > 0.02 * longest_side)
+  }
 }
