@@ -74,7 +74,10 @@ None.
 - Merged cells are numbered in the order of their lowest vertices, and those that dividing made come
   after them.
 - A merge distance, a longest side or a margin that isn't finite is a problem. A margin needn't be whole.
-- The merged surface has to be a valid mesh before it's divided.
+- The merged surface has to be a valid mesh before it's divided. A longest side that would be lost in
+  the rounding of the positions or the areas is a problem.
+- A divided model's areas are scaled to the total that it has undivided. That only shows if it has
+  triangles or pieces that are thin enough to be thickened.
 - Triangles with the same three cells, like the front and back of a face, share the cells that
   dividing makes. Each still counts toward the area, as on a plain mesh.
 - A center within about 1e-14 of a triangle's edge in the texture is on that edge, and a triangle

@@ -1,5 +1,6 @@
 // A surface of triangles, with a cell around each vertex.
 
+import math
 import vectors { Vec3 }
 import ./cells { Edge, Link, max_cells }
 import ./delaunay
@@ -19,7 +20,9 @@ pub type Mesh {
     corners[0] != corners[1] and corners[1] != corners[2] and corners[2] != corners[0]
   }
 
-pub fn Mesh.new(vertices: [Vec3<F64>], given: [[Int; 3]]) -> Mesh fails Problem {
+// If a total is given, the areas are scaled to add up to it.
+pub fn Mesh.new(vertices: [Vec3<F64>], given: [[Int; 3]], total: F64? = none) -> Mesh
+    fails Problem {
   if not (1 <= vertices.size <= max_cells) { fail :bad_vertex_count(vertices.size) }
   for index, vertex in vertices {
     if not [vertex.x, vertex.y, vertex.z].all(x => x.is_finite()) { fail :bad_vertex(index) }
@@ -39,7 +42,12 @@ pub fn Mesh.new(vertices: [Vec3<F64>], given: [[Int; 3]]) -> Mesh fails Problem 
     triangles.push([corners[0], corners[1], corners[2]])
   }
 
-  found = delaunay.weights(vertices, triangles)
+  var found = delaunay.weights(vertices, triangles)
+  if total is some(wanted) {
+    scale = wanted / math.exact_sum(found.areas)
+    for edit area in found.areas { area *= scale }
+  }
+
   for index, area in found.areas {
     if not (F64.smallest_normal() <= area <= F64.max_value()) { fail :no_area(index) }
   }

@@ -53,7 +53,9 @@ pub fn Model.new(
   var surface = merged.surface()
   if not division.blends.is_empty() {
     // The whole triangles were valid, so only rounding can have spoiled their pieces.
-    surface = Surface.mesh(division.positions, division.pieces) catch _ { fail :too_fine(longest) }
+    surface = surface.divided(division.positions, division.pieces) catch _ {
+      fail :too_fine(longest)
+    }
   }
 
   Model {

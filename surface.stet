@@ -37,6 +37,14 @@ pub fn Surface.mesh(vertices: [Vec3<F64>], triangles: [[Int; 3]]) -> Surface fai
   Surface { areas: mesh.areas, layout: :mesh(mesh) }
 }
 
+// Returns a mesh of this surface's pieces, with the same area in all. Left alone, the area would
+// change with the number of pieces that are thin enough to be thickened.
+internal fn Surface.divided(self, vertices: [Vec3<F64>], pieces: [[Int; 3]]) -> Surface
+    fails Problem {
+  mesh = Mesh.new(vertices, pieces, math.exact_sum(@areas))
+  Surface { areas: mesh.areas, layout: :mesh(mesh) }
+}
+
 pub fn Surface.cell_count(self) -> Size { @areas.size }
 
 // Returns how much of a substance there is in all. An amount is per unit of area.

@@ -139,3 +139,13 @@ test "flat triangles are divided without putting two cells in one place" {
     expect model.positions[..cell].all(other => (p - other).length() > 0.02 * longest_side)
   }
 }
+
+test "slivers and flat triangles keep their area too, though a mesh thickens them" {
+  var strip = Export {}
+  strip.add_square(vec3(0.0, 0.0, 0.0), vec3(10.0, 0.0, 0.0), vec3(0.0, each(1e-4, 1.1e-5), 0.0))
+  longest_side = each(1.0, 0.77)
+  for given in [strip, patched(2, 0.0), patched(4, 1e-8)] {
+    area = given.model().surface.areas.sum()
+    expect is_close(given.model(longest_side: longest_side).surface.areas.sum(), area)
+  }
+}
