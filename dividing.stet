@@ -7,6 +7,7 @@
 
 import vectors { Vec3 }
 import ./blending
+import ./locating { Cut, Locator, Piece, Place }
 import ./points { distance }
 import ./problem { Problem }
 import ./spacing
@@ -26,6 +27,7 @@ pub type Division {
   pub readonly positions: List<Vec3<F64>>,
   pub readonly blends: List<Blend> = [],
   pub readonly pieces: List<[Int; 3]> = [],
+  pub readonly locator: Locator = Locator {},
 }
 
 // The side between two old cells. Its new cells are in order from the lower-numbered end. The
@@ -34,8 +36,9 @@ data Side { cells: List<Size>, others: List<Size> }
 
 type Sides = Map<(Size, Size), Side>
 
-// One of the cells around a convex polygon, which is straight between its corners.
-data Stop { cell: Size, is_corner: Bool }
+// One of the cells around a convex part of a triangle, which is straight between its corners. Their
+// places go counterclockwise.
+data Stop { cell: Size, place: Place, is_corner: Bool }
 
 // Each triangle lists three cells in rising order.
 pub fn Division.new(positions: [Vec3<F64>], triangles: [[Size; 3]], longest: F64) -> Division
@@ -49,15 +52,16 @@ pub fn Division.new(positions: [Vec3<F64>], triangles: [[Size; 3]], longest: F64
   }
 
   // The back of a face gets the same pieces as its front, so that they stay one sheet.
-  var done = Map<[Size; 3], (Size, Size)>()
+  var done = Map<[Size; 3], (Size, Size, Size)>()
   for corners in triangles {
-    ring = ring_around(corners, sides)
-    if done.get(corners) is some((first, end)) {
+    if done.get(corners) is some((root, first, end)) {
+      division.locator.roots.push(root)
       division.pieces.extend(copy division.pieces[first..end])
     } else {
-      first = division.pieces.size
-      division.fill(ring)
-      if ring.size > 3 { done[corners] = (first, division.pieces.size) }
+      (ring, first) = (division.ring_around(corners, sides), division.pieces.size)
+      root = division.fill(ring)
+      division.locator.roots.push(root)
+      if ring.size > 3 { done[corners] = (root, first, division.pieces.size) }
     }
   }
 
@@ -126,22 +130,33 @@ fn lying_on(sides: Sides, a: Size, b: Size) -> List<Size> {
   side.cells + side.others
 }
 
-// Returns the new cells on the way from one old cell to another.
-fn along(sides: Sides, from: Size, to: Size) -> List<Size> {
-  side = sides.get((min(from, to), max(from, to))) else return []
-  if from < to { side.cells } else { side.cells.reversed() }
-}
-
-fn ring_around(corners: [Size; 3], sides: Sides) -> List<Stop> {
+fn Division.ring_around(self, corners: [Size; 3], sides: Sides) -> List<Stop> {
+  stops =
+    [0, 1, 2].map(k => Stop { cell: corners[k], place: locating.corner_places[k], is_corner: true })
   var ring = List<Stop>()
-  for k, corner in corners {
-    ring.push(Stop { cell: corner, is_corner: true })
-    for cell in along(sides, corner, corners[(k + 1) % 3]) {
-      ring.push(Stop { cell, is_corner: false })
+  for k, stop in stops {
+    next = stops[(k + 1) % 3]
+    (low, high) = if stop.cell < next.cell { (stop, next) } else { (next, stop) }
+    ring.push(stop)
+    if sides.get((low.cell, high.cell)) is some(side) {
+      between = @stops_along(low, high, side.cells)
+      ring.append(if stop.cell < next.cell { between } else { between.reversed() })
     }
   }
 
   ring
+}
+
+// Takes the cells that were added on the line from one stop to the other.
+fn Division.stops_along(self, from: Stop, to: Stop, cells: [Size]) -> List<Stop> {
+  first_new = @positions.size - @blends.size
+  cells.map(cell => {
+    Stop {
+      cell,
+      place: from.place.mix(to.place, @blends[cell - first_new].share),
+      is_corner: false,
+    }
+  })
 }
 
 // Adds the cells that a straight line needs, and returns them in order.
@@ -174,16 +189,22 @@ fn are_within(path: [Vec3<F64>], longest: F64) -> Bool {
   every i in 1..path.size { distance(path[i - 1], path[i]) <= longest }
 }
 
-// Cuts a polygon into triangles.
+// Cuts a polygon into triangles, and returns the number of its part.
 // allow(may-not-terminate): a cut either leaves smaller rings, or adds cells, which are limited.
-fn Division.fill(edit self, ring: [Stop]) fails Problem {
-  if ring is [a, b, c] { return @pieces.push([a.cell, b.cell, c.cell]) }
+fn Division.fill(edit self, ring: [Stop]) -> Size fails Problem {
+  if ring is [a, b, c] {
+    @pieces.push([a.cell, b.cell, c.cell])
+    piece = Piece { cells: [a.cell, b.cell, c.cell], places: [a.place, b.place, c.place] }
+    return @locator.add(:piece(piece))
+  }
 
   (i, j) = find_waist(ring, @positions)
-  cut = @add_line(ring[i].cell, ring[j].cell).map(cell => Stop { cell, is_corner: false })
   (start, end) = (Stop { ..ring[i], is_corner: true }, Stop { ..ring[j], is_corner: true })
-  @fill([start] + ring[i + 1..j] + [end] + cut.reversed())
-  @fill([end] + ring[j + 1..] + ring[..i] + [start] + cut)
+  cells = @add_line(start.cell, end.cell)
+  cut = @stops_along(start, end, cells)
+  right = @fill([start] + ring[i + 1..j] + [end] + cut.reversed())
+  left = @fill([end] + ring[j + 1..] + ring[..i] + [start] + cut)
+  @locator.add(:cut(Cut { from: start.place, to: end.place, left, right }))
 }
 
 // Returns the two stops to cut between, in order. The cut is halfway between two corners and square

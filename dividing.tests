@@ -1,5 +1,5 @@
 import random
-import vectors { vec3 }
+import vectors { vec2, vec3 }
 
 fn Division.corners(self, piece: [Int; 3]) -> List<Vec3<F64>> {
   piece.map(cell => @positions[cell])
@@ -75,5 +75,28 @@ test "a fat triangle's pieces have no short sides" (seed: u16) {
   division = Division.new(corners, [[0, 1, 2]], 1.0)
   for piece in division.pieces {
     expect sides_of(division.corners(piece)).all(side => side > 0.2)
+  }
+}
+
+test "any point of a piece is given the blend of that piece's cells" (seed: u16) {
+  var rng = random.new(seed)
+  corners = any_triangle(seed)
+  division = Division.new(corners, [[0, 1, 2], [0, 1, 2]], 1.0)
+  numbers = division.positions.map(_ => rng.float())
+  whole = area_from_above(corners)
+  for piece in division.pieces {
+    // Two fifths of the points are on a side or at a corner.
+    drawn = [1.0 + rng.float(), F64(rng.below(4)), F64(rng.below(5))]
+    weights = drawn.map(weight => weight / drawn.sum())
+    var point = Vec3<F64>.zero(), expected = 0.0
+    for k, cell in piece {
+      point += division.positions[cell] * weights[k]
+      expected += numbers[cell] * weights[k]
+    }
+
+    second = area_from_above([corners[0], point, corners[2]]) / whole
+    third = area_from_above([corners[0], corners[1], point]) / whole
+    found = division.locator.number_at(rng.below(2), vec2(second, third), numbers)
+    expect found.is_near(expected, 1e-9)
   }
 }
