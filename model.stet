@@ -1,10 +1,13 @@
 // A model as it's exported, with its vertices split along the texture's seams.
 
-import vectors { Vec3 }
+import vectors { Vec2, Vec3, vec2 }
+import ./baking
 import ./blending
 import ./cells { max_cells }
 import ./dividing { Blend, Division }
+import ./locating { Locator }
 import ./merging
+import ./picture { Picture, PictureSide }
 import ./points { Bounds, distance }
 import ./problem { Problem }
 import ./surface { Surface }
@@ -25,6 +28,9 @@ pub type Model {
   named: List<Size>,
   // How each of the last cells was made by dividing.
   blends: List<Blend>,
+  // The texture coordinates of each triangle that was kept, in the order of its cells.
+  patches: List<[Vec2<F64>; 3]>,
+  locator: Locator,
 }
 
 // Vertices that are no farther apart than the merge distance become one cell. By default it's a
@@ -64,6 +70,8 @@ pub fn Model.new(
     cells: merged.cells,
     named,
     blends: division.blends,
+    patches: merged.faces.map(face => face.texture_coordinates(vertices)),
+    locator: division.locator,
   }
 }
 
@@ -88,6 +96,18 @@ pub fn Model.carry(self, numbers: [F64]) -> List<F64> fails Problem {
   carried
 }
 
+// Takes a number for each cell, and lays them out by the texture coordinates.
+pub fn Model.bake(self, numbers: [F64], width: Int, height: Int) -> Picture fails Problem {
+  (some(columns), some(rows)) =
+    (PictureSide.of(width), PictureSide.of(height)) else fail :bad_picture_size(width, height)
+  if numbers.size != @positions.size { fail :not_one_per_cell(numbers.size, @positions.size) }
+  if numbers.find_where(number => not number.is_finite()) is some(cell) {
+    fail :bad_number_in_cell(cell)
+  }
+
+  Picture.new(columns, rows, baking.cover(@patches, @locator, numbers, columns, rows))
+}
+
 // Returns the vertices that some triangle names, in order, once they've been checked.
 fn find_named(vertices: [Vertex], triangles: [[Int; 3]]) -> List<Size> fails Problem {
   if triangles.is_empty() { fail :no_triangles }
@@ -110,9 +130,14 @@ fn find_named(vertices: [Vertex], triangles: [[Int; 3]]) -> List<Size> fails Pro
   named
 }
 
-// A triangle that still has three different cells, in rising order, and its number among the
-// caller's.
-data Face { triangle: Size, cells: [Size; 3] }
+// A triangle that still has three different cells, and its number among the caller's. Its corners
+// are in the order of their cells.
+data Face { triangle: Size, vertices: [Int; 3], cells: [Size; 3] }
+
+fn Face.texture_coordinates(self, all: [Vertex]) -> [Vec2<F64>; 3] {
+  (a, b, c) = (all[@vertices[0]], all[@vertices[1]], all[@vertices[2]])
+  [vec2(a.s, a.t), vec2(b.s, b.t), vec2(c.s, c.t)]
+}
 
 // What's left of a model after merging. Each cell lies at its leader, which is its lowest vertex.
 data Merged {
@@ -147,9 +172,10 @@ fn Merged.new(
   for vertex in named { cells[vertex] = cells[leader_of[vertex]] }
 
   faces = kept.map(triangle => {
-    found =
-      triangles[triangle].map(vertex => cells[vertex] else panic("its leader is used")).sorted()
-    Face { triangle, cells: [found[0], found[1], found[2]] }
+    var vertices = triangles[triangle]
+    vertices.sort_by(vertex => leader_of[vertex])
+    found = vertices.map(vertex => cells[vertex] else panic("its leader is used"))
+    Face { triangle, vertices, cells: [found[0], found[1], found[2]] }
   })
 
   Merged { positions: leaders.map(leader => positions[leader]), leaders, cells, faces }

@@ -33,8 +33,11 @@ pub type Problem =
   | too_fine(F64)
   // How many numbers were given, and how many are needed.
   | not_one_per_vertex(Size, Size)
-  // The number that was given for this vertex isn't finite.
+  | not_one_per_cell(Size, Size)
+  // The number that was given for this vertex or cell isn't finite.
   | bad_number_at_vertex(Size)
+  | bad_number_in_cell(Size)
+  | bad_picture_size(Int, Int)
 
 Problem is Shown {
   fn text(self) -> Text {
@@ -59,7 +62,11 @@ Problem is Shown {
       :too_many_cells(limit) => "dividing would make over {limit} cells: allow longer sides"
       :too_fine(length) => "sides of {length} would be lost in rounding: allow longer ones"
       :not_one_per_vertex(given, needed) => "{given} numbers were given for {needed} vertices"
+      :not_one_per_cell(given, needed) => "{given} numbers were given for {needed} cells"
       :bad_number_at_vertex(vertex) => "the number for vertex {vertex} isn't finite"
+      :bad_number_in_cell(cell) => "the number for cell {cell} isn't finite"
+      :bad_picture_size(width, height) =>
+        "a picture's sides are from 1 to 8,192 texels, and it can't be {width} by {height}"
     }
   }
 }

@@ -9,6 +9,7 @@ import ./grid
 import ./model
 import ./pace
 import ./pattern
+import ./picture
 import ./problem
 import ./settling
 import ./simulation
@@ -16,14 +17,17 @@ import ./stepper
 import ./substance
 import ./surface
 
+pub type PictureSide = picture.PictureSide
+
 // Where the substances live.
 pub type Surface = surface.Surface
 pub type Wrap = grid.Wrap
 pub type Edge = cells.Edge
 
-// An exported model, which gives a surface.
+// An exported model, which gives a surface, and its texture.
 pub type Model = model.Model
 pub type Vertex = model.Vertex
+pub type Picture = picture.Picture
 
 // The substances.
 pub type Substance = substance.Substance

@@ -40,6 +40,13 @@ pub fn Export.add_square(
   @triangles.extend([[first, first + 1, first + 2], [first, first + 2, first + 3]])
 }
 
+// Its texture coordinates are its x and y.
+pub fn unit_square() -> Export {
+  var square = Export {}
+  square.add_square(vec3(0.0, 0.0, 0.0), vec3(1.0, 0.0, 0.0), vec3(0.0, 1.0, 0.0))
+  square
+}
+
 // Returns two squares of side 10, which meet at x = 10.
 pub fn two_squares() -> Export {
   var squares = Export {}
