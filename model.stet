@@ -6,6 +6,7 @@ import ./blending
 import ./cells { max_cells }
 import ./dividing { Blend, Division }
 import ./locating { Locator }
+import ./margins
 import ./merging
 import ./picture { Picture, PictureSide }
 import ./points { Bounds, distance }
@@ -96,16 +97,21 @@ pub fn Model.carry(self, numbers: [F64]) -> List<F64> fails Problem {
   carried
 }
 
-// Takes a number for each cell, and lays them out by the texture coordinates.
-pub fn Model.bake(self, numbers: [F64], width: Int, height: Int) -> Picture fails Problem {
+// Takes a number for each cell, and lays them out by the texture coordinates. A texel that no
+// triangle covers copies the nearest one within the margin that's covered.
+pub fn Model.bake(self, numbers: [F64], width: Int, height: Int, margin: F64 = 4.0) -> Picture
+    fails Problem {
   (some(columns), some(rows)) =
     (PictureSide.of(width), PictureSide.of(height)) else fail :bad_picture_size(width, height)
+  if not (0.0 <= margin <= F64.max_value()) { fail :bad_margin(margin) }
   if numbers.size != @positions.size { fail :not_one_per_cell(numbers.size, @positions.size) }
   if numbers.find_where(number => not number.is_finite()) is some(cell) {
     fail :bad_number_in_cell(cell)
   }
 
-  Picture.new(columns, rows, baking.cover(@patches, @locator, numbers, columns, rows))
+  var texels = baking.cover(@patches, @locator, numbers, columns, rows)
+  margins.fill(edit texels, columns, rows, margin)
+  Picture.new(columns, rows, texels)
 }
 
 // Returns the vertices that some triangle names, in order, once they've been checked.

@@ -38,6 +38,7 @@ pub type Problem =
   | bad_number_at_vertex(Size)
   | bad_number_in_cell(Size)
   | bad_picture_size(Int, Int)
+  | bad_margin(F64)
 
 Problem is Shown {
   fn text(self) -> Text {
@@ -67,6 +68,7 @@ Problem is Shown {
       :bad_number_in_cell(cell) => "the number for cell {cell} isn't finite"
       :bad_picture_size(width, height) =>
         "a picture's sides are from 1 to 8,192 texels, and it can't be {width} by {height}"
+      :bad_margin(margin) => "a margin of {margin} is negative or isn't finite"
     }
   }
 }

@@ -5,9 +5,9 @@ import turing { Model, Picture, Vertex }
 import vectors { vec3 }
 import ./exports { Export, is_close }
 
-// Returns a picture of numbers that are given by vertex.
+// Returns a picture of numbers that are given by vertex, with no margin.
 fn bake(model: Model, numbers: [F64], width: Int, height: Int) -> Picture {
-  model.bake(model.carry(numbers), width, height)
+  model.bake(model.carry(numbers), width, height, margin: 0.0)
 }
 
 fn drawn(picture: Picture) -> Text {
@@ -23,35 +23,47 @@ test "a square's texels are the blend at their centers, even on its diagonal" {
     expect picture.texels[i] is some(number) and is_close(number, expected)
   }
 
-  for i, texel in model.bake(numbers, 49, 49).texels {
+  for i, texel in model.bake(numbers, 49, 49, margin: 0.0).texels {
     expect texel is some(number) and is_close(number, (F64(i % 49 + 2 * (i / 49)) + 1.5) / 49.0)
   }
 }
 
 test "a picture has the detail that dividing added" {
   model = exports.unit_square().model(longest_side: 0.1)
-  for i, texel in model.bake(model.positions.map(p => p.x * p.x), 20, 20).texels {
+  for i, texel in model.bake(model.positions.map(p => p.x * p.x), 20, 20, margin: 0.0).texels {
     expect texel is some(number) and number.is_near(((F64(i % 20) + 0.5) / 20.0).powi(2), 0.0025)
   }
 }
 
 // The first carries 1, and the second 3.
-fn far_squares(left: F64, width: Int) -> Text {
+fn far_squares(left: F64, margin: F64 = 0.0) -> Text {
   (across, down) = (vec3(1.0, 0.0, 0.0), vec3(0.0, 1.0, 0.0))
   var given = Export {}
   given.add_square(vec3(0.0, 0.0, 0.0), across, down, 0.0, 0.2)
   given.add_square(vec3(100.0, 0.0, 0.0), across, down, left, 1.5)
-  drawn(bake(given.model(), [1.0, 1.0, 1.0, 1.0, 3.0, 3.0, 3.0, 3.0], width, 1))
+  model = given.model()
+  drawn(model.bake(model.carry([1.0, 1.0, 1.0, 1.0, 3.0, 3.0, 3.0, 3.0]), 10, 1, margin))
 }
 
 test "what's outside the picture is cut off, and the first triangle wins an overlap" {
-  expect far_squares(0.7, 10) == "1 1 - - - - - 3 3 3"
-  expect far_squares(0.1, 10) == "1 1 3 3 3 3 3 3 3 3"
+  expect far_squares(0.7) == "1 1 - - - - - 3 3 3"
+  expect far_squares(0.1) == "1 1 3 3 3 3 3 3 3 3"
+}
+
+test "an empty texel copies the nearest covered one within the margin, or the first of two" {
+  expect far_squares(0.7, margin: 2.0) == "1 1 1 1 - 3 3 3 3 3"
+  expect far_squares(0.7, margin: 3.0) == "1 1 1 1 1 3 3 3 3 3"
+}
+
+test "the margin is 4 texels unless it's given, and is measured straight" {
+  model = laid_out([(0.0, 0.0), (0.2, 0.0), (0.0, 0.2)]).model()
+  texels = model.bake([1.0; 3], 6, 6).texels
+  expect List.filled_by(6, y => texels[6 * y..][..6].count(t => t == 1.0)) == [5, 4, 4, 3, 1, 0]
 }
 
 test "a center on an edge is covered, though neither is exact as a float" {
-  expect far_squares(0.55, 10) == "1 1 - - - 3 3 3 3 3"
-  expect far_squares(0.55 + 1e-12, 10) == "1 1 - - - - 3 3 3 3"
+  expect far_squares(0.55) == "1 1 - - - 3 3 3 3 3"
+  expect far_squares(0.55 + 1e-12) == "1 1 - - - - 3 3 3 3"
 }
 
 // Returns one triangle for each three texture coordinates, apart from the others in space.
@@ -124,12 +136,13 @@ test "each texel is what trying every triangle in turn gives" (seed: u16) {
   }
 }
 
-test "a picture needs a size from 1 to 8,192, and a finite number for each cell" {
+test "a picture needs a size from 1 to 8,192, a real margin, and a finite number for each cell" {
   model = exports.cube(2.0).model()
   (width, height) = each((0, 4), (4, 0), (-1, -1), (8193, 1), (1, 8193), (Int.max_value(), 2))
   expect model.bake([1.0; 8], width, height) fails :bad_picture_size(_, _)
   expect model.bake([1.0; 8], 8192, 1) succeeds
   expect model.bake([1.0; 8], 1, 8192) succeeds
+  expect model.bake([1.0; 8], 4, 4, each(-0.5, F64.nan(), F64.infinity())) fails :bad_margin(_)
   expect model.bake([1.0; 24], 4, 4) fails :not_one_per_cell(24, 8)
 
   var numbers = [1.0; 8]
