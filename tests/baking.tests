@@ -23,6 +23,8 @@ test "a square's texels are the blend at their centers, even on its diagonal" {
     expect picture.texels[i] is some(number) and is_close(number, expected)
   }
 
+  expect picture.png().contains([0, 0, 36, 73, 109, 0, 146, 182, 219, 255])
+
   for i, texel in model.bake(numbers, 49, 49, margin: 0.0).texels {
     expect texel is some(number) and is_close(number, (F64(i % 49 + 2 * (i / 49)) + 1.5) / 49.0)
   }
