@@ -18,12 +18,13 @@ pub fn cover(
   for triangle, corners in triangles {
     patch = Patch.new(corners) else continue
     (top, bottom) = patch.rows(height)
+    (leftmost, rightmost) = patch.columns(width)
     for y in top..bottom {
       edit gaps = rows[y]
-      if gaps.first_from(0) == width { continue }
+      if gaps.first_from(leftmost) >= rightmost { continue }
 
       t = center_of(y, height)
-      (left, right) = patch.columns(t, width)
+      (left, right) = patch.span(t, width)
       var x = gaps.first_from(left)
       while x < right {
         place = patch.place_of(vec2(center_of(x, width), t))

@@ -44,8 +44,12 @@ pub fn Patch.rows(self, height: Size) -> (Int, Int) {
   centers_within(@low.y - fuzz, @high.y + fuzz, height)
 }
 
+pub fn Patch.columns(self, width: Size) -> (Int, Int) {
+  centers_within(@low.x - fuzz, @high.x + fuzz, width)
+}
+
 // Returns the first texel that it covers in the row at t, and the one after the last.
-pub fn Patch.columns(self, t: F64, width: Size) -> (Int, Int) {
+pub fn Patch.span(self, t: F64, width: Size) -> (Int, Int) {
   var low = @low.x - fuzz, high = @high.x + fuzz
   for line in @lines {
     at_zero = line.at(vec2(0.0, t)) + line.allowance()
