@@ -75,7 +75,8 @@ None.
   after them.
 - A merge distance, a longest side or a margin that isn't finite is a problem. A margin needn't be whole.
 - The merged surface has to be a valid mesh before it's divided. A longest side that would be lost in
-  the rounding of the positions or the areas is a problem.
+  rounding is a problem: one that's under 1e-13 of the coordinates where it's needed, or makes areas
+  too small for a float.
 - A divided model's areas are scaled to the total that it has undivided. That only shows if it has
   triangles or pieces that are thin enough to be thickened.
 - Triangles with the same three cells, like the front and back of a face, share the cells that

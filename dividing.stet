@@ -18,6 +18,10 @@ pub const most_divided_cells = 2_000_000
 // A cell as good as lies on a side if it's within this fraction of the longest side.
 const flatness = 1e-3
 
+// The longest side has to be this fraction of its ends' coordinates, which is some hundreds of
+// times their rounding. Near that rounding, a cut may leave a polygon no smaller.
+const finest = 1e-13
+
 // A new cell, which is this share of the way between two earlier ones.
 pub data Blend { from: Size, to: Size, share: F64 }
 
@@ -167,6 +171,10 @@ fn Division.add_line(edit self, from: Size, to: Size, obstacles: [F64] = []) -> 
 
   var count = (distance(start, end) / @longest).ceil().to_int_clamped(2)
   while count - 1 <= most_divided_cells - @positions.size {
+    if @longest < finest * start.abs().max(end.abs()).max_abs_component() {
+      fail :too_fine(@longest)
+    }
+
     shares = spacing.cuts(count, obstacles)
     if shares.size > most_divided_cells - @positions.size { break }
 

@@ -149,3 +149,15 @@ test "slivers and flat triangles keep their area too, though a mesh thickens the
     expect is_close(given.model(longest_side: longest_side).surface.areas.sum(), area)
   }
 }
+
+// Floats near 1e15 are 0.125 apart, so cutting there could go on for ever without making headway.
+test "a side that would be lost in the rounding of its positions is a problem" {
+  (far, longest_side) = (each(1e9, 1e15), each(0.2, 0.3, 1.0))
+  var given = Export {}
+  given.add_square(vec3(far, far, far), vec3(5.0, 1.0, 2.0), vec3(-1.0, 3.0, 1.0))
+  if far == 1e15 {
+    expect given.model(longest_side: longest_side) fails :too_fine(_)
+  } else {
+    expect longest_edge(given.model(longest_side: longest_side)) <= longest_side
+  }
+}
