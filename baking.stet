@@ -1,6 +1,7 @@
 // Fills the texels that a model's triangles cover.
 
 import vectors { Vec2, vec2 }
+import ./blending { all_finite, all_in_range }
 import ./locating { Locator }
 import ./patch { Patch, center_of }
 import ./picture { PictureSide }
@@ -13,6 +14,8 @@ pub fn cover(
   width: PictureSide,
   height: PictureSide,
 ) -> List<F64?> {
+  claim if all_finite(numbers) { all_in_range(result, numbers) }
+
   var texels = List<F64?>.filled(width * height, none)
   var rows = List.filled(height, Gaps.new(width))
   for triangle, corners in triangles {

@@ -2,6 +2,21 @@
 
 import vectors { Vec3, vec3 }
 
+pub spec fn all_finite(numbers: [F64]) -> Bool {
+  every number in numbers { number.is_finite() }
+}
+
+// It's no less than the least of the numbers, and no more than the greatest.
+pub spec fn is_in_range(found: F64, numbers: [F64]) -> Bool {
+  (any number in numbers { number <= found }) and (any number in numbers { found <= number })
+}
+
+pub spec fn all_in_range(texels: [F64?], numbers: [F64]) -> Bool {
+  every texel in texels {
+    if texel is some(found) { is_in_range(found, numbers) }
+  }
+}
+
 // Returns the number that's this share of the way from a to b. Equal ends give exactly that number,
 // so a wall's rate stays 0 and a flat picture stays flat.
 pub fn between(a: F64, b: F64, share: F64) -> F64 {

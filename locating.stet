@@ -1,7 +1,7 @@
 // Finds the number at any point of a triangle, from the cells of the piece that it's in.
 
 import vectors { Vec2, vec2 }
-import ./blending { between }
+import ./blending { all_finite, between, is_in_range }
 
 // A point of a triangle, as how much of it comes from the second corner and from the third.
 pub type Place = Vec2<F64>
@@ -27,6 +27,8 @@ pub fn Locator.add(edit self, part: Part) -> Size {
 
 // Takes a number for each cell.
 pub fn Locator.number_at(self, triangle: Size, place: Place, numbers: [F64]) -> F64 {
+  claim if all_finite(numbers) { is_in_range(result, numbers) }
+
   piece = @piece_at(triangle, place)
   (a, b, c) = (piece.places[0] - place, piece.places[1] - place, piece.places[2] - place)
   (first, second, third) = (b.cross(c), c.cross(a), a.cross(b))

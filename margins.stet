@@ -4,6 +4,7 @@
 // row, and one sweep along the row finds which offer is best where. See Felzenszwalb and
 // Huttenlocher, "Distance Transforms of Sampled Functions" (2012).
 
+import ./blending { all_in_range }
 import ./picture { PictureSide }
 
 // This is more than any texel's number, so in a cost, the number only settles a tie in distance.
@@ -13,6 +14,10 @@ const per_square = 1 << 26
 // lowest-numbered of those.
 pub fn fill(edit texels: [F64?], width: PictureSide, height: PictureSide, margin: F64) {
   require texels.size == width * height
+
+  claim every numbers: List<F64> {
+    if all_in_range(old texels, numbers) { all_in_range(texels, numbers) }
+  }
 
   nearest = nearest_rows(texels, width, height)
   for y in 0..height {

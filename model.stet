@@ -80,6 +80,10 @@ pub fn Model.new(
 // vertices' numbers, so a wall that's painted on one side of a seam holds. One that dividing
 // made has the linear blend of its triangle's three cells.
 pub fn Model.carry(self, numbers: [F64]) -> List<F64> fails Problem {
+  claim if numbers.size == @cells.size and blending.all_finite(numbers) {
+    succeeds and takes_least(result, @cells, numbers)
+  }
+
   if numbers.size != @cells.size { fail :not_one_per_vertex(numbers.size, @cells.size) }
   if @named.first_where(vertex => not numbers[vertex].is_finite()) is some(vertex) {
     fail :bad_number_at_vertex(vertex)
@@ -87,20 +91,48 @@ pub fn Model.carry(self, numbers: [F64]) -> List<F64> fails Problem {
 
   var carried = List.filled(@positions.size - @blends.size, F64.infinity())
   for vertex, found in @cells {
+    invariant if blending.all_finite(numbers) {
+      takes_least(carried, @cells[..vertex], numbers)
+        and every cell, number in carried { number == F64.infinity() or @cells[..vertex].has(cell) }
+    }
+
     if found is some(cell) { carried[cell] = min(carried[cell], numbers[vertex]) }
   }
 
   for blend in @blends {
+    invariant if blending.all_finite(numbers) { takes_least(carried, @cells, numbers) }
+
     carried.push(blending.between(carried[blend.from], carried[blend.to], blend.share))
   }
 
   carried
 }
 
+// Each vertex's cell has the number of one of its vertices, and no more than any other's.
+spec fn takes_least(carried: [F64], cells: [Size?], numbers: [F64]) -> Bool {
+  cells.size <= numbers.size and every vertex, found in cells {
+    if found is some(cell) {
+      cell < carried.size
+        and carried[cell] <= numbers[vertex]
+        and any other, its_cell in cells { its_cell == found and carried[cell] == numbers[other] }
+    }
+  }
+}
+
 // Takes a number for each cell, and lays them out by the texture coordinates. A texel that no
 // triangle covers copies the nearest one within the margin that's covered.
 pub fn Model.bake(self, numbers: [F64], width: Int, height: Int, margin: F64 = 4.0) -> Picture
     fails Problem {
+  claim succeeds
+    == (1 <= width <= 8192
+      and 1 <= height <= 8192
+      and margin >= 0.0
+      and margin.is_finite()
+      and numbers.size == @positions.size
+      and blending.all_finite(numbers))
+  claim if succeeds { result.width == width and result.height == height }
+  claim if succeeds { blending.all_in_range(result.texels, numbers) }
+
   (some(columns), some(rows)) =
     (PictureSide.of(width), PictureSide.of(height)) else fail :bad_picture_size(width, height)
   if not (0.0 <= margin <= F64.max_value()) { fail :bad_margin(margin) }
