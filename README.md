@@ -2,7 +2,8 @@
 Grows spots and stripes on a grid or a triangle mesh. You give two substances, u and v, with their
 starting amounts, how fast they spread and how they react. The package picks stable time steps, and
 runs until the pattern settles or your budget ends. It returns the amounts, the blobs above a
-threshold, and a label: `spots`, `stripes` or `uniform`.
+threshold, and a label: `spots`, `stripes` or `uniform`. It can also take an exported model, and bake
+the pattern to a texture for it.
 
 Add it to a program with `stet add PATH/TO/THIS/FOLDER local/turing`, and then:
 
@@ -38,7 +39,7 @@ zebra's and a tapering tail in the terminal: `stet build demo/main.stet -o tmp/d
 | Call | What it does |
 |-|-|
 | `Surface.grid(width, height, wrap, spacing)` | Makes square cells, numbered row by row. `wrap` is `:neither` (the default), `:x`, `:y` or `:both`. |
-| `Surface.mesh(vertices, triangles)` | Makes a cell for each vertex. Obtuse triangles, borders, fins and either winding are fine. Merge the vertices along a texture seam first, or the seam is a border. Merge a sphere's poles too: a mesh is rejected if a triangle's shortest side is under a millionth of its longest, since its steps would be too short to get anywhere. |
+| `Surface.mesh(vertices, triangles)` | Makes a cell for each vertex. Obtuse triangles, borders, fins and either winding are fine. A texture seam is a border here, so give an exported model to `Model.new`, which merges seams and a sphere's poles. A mesh is rejected if a triangle's shortest side is under a millionth of its longest, since its steps would be too short to get anywhere. |
 | `surface.total(amounts)` | Adds up a substance. An amount is per unit of area, and `surface.areas` has the areas. |
 | `Substance { rate, amounts }` | The rate is `:everywhere(rate)` or `:by_cell(rates)`. A cell whose rate is 0 is a wall, and nothing spreads past a line of walls that touch. A line of slow cells holds a substance back. |
 | `Simulation.new(surface, u, v, tolerances)` | Checks the input. Like the surfaces, it fails with a `Problem` that says what's wrong. |
@@ -81,6 +82,76 @@ mesh's shortest edges. On a mesh, each substance whose rates differ by more than
 `Simulation.new` repeat the work of `Surface.mesh`. That work can grow as the square of a fan of long,
 thin triangles: an ellipse that's one fan of 16,000 takes about 15 s.
 
+## A texture for a model
+`Model.new` merges the vertices that an exporter split along the seams, and divides the triangles so
+that there's room for a pattern. You run its surface like any other, and bake the amounts.
+
+```stet
+import io
+import vectors { vec3 }
+import local/turing { Budget, Model, Reading, Simulation, Substance, Vertex }
+
+fn main() {
+  // A cube as it's exported. Each face has its own four vertices, and its own patch of the texture.
+  axes = [vec3(24.0, 0.0, 0.0), vec3(0.0, 24.0, 0.0), vec3(0.0, 0.0, 24.0)]
+  var vertices = List<Vertex>(), triangles = List<[Int; 3]>()
+  for face in 0..6 {
+    (column, row, first) = (F64(face % 3), F64(face / 3), vertices.size)
+    triangles.extend([[first, first + 1, first + 2], [first, first + 2, first + 3]])
+    for (a, b) in [(0.0, 0.0), (1.0, 0.0), (1.0, 1.0), (0.0, 1.0)] {
+      position = axes[face % 3] * row + axes[(face + 1) % 3] * a + axes[(face + 2) % 3] * b
+      (s, t) = ((column + 0.05 + 0.9 * a) / 3.0, (row + 0.05 + 0.9 * b) / 3.0)
+      vertices.push(Vertex { position, s, t })
+    }
+  }
+
+  model = Model.new(vertices, triangles, longest_side: 1.6)
+  v = model.positions.map(p => if (p - vec3(0.0, 2.0, 5.0)).length() < 5.0 { 0.25 } else { 0.0 })
+  var simulation = Simulation.new(
+    model.surface,
+    Substance { rate: :everywhere(0.16), amounts: v.map(amount => 1.0 - 2.0 * amount) },
+    Substance { rate: :everywhere(0.08), amounts: v },
+  )
+
+  outcome = simulation.run(
+    (_cell, a, b) => turing.gray_scott(a, b, feed: 0.03, kill: 0.062),
+    Budget { time: 10_000.0 },
+    Reading { substance: :v },
+  )
+
+  io.save("cube.png", model.bake(outcome.amounts.v, 512, 512).png())
+  Console.print("{outcome.pattern.label}, {outcome.pattern.blobs.size} blobs")
+}
+```
+
+This prints `spots, 23 blobs`. demo/cube.stet lays the faces out as a cross, where you can see spots go
+on across the edges.
+
+| Call | What it does |
+|-|-|
+| `Model.new(vertices, triangles, merge_distance, longest_side)` | Vertices that are no farther apart than the merge distance become one cell, also by a chain of them, at the lowest-numbered one. By default that's a millionth of the bounding box's diagonal. Triangles that collapse are dropped, and vertices that no triangle names are ignored. If you give a longest side, each triangle with a longer one is divided in its own plane. |
+| `model.surface`, `model.positions`, `model.cells` | These are the surface to run, each cell's position, and each vertex's cell, or none. |
+| `model.carry(numbers)` | Turns a number for each vertex, such as a painted rate, into one for each cell. A merged cell takes the least, so a wall that's painted on one side of a seam holds. A cell that dividing made takes the linear blend of its triangle's three. |
+| `model.bake(numbers, width, height, margin)` | Turns a number for each cell into a `Picture`, from 1 to 8,192 texels each way. |
+| `picture.texels` | Texel (x, y) is number `y * width + x`, and is none if it's empty. Its center is at s = (x + 0.5) / width and t = (y + 0.5) / height. |
+| `picture.png()` | Returns an 8-bit gray PNG, from 0 for the least number to 255 for the greatest. Empty texels are 0, and so is a picture whose numbers are equal. It isn't compressed. |
+
+- **A texel is covered** if its center is in a triangle's texture coordinates, or on an edge, and
+  takes the blend of the cells around that point. Where triangles overlap, the first listed wins. What
+  lies outside 0 to 1 is cut off.
+- **The margin** is 4 texels by default. Within it, an uncovered texel copies the nearest covered one,
+  or the lowest-numbered of those, so that filtering doesn't show seams.
+- **Row 0 is on top,** so t runs down the PNG. If your t runs up, give `1 - t`.
+- **Dividing can make up to 2,000,000 cells in all,** counting the model's own. It makes about 2.5 for
+  each square of the longest side. Beyond that it fails with `:too_many_cells`: at once if it's far
+  over, and in about 3 seconds if it's close.
+- **A `Problem`** names a vertex or a triangle by your own number for it.
+
+Taking a model of 200,000 triangles and baking it at 2,048 by 2,048 takes about a second. Dividing into
+nearly 2,000,000 cells takes about 9 s and 2 GB, and the largest picture 10 to 20 s and 1 GB.
+Dividing keeps a model's own short sides, and makes more where many thin triangles meet at a point, so
+such a model still takes short steps.
+
 ## What's proved, and what isn't
 These are proved of the calls that return or fail. They don't rule out a panic.
 - **Blobs.** Every cell above the threshold is listed in exactly one blob, once. No other cell is
@@ -111,6 +182,11 @@ These are proved of the calls that return or fail. They don't rule out a panic.
   and their pattern. A new simulation starts from the amounts and the tolerances that you gave.
 - **`Surface.mesh` always comes to an end.** That's because it limits how often it flips each edge.
   That real meshes stay far below the limit is only tested.
+- **Baking.** No texel's number is outside the range of those that you gave, even by rounding. The
+  picture has the size that you asked for, and `bake` fails exactly when its size, its margin or your
+  numbers are invalid.
+- **Carrying.** Given a finite number for every vertex, `carry` succeeds, and each vertex's cell gets
+  the least of the numbers of the vertices that have that cell. Which cell a vertex has is only tested.
 
 The proofs hold for any reaction. `stet prove` says that they're "only for the closures that this
 program passes", but proved.stet passes one that looks its answers up in an arbitrary table, and any
@@ -128,6 +204,11 @@ Only tested:
 - A blob's area, outline and roundness, the default threshold, and what's flat or has died out.
 - The labels, on drawn and grown patterns, and on generated discs and halves at borders.
 - Which meshes are rejected as pinched.
+- Merging, which texels are covered and what they get, and margins. Each is compared with a slow, plain
+  version on generated input. A PNG's bytes are compared with what Python's zlib gives.
+- Dividing: no side is too long, the pieces tile their triangle, and numbers are blended linearly.
+  Generated models that are split and divided keep their area, their pieces, their walls and their
+  totals.
 - That good input is accepted, that steps are retried before they're refused, and that a run which
   has stopped changing does settle. Generated runs with known ends (a leaky tank, a growing ripple, a
   substance that comes back, tiny cells, a very fast reaction) only settle at those ends. Settling is

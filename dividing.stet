@@ -12,7 +12,7 @@ import ./points { distance }
 import ./problem { Problem }
 import ./spacing
 
-// A surface of this many cells takes a few gigabytes to make.
+// A surface of this many cells takes about 2 GB to make.
 pub const most_divided_cells = 2_000_000
 
 // A cell as good as lies on a side if it's within this fraction of the longest side.
