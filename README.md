@@ -124,8 +124,7 @@ fn main() {
 }
 ```
 
-This prints `spots, 23 blobs`. demo/cube.stet lays the faces out as a cross, where you can see spots go
-on across the edges.
+This prints `spots, 23 blobs`. In cube.png, a spot that's cut by one face's edge goes on in the next face.
 
 | Call | What it does |
 |-|-|
