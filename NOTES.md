@@ -1,13 +1,15 @@
 # Notes
 
 ## Open questions
-None.
+- Should a stroke that rubs out more than a cell has stop at 0? The ticket adds each number, and rule 1
+  forbids a negative amount. For now the whole stroke is refused, as a step would be, so that no number
+  is silently changed. README.md shows an eraser that takes no more than there is.
 
 ## Rules that must always hold
 1. No amount is ever negative, infinite or NaN. A step that would make one is retried smaller or
-   refused, and a refused step changes nothing.
-2. With reactions off, each total stays the same up to rounding, however long the run. Nothing but a
-   step changes the amounts.
+   refused, and a stroke that would is refused. A refused step or stroke changes nothing.
+2. With reactions off, nothing but a stroke changes a total, up to rounding, however long the run.
+   Nothing but a step or a stroke changes the amounts.
 3. Steps are stable: spreading alone never makes a new peak or a new dip, on any grid or mesh.
 4. Every cell above the threshold is in exactly one blob, and no other cell is in any.
 5. Cells above the threshold share a blob exactly when a path of such cells joins them.
@@ -22,6 +24,8 @@ None.
    it keeps its area and its number of separate pieces. Rules 2 and 8 hold across its seams, and a
    wall that's painted on its vertices still holds after dividing.
 10. Every covered texel is filled, and no texel's number is outside the range of those given.
+11. A stroke changes only the substance that it names, and only in the cells where its number isn't 0.
+    It takes no time and is no step. One whose numbers are all 0 changes nothing, then or later.
 
 ## Other rules
 - A grid's cells touch along their sides, and not at their corners. A mesh's touch along its edges.
@@ -54,7 +58,7 @@ None.
   next step, if the accuracy can't be met sooner. If that's too short to move the amount that trips
   it, it's placed to within that amount's rounding.
 - One that switches on as both substances start from nothing is placed to within 1e-50 of a step.
-- An amount below 2.2e-308, the smallest normal float, becomes 0.
+- An amount below 2.2e-308, the smallest normal float, becomes 0 in a step.
 - A substance is at rest if going on for as long again would change it by less than 1e-12 of its
   peak, or by no more than rounding, and raise it by as little of its largest amount now. Above
   1e-12 of its peak, the change also has to be under 1% of that amount. Ripples under 1%, and a
@@ -66,6 +70,15 @@ None.
   more than 5% of that distance (five times `imbalance`). It has to last for as long as the fastest
   spreading would take to level the pattern, and end with each substance's least slope so far.
 - A threshold, tolerance or budget that's outside its type's range panics where it's made.
+
+## Other rules for strokes
+- A stroke's length is checked first, then that all its numbers are finite, and then the amounts that
+  it would leave. Each problem with a cell names the first that has it.
+- A painted substance's peak starts again from the painted amounts, and it's no longer fading. But one
+  that has died out stays so if the stroke adds to no cell. The other substance keeps its history.
+- A stroke ends a spell of balance. The next has to last for the latter half of the time since the run
+  last settled, or since its start if it never has. For rest, "as long again" is still the whole run.
+- After a stroke, the length of the next step is chosen afresh, as at the start.
 
 ## Other rules for models
 - A vertex that no triangle names is ignored, even if its position, its texture coordinates or its
