@@ -13,6 +13,13 @@ pub fn Pair.of(self, which: Which) -> read T {
   }
 }
 
+internal fn Pair.set(edit self, which: Which, take value: T) {
+  match which {
+    :u => @u = value
+    :v => @v = value
+  }
+}
+
 // Each substance's amount in each cell.
 pub type Amounts = Pair<List<F64>>
 

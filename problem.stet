@@ -1,4 +1,4 @@
-// The reasons why a caller's surface, amounts, model or picture is rejected.
+// The reasons why a caller's surface, amounts, stroke, model or picture is rejected.
 
 import ./amounts { Which }
 
@@ -39,6 +39,8 @@ pub type Problem =
   | bad_number_in_cell(Size)
   | bad_picture_size(Int, Int)
   | bad_margin(F64)
+  // A stroke would leave the amount in this cell negative or infinite.
+  | painted_out_of_range(Which, Size)
 
 Problem is Shown {
   fn text(self) -> Text {
@@ -69,6 +71,8 @@ Problem is Shown {
       :bad_picture_size(width, height) =>
         "a picture's sides are from 1 to 8,192 texels, and it can't be {width} by {height}"
       :bad_margin(margin) => "a margin of {margin} is negative or isn't finite"
+      :painted_out_of_range(which, cell) =>
+        "the stroke would make {which.name} negative or infinite in cell {cell}"
     }
   }
 }

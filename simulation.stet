@@ -1,6 +1,6 @@
 // Runs two substances forward in time.
 
-import ./amounts { Amounts, Pair, all_valid }
+import ./amounts { Amounts, Pair, Which, all_valid }
 import ./fading { Decline }
 import ./pace { Accuracy }
 import ./pattern { Pattern, Reading }
@@ -8,6 +8,7 @@ import ./problem { Problem }
 import ./settling { Activity, Imbalance, Watch }
 import ./spreading { Spreading }
 import ./stepper { Refusal, Stepper }
+import ./stroke
 import ./substance { Substance }
 import ./surface { Surface }
 
@@ -190,6 +191,14 @@ pub fn Simulation.pattern(self, reading: Reading = Reading {}) -> Pattern {
     @declines.of(reading.substance).died_out_at(@watch.peaks.of(reading.substance)),
     reading,
   )
+}
+
+// Adds each number to one substance's amount in its cell. This takes no time, and is no step.
+//
+// A stroke that rubs out more than a cell has is a problem, and a problem changes nothing.
+pub fn Simulation.paint(edit self, which: Which, numbers: [F64]) fails Problem {
+  painted = stroke.added_to(@amounts.of(which), which, numbers)
+  @amounts.set(which, painted)
 }
 
 // Takes steps until the amounts settle or the budget ends. It can be called again to go on.
