@@ -123,12 +123,19 @@ fn Activity.include(edit self, amount: F64, first: F64, spreading: F64, reaction
 
 // Remembers what earlier looks at a run have seen.
 pub type Watch {
-  // The most that there has been of each substance.
+  // The most that there has been of each substance, since it was last painted.
   pub readonly peaks: Pair<F64> = Pair { u: 0.0, v: 0.0 },
   balance: Balance? = none,
 }
 
 pub fn Watch.new() -> Watch { Watch {} }
+
+// Forgets how much there has been of a substance, which now has these amounts.
+pub fn Watch.restart_peak(edit self, which: Which, amounts: [F64]) {
+  @peaks.set(which, amounts.max() else panic("a surface has at least one cell"))
+}
+
+pub fn Watch.restart_balance(edit self) { @balance = none }
 
 // An unbroken spell of balance: when and how it began, and each substance's least slope in it.
 data Balance { since: F64, start: Pair<Activity>, calmest: Pair<F64> }

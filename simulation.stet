@@ -188,9 +188,13 @@ pub fn Simulation.pattern(self, reading: Reading = Reading {}) -> Pattern {
   pattern.classify(
     @surface,
     @amounts.of(reading.substance),
-    @declines.of(reading.substance).died_out_at(@watch.peaks.of(reading.substance)),
+    @died_out_at(reading.substance),
     reading,
   )
+}
+
+fn Simulation.died_out_at(self, which: Which) -> F64 {
+  @declines.of(which).died_out_at(@watch.peaks.of(which))
 }
 
 // Adds each number to one substance's amount in its cell. This takes no time, and is no step.
@@ -198,7 +202,18 @@ pub fn Simulation.pattern(self, reading: Reading = Reading {}) -> Pattern {
 // A stroke that rubs out more than a cell has is a problem, and a problem changes nothing.
 pub fn Simulation.paint(edit self, which: Which, numbers: [F64]) fails Problem {
   painted = stroke.added_to(@amounts.of(which), which, numbers)
+  if numbers.all(number => number == 0.0) { return }
+
+  // An old peak could hide the stroke. But without it, rubbing would turn a remnant into a pattern.
+  died_out_at = @died_out_at(which)
+  if numbers.any(number => number > 0.0) or @amounts.of(which).any(amount => amount > died_out_at) {
+    @watch.restart_peak(which, painted)
+    @declines.set(which, Decline.new())
+  }
+
   @amounts.set(which, painted)
+  @watch.restart_balance()
+  @planned_step = none
 }
 
 // Takes steps until the amounts settle or the budget ends. It can be called again to go on.

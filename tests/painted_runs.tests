@@ -1,0 +1,109 @@
+// How a run is read, and how it goes on, after a stroke.
+
+import turing { Budget, Reading, Simulation, Substance, Surface, Which }
+
+fn two_cells(u: List<F64>, rate: F64 = 1.0) -> Simulation {
+  Simulation.new(
+    Surface.grid(2, 1),
+    Substance { rate: :everywhere(rate), amounts: u },
+    Substance { rate: :everywhere(rate), amounts: [0.0, 0.0] },
+  )
+}
+
+// It holds the cells at 8 and 12, against spreading at a rate of 1.
+fn pull_apart(cell: Int, u: F64, _v: F64) -> (F64, F64) { (10.0 - u + F64(12 * cell - 6), 0.0) }
+
+fn decay(_cell: Int, u: F64, v: F64) -> (F64, F64) { (-u, -v) }
+
+test "a run that had settled shows a stroke at once, and then settles again" {
+  level = Substance { rate: :everywhere(1.0), amounts: List.filled(64, 1.0) }
+  var run = Simulation.new(Surface.grid(8, 8, :both), level, level)
+  expect run.advance(turing.no_reaction) == :settled
+  steps = run.steps
+  run.paint(:u, [64.0] + List.filled(63, 0.0))
+  expect run.pattern().blobs.map(blob => blob.cells) == [[0]]
+
+  outcome = run.run(turing.no_reaction)
+  expect run.steps > steps and outcome.ending == :settled and outcome.pattern.label == :uniform
+  expect outcome.amounts.u.all(amount => amount.is_near(2.0, 1e-6))
+}
+
+// The stroke is toward the pattern's end, so it leaves the slopes gentler than they've ever been.
+test "a balance from before a stroke doesn't count after it" {
+  var run = two_cells([10.0, 10.0])
+  expect run.advance(pull_apart) == :settled
+  run.paint(:u, [8.0 - run.amounts.u[0], 12.0 - run.amounts.u[1]].map(gap => gap / 2.0))
+  expect run.advance(pull_apart, Budget { steps: 0 }) == :out_of_steps
+  expect run.advance(pull_apart) == :settled
+}
+
+test "a stroke of all 0 changes nothing, at any point in a run" (steps: u8, which: Which) {
+  // u either makes a pattern or dies out.
+  (rate, feed) = each((1.0, 4.0), (0.0, 0.0))
+  var plain = two_cells([1.0, 20.0], rate), painted = two_cells([1.0, 20.0], rate)
+  for budget in [Budget { steps: Int(steps) * 2 }, Budget {}, Budget {}] {
+    outcome = plain.run((cell, u, _) => (feed * F64(1 + 3 * cell) - u, 0.0), budget)
+    expect painted.run((cell, u, _) => (feed * F64(1 + 3 * cell) - u, 0.0), budget) == outcome
+    painted.paint(which, [0.0, -0.0])
+    expect painted.pattern() == outcome.pattern
+    expect painted.time == plain.time and painted.steps == plain.steps
+  }
+}
+
+test "a painted run takes the same steps as a new one from its amounts" (steps: u8, dab: u8) {
+  rate = each(0.0, 1.0)
+  var run = two_cells([1.0, 20.0], rate)
+  _ = run.advance(pull_apart, Budget { steps })
+  run.paint(:u, [1.0 + F64(dab), 0.0])
+  var fresh = two_cells(run.amounts.u, rate)
+  expect run.advance(pull_apart, Budget { steps: 10 }) == :out_of_steps
+  _ = fresh.advance(pull_apart, Budget { steps: 10 })
+  expect run.amounts == fresh.amounts
+}
+
+// Returns a run in which both substances have died out in cell 0, and there's none in cell 1.
+fn faded(budget: Budget) -> Simulation {
+  dot = Substance { rate: :everywhere(0.0), amounts: [1.0, 0.0] }
+  var run = Simulation.new(Surface.grid(2, 1), dot, dot)
+  _ = run.advance(decay, budget)
+  run
+}
+
+// The first is still fading, at about 1e-8, and the second has settled.
+const fades = [Budget { time: 18.0 }, Budget {}]
+
+fn blobs_of(run: Simulation, substance: Which) -> List<List<Size>> {
+  run.pattern(Reading { substance }).blobs.map(blob => blob.cells)
+}
+
+test "the faintest dab shows on a substance that had died out, and doesn't revive the other" {
+  (which, other) = each((Which.u, Which.v), (Which.v, Which.u))
+  var run = faded(each(fades))
+  expect blobs_of(run, which).is_empty() and run.amounts.of(which)[0] > 0.0
+  run.paint(which, [0.0, 3.0 * run.amounts.of(which)[0]])
+  expect blobs_of(run, which) == [[1]] and blobs_of(run, other).is_empty()
+}
+
+test "rubbing doesn't revive a substance that has died out" {
+  var run = faded(each(fades))
+  run.paint(:u, [-0.5 * run.amounts.u[0], 0.0])
+  expect run.amounts.u[0] > 0.0 and blobs_of(run, :u).is_empty()
+}
+
+test "a dab dies out in its turn" {
+  var run = faded(Budget {})
+  run.paint(:u, [0.0, 1e-9])
+  _ = run.advance(decay, Budget { time: 13.0 })
+  expect blobs_of(run, :u) == [[1]]
+  _ = run.advance(decay, Budget { time: 2.0 })
+  expect blobs_of(run, :u).is_empty()
+}
+
+test "what's left when a peak is rubbed out is read, and isn't taken for rest" {
+  var run = two_cells([1e20, 1.0])
+  _ = run.advance(turing.no_reaction, Budget { steps: 0 })
+  run.paint(:u, [-1e20, 0.0])
+  expect blobs_of(run, :u) == [[1]]
+  expect run.advance(turing.no_reaction) == :settled
+  expect run.amounts.u.all(amount => amount.is_near(0.5, 1e-9))
+}
