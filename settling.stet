@@ -126,6 +126,7 @@ pub type Watch {
   // The most that there has been of each substance, since it was last painted.
   pub readonly peaks: Pair<F64> = Pair { u: 0.0, v: 0.0 },
   balance: Balance? = none,
+  origin: F64 = 0.0,
 }
 
 pub fn Watch.new() -> Watch { Watch {} }
@@ -135,7 +136,8 @@ pub fn Watch.restart_peak(edit self, which: Which, amounts: [F64]) {
   @peaks.set(which, amounts.max() else panic("a surface has at least one cell"))
 }
 
-pub fn Watch.restart_balance(edit self) { @balance = none }
+// Ends any spell of balance. The next is judged as if the run had begun at `origin`.
+pub fn Watch.restart_balance(edit self, origin: F64) { (@balance, @origin) = (none, origin) }
 
 // An unbroken spell of balance: when and how it began, and each substance's least slope in it.
 data Balance { since: F64, start: Pair<Activity>, calmest: Pair<F64> }
@@ -202,7 +204,7 @@ pub fn Watch.look(
   // A pattern can pause and then go on, as a stripe does that meets another and later buckles. So
   // the balance has to have held for half of the run, and not be slipping. Half of a short run
   // shows nothing, so it also has to have held for as long as spreading takes to act.
-  spell.since <= time / 2.0 and moving.all(which => {
+  spell.since - @origin <= (time - @origin) / 2.0 and moving.all(which => {
     each = activity.of(which)
     each.net <= calmest.of(which) and time - spell.since >= each.unevenness / each.spreading
   })

@@ -41,6 +41,8 @@ pub type Simulation {
   watch: Watch = Watch.new(),
   declines: Pair<Decline> = Pair { u: Decline.new(), v: Decline.new() },
   planned_step: F64? = none,
+  // When the run last settled, or 0 if it never has.
+  settled_at: F64 = 0.0,
 }
   claim all_valid(@amounts.u) and all_valid(@amounts.v)
   claim @amounts.u.size == @surface.areas.size and @amounts.v.size == @surface.areas.size
@@ -212,8 +214,11 @@ pub fn Simulation.paint(edit self, which: Which, numbers: [F64]) fails Problem {
   }
 
   @amounts.set(which, painted)
-  @watch.restart_balance()
   @planned_step = none
+
+  // Counting from the run's start, each healing would take as long as all before it. Counting from
+  // the stroke, a pattern that had only paused could pass for settled.
+  @watch.restart_balance(origin: @settled_at)
 }
 
 // Takes steps until the amounts settle or the budget ends. It can be called again to go on.
@@ -240,6 +245,7 @@ pub fn Simulation.advance(
     if @steps % steps_between_looks == 0 and @look(reaction) {
       // Whatever the last step showed, it may have been under another reaction.
       @declines = Pair { u: Decline.new(), v: Decline.new() }
+      @settled_at = @time
       return :settled
     }
 

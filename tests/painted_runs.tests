@@ -37,6 +37,44 @@ test "a balance from before a stroke doesn't count after it" {
   expect run.advance(pull_apart) == :settled
 }
 
+test "a pattern heals as quickly the twentieth time as the first" {
+  var run = two_cells([10.0, 10.0])
+  expect run.advance(pull_apart) == :settled
+  first = run.time
+  for _ in 0..20 {
+    start = run.time
+    run.paint(:u, run.amounts.u.map(amount => 10.0 - amount))
+    expect run.advance(pull_apart) == :settled and (run.time - start).is_near(first, 0.01 * first)
+    expect run.amounts.u[0].is_near(8.0, 0.01) and run.amounts.u[1].is_near(12.0, 0.01)
+  }
+}
+
+// The stroke puts u in balance, just short of rest. v only keeps the steps short.
+test "a stroke doesn't cut short the wait of a run that hasn't settled" {
+  var run = Simulation.new(
+    Surface.grid(2, 1),
+    Substance { rate: :everywhere(1.0), amounts: [7.0, 7.0] },
+    Substance { rate: :everywhere(100.0), amounts: [0.0, 0.0] },
+  )
+
+  expect run.advance((_, _, _) => (1.0, 0.0), Budget { time: 3.0 }) == :out_of_time
+  run.paint(:u, [-1.999, 1.999])
+  expect run.advance(pull_apart) == :settled and 6.0 <= run.time <= 6.5
+}
+
+// The reaction widens a gap a little faster than spreading closes it, as in settled_runs.tests.
+test "a ripple that's painted on a settled run isn't settled while it grows" (
+  size: u8,
+  slowness: u8,
+) {
+  var run = two_cells([0.5, 1.5], 0.5)
+  expect run.advance(turing.no_reaction) == :settled
+  (gap, growth) = (0.5 / (1.0 + F64(size)), 0.05 / (1.0 + F64(slowness)))
+  run.paint(:u, [-gap / 2.0, gap / 2.0])
+  budget = Budget { time: min(0.5 / growth, 20.0) }
+  expect run.advance((_, u, _) => ((1.0 + growth) * (u - 1.0), 0.0), budget) == :out_of_time
+}
+
 test "a stroke of all 0 changes nothing, at any point in a run" (steps: u8, which: Which) {
   // u either makes a pattern or dies out.
   (rate, feed) = each((1.0, 4.0), (0.0, 0.0))
