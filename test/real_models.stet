@@ -28,7 +28,7 @@ fn point_on(face: Int, across: F64, down: F64) -> Vec3<F64> {
     + axes[(face + 2) % 3] * down
 }
 
-fn cube(longest_side: F64) -> Model {
+fn exported_cube() -> (List<Vertex>, List<[Int; 3]>) {
   var vertices = List<Vertex>(), triangles = List<[Int; 3]>()
   for face in 0..6 {
     for (across, down) in [(0.0, 0.0), (24.0, 0.0), (24.0, 24.0), (0.0, 24.0)] {
@@ -41,6 +41,11 @@ fn cube(longest_side: F64) -> Model {
     ])
   }
 
+  (vertices, triangles)
+}
+
+fn cube(longest_side: F64) -> Model {
+  (vertices, triangles) = exported_cube()
   Model.new(vertices, triangles, longest_side: longest_side)
 }
 
@@ -133,6 +138,23 @@ fn the_largest_picture_is_filled_by_a_wide_margin() {
   confirm(picture.png().size > 8192 * 8192, "a byte for each texel")
 }
 
+fn a_large_model_is_painted_in_time() {
+  (vertices, triangles) = exported_cube()
+  small = vertices.map(vertex => Vertex { ..vertex, position: vertex.position / 12.0 })
+  model = Model.new(small, triangles, longest_side: 0.02)
+  level = Substance { rate: :everywhere(1.0), amounts: List.filled(model.positions.size, 1.0) }
+  var simulation = Simulation.new(model.surface, level, level)
+  stroke = model.carry(small.map(vertex => vertex.position.x))
+
+  start = Clock.monotonic()
+  for _ in 0..100 { simulation.paint(:v, stroke) }
+  took = Clock.monotonic() - start
+  confirm(took < 1s, "100 strokes to take under 1s, and not {took}")
+  for cell, p in model.positions {
+    confirm(simulation.amounts.v[cell].is_near(1.0 + 100.0 * p.x, 1e-9), "100 times each cell's x")
+  }
+}
+
 fn main() {
   spots_go_around_a_cubes_edges()
   a_large_model_is_taken_and_baked_in_time(false, 10s)
@@ -144,4 +166,5 @@ fn main() {
   // This one is only found out by dividing.
   too_many_cells_are_refused_in_time(0.05, 30s)
   the_largest_picture_is_filled_by_a_wide_margin()
+  a_large_model_is_painted_in_time()
 }

@@ -129,10 +129,67 @@ fn walls_hold(side: Size) {
   confirm(outcome.ending == :settled and outcome.amounts.u == banded.amounts, "the walls to hold")
 }
 
+fn spots(_cell: Int, u: F64, v: F64) -> (F64, F64) {
+  turing.gray_scott(u, v, feed: 0.03, kill: 0.062)
+}
+
+// Returns README.md's first example, after 1,000 steps.
+fn first_example() -> Simulation {
+  var rng = random.new(1)
+  v = List.filled_by(64 * 64, i => if i % 64 < 8 and i / 64 < 8 { rng.float() / 2.0 } else { 0.0 })
+  var simulation = Simulation.new(
+    Surface.grid(64, 64, wrap: :both),
+    Substance { rate: :everywhere(0.16), amounts: v.map(amount => 1.0 - 2.0 * amount) },
+    Substance { rate: :everywhere(0.08), amounts: v },
+  )
+
+  _ = simulation.advance(spots, Budget { steps: 1000 })
+  simulation
+}
+
+fn an_empty_stroke_changes_nothing() {
+  var plain = first_example(), painted = first_example()
+  confirm(plain.advance(spots) == :settled, "the example to settle")
+
+  // The second stroke is on a run that has settled.
+  for _ in 0..2 {
+    painted.paint(:v, List.filled(64 * 64, 0.0))
+    confirm(painted.advance(spots) == :settled, "it to settle after an empty stroke")
+    confirm(painted.time == plain.time and painted.steps == plain.steps, "the same time and step")
+    confirm(painted.amounts == plain.amounts, "the same amounts")
+  }
+}
+
+fn rub_out_left_half(edit simulation: Simulation) {
+  v = simulation.amounts.v
+  simulation.paint(:v, List.filled_by(64 * 64, i => if i % 64 < 32 { -v[i] } else { 0.0 }))
+}
+
+fn rubbed_out_spots_heal() {
+  reading = Reading { substance: :v }
+  var simulation = first_example()
+  grown = simulation.run(spots, Budget {}, reading)
+  confirm(grown.ending == :settled and grown.pattern.blobs.size == 29, "29 settled spots")
+
+  rub_out_left_half(edit simulation)
+  confirm(simulation.amounts.v.chunks(64).all(row => row[..32].all(v => v == 0.0)), "an empty half")
+  confirm(simulation.pattern(reading).blobs.size == 17, "17 blobs to be left")
+
+  healed = simulation.run(spots, Budget { time: 10_000.0 }, reading).pattern
+  confirm(healed.label == :spots and 25 <= healed.blobs.size <= 32, "25 to 32 spots")
+
+  for _ in 0..4 {
+    confirm(simulation.advance(spots) == :settled, "each healing to fit the default budget")
+    rub_out_left_half(edit simulation)
+  }
+}
+
 fn main() {
   known_patterns_get_their_labels()
   a_slow_worm_is_left_to_fill_the_grid()
   noise_is_conserved_and_divided_into_blobs(Surface.grid(1024, 1024))
   noise_is_conserved_and_divided_into_blobs(doughnut(400))
   walls_hold(400)
+  an_empty_stroke_changes_nothing()
+  rubbed_out_spots_heal()
 }
