@@ -203,6 +203,24 @@ fn Simulation.died_out_at(self, which: Which) -> F64 {
 //
 // A stroke that rubs out more than a cell has is a problem, and a problem changes nothing.
 pub fn Simulation.paint(edit self, which: Which, numbers: [F64]) fails Problem {
+  claim succeeds == stroke.fits((old @amounts).of(which), numbers)
+  claim if succeeds {
+    stroke.was_added((old @amounts).of(which), numbers, @amounts.of(which))
+  }
+
+  claim if fails or every number in numbers { number == 0.0 } { identical(self, old self) }
+  claim every other in Which.all {
+    if other != which {
+      identical(@amounts.of(other), (old @amounts).of(other))
+        and identical(@died_out_at(other), (old self).died_out_at(other))
+    }
+  }
+
+  claim @time == old @time and @steps == old @steps and @retries == old @retries
+  claim identical(@surface, old @surface)
+    and identical(@spreading, old @spreading)
+    and identical(@tolerances, old @tolerances)
+
   painted = stroke.added_to(@amounts.of(which), which, numbers)
   if numbers.all(number => number == 0.0) { return }
 
