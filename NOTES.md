@@ -78,7 +78,9 @@
   that has died out stays so if the stroke adds to no cell. The other substance keeps its history.
 - A stroke ends a spell of balance. The next has to last for the latter half of the time since the run
   last settled, or since its start if it never has. For rest, "as long again" is still the whole run.
-- After a stroke, the length of the next step is chosen afresh, as at the start.
+- After a stroke, the length of the next step is chosen afresh, as at the start. But none can be
+  shorter than the clock can count. One that short only has to be accurate beside the peaks from before
+  the stroke, so that a run that's wiped clean can start again.
 
 ## Other rules for models
 - A vertex that no triangle names is ignored, even if its position, its texture coordinates or its

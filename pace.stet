@@ -50,6 +50,20 @@ pub fn is_switch(motion: Pair<Motion>, step: F64, time: F64, accuracy: Accuracy)
   were_still and step <= instant * time
 }
 
+// Whether the step is as short as a clock at `time` can count, and is accurate beside these peaks.
+// Amounts that grow from nothing may call for far shorter ones, which only a new clock could take.
+pub fn is_shortest_and_accurate_beside(
+  motion: Pair<Motion>,
+  peaks: Pair<F64>,
+  step: F64,
+  time: F64,
+  accuracy: Accuracy,
+) -> Bool {
+  u = Motion { ..motion.u, before: max(motion.u.before, peaks.u) }
+  v = Motion { ..motion.v, before: max(motion.v.before, peaks.v) }
+  step <= time * F64.epsilon() and is_accurate(Pair { u, v }, accuracy)
+}
+
 // Returns the step to try next, after one of length `taken` succeeded. That's less than `planned`
 // if a budget of time cut it short, which is no reason to slow down.
 pub fn next_step(planned: F64, taken: F64, motion: Pair<Motion>, accuracy: Accuracy) -> F64 {

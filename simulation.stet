@@ -43,6 +43,8 @@ pub type Simulation {
   planned_step: F64? = none,
   // When the run last settled, or 0 if it never has.
   settled_at: F64 = 0.0,
+  // The highest peaks from before the last stroke, or 0 if there has been none.
+  old_peaks: Pair<F64> = Pair { u: 0.0, v: 0.0 },
 }
   claim all_valid(@amounts.u) and all_valid(@amounts.v)
   claim @amounts.u.size == @surface.areas.size and @amounts.v.size == @surface.areas.size
@@ -223,6 +225,7 @@ pub fn Simulation.paint(edit self, which: Which, numbers: [F64]) fails Problem {
 
   painted = stroke.added_to(@amounts.of(which), which, numbers)
   if numbers.all(number => number == 0.0) { return }
+  @old_peaks = Pair { u: max(@old_peaks.u, @watch.peaks.u), v: max(@old_peaks.v, @watch.peaks.v) }
 
   // An old peak could hide the stroke. But without it, rubbing would turn a remnant into a pattern.
   died_out_at = @died_out_at(which)
@@ -341,6 +344,7 @@ fn Simulation.take_step(
     accuracy = @tolerances.accuracy
     if not (pace.is_accurate(motion, accuracy)
         or pace.is_switch(motion, step, planned_end, accuracy)
+        or pace.is_shortest_and_accurate_beside(motion, @old_peaks, step, @time, accuracy)
         or pace.is_accurate(stepper.avoidable(motion, reaction, @amounts, step), accuracy)) {
       (refusal, planned) = (Refusal.too_fast, 0.5 * step)
       continue

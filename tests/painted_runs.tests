@@ -99,6 +99,33 @@ test "a painted run takes the same steps as a new one from its amounts" (steps: 
   expect run.amounts == fresh.amounts
 }
 
+// Returns a run that had u and v, and whose clock says `time`, with both rubbed out.
+fn wiped_at(time: F64) -> Simulation {
+  some_of = Substance { rate: :everywhere(0.0), amounts: [1.0] }
+  var run = Simulation.new(Surface.grid(1, 1), some_of, some_of)
+  _ = run.advance((_, _, _) => (1.0 / time, 0.0), Budget { time })
+  for which in Which.all { run.paint(which, [-run.amounts.of(which)[0]]) }
+  run
+}
+
+// u is fed in, and makes v at once or more and more.
+test "a run that's wiped clean starts again, however late it is" {
+  (time, order) = (each(1.0, 1e3, 1e5, 1e7), each(0, 1, 2))
+  var run = wiped_at(time)
+  ending =
+    run.advance((_, u, _) => (1.0, if u > 0.0 { u.powi(order) } else { 0.0 }), Budget { time: 1.0 })
+  expect ending == :out_of_time and run.time == time + 1.0
+  expect run.amounts.u[0].is_near(1.0, 1e-5)
+  expect run.amounts.v[0].is_near(1.0 / F64(order + 1), 1e-3)
+}
+
+test "an explosion that's painted in is still refused when it happens" {
+  var run = wiped_at(1000.0)
+  run.paint(:u, [1.0])
+  expect run.advance((_, u, _) => (u * u, 0.0)) fails :too_fast
+  expect run.time.is_near(1001.0, 0.01)
+}
+
 // Returns a run in which both substances have died out in cell 0, and there's none in cell 1.
 fn faded(budget: Budget) -> Simulation {
   dot = Substance { rate: :everywhere(0.0), amounts: [1.0, 0.0] }
