@@ -45,6 +45,7 @@ zebra's and a tapering tail in the terminal: `stet build demo/main.stet -o tmp/d
 | `Simulation.new(surface, u, v, tolerances)` | Checks the input. Like the surfaces, it fails with a `Problem` that says what's wrong. |
 | `simulation.run(reaction, budget, reading)` | Returns the `ending` (`:settled`, `:out_of_steps` or `:out_of_time`), the `amounts` and the `pattern`. Call it again to go on. |
 | `simulation.advance(reaction, budget)`, `simulation.pattern(reading)` | These are the two halves of `run`. For an animation, advance by `Budget { time: 10.0 }` for each frame, and draw `simulation.amounts`. |
+| `simulation.paint(which, numbers)` | Adds a number for each cell to `:u` or `:v`. See below. |
 
 - **A reaction** is `(cell, u, v) => (u's rate of change, v's)`, so it can vary by place.
   `gray_scott`, `schnakenberg` and `no_reaction` are ready-made.
@@ -81,6 +82,40 @@ sets the step for all, so halving the spacing takes four times the steps, and so
 mesh's shortest edges. On a mesh, each substance whose rates differ by more than a factor of two makes
 `Simulation.new` repeat the work of `Surface.mesh`. That work can grow as the square of a fan of long,
 thin triangles: an ellipse that's one fan of 16,000 takes about 15 s.
+
+## Painting into a run
+A stroke adds a number to one substance in each cell. To rub out half of the first example's spots and
+watch them heal, go on like this:
+
+```stet
+  // This eraser takes up to 1 from each cell on the left, but never more than the cell has.
+  eraser =
+    List.filled_by(64 * 64, i => if i % 64 < 32 { -min(1.0, outcome.amounts.v[i]) } else { 0.0 })
+  simulation.paint(:v, eraser)
+  for _ in 0..3 {
+    Console.print("{simulation.pattern(Reading { substance: :v }).blobs.size} blobs")
+    _ = simulation.advance(
+      (_cell, a, b) => turing.gray_scott(a, b, feed: 0.03, kill: 0.062),
+      Budget { time: 1000.0 },
+    )
+  }
+```
+
+This prints 17, 19 and 23 blobs. Positive numbers dab some in, and 0 leaves a cell alone. On a
+model, `model.carry` turns a number for each vertex into a stroke.
+
+- **You can paint** any cell of any surface, even a wall, before the first step or between any two
+  calls. The amounts and the pattern show it at once. The clock and the counts of steps and retries
+  stay as they were, and a stroke that's all 0 changes nothing.
+- **A stroke is a `Problem`,** and changes nothing, if its length is wrong, a number isn't finite, or
+  it would leave an amount negative or infinite. So an eraser mustn't take more than a cell has.
+- **The next call goes on from the painted amounts,** also if the run had settled. It then has to stay
+  in balance for the latter half of the time since it last settled. The substance's peak starts again
+  too, so a faint dab shows. But rubbing alone doesn't bring back one that has died out.
+- **The clock can't count a step under about 2e-16 of its time.** If a stroke sets off a reaction
+  that's faster than that, the next call may be refused, where a new simulation would go on.
+
+A stroke takes about 3 ns a cell, or 15 ns on a grid of 16 million.
 
 ## A texture for a model
 `Model.new` merges the vertices that an exporter split along the seams, and divides the triangles so
@@ -160,12 +195,12 @@ These are proved of the calls that return or fail. They don't rule out a panic.
   along their sides, including those that wrap, and a mesh's along the sides of the triangles that it
   kept. Which it keeps is only tested.
 - **Valid amounts.** A simulation never holds an amount that's negative, infinite or NaN. That's
-  because every step is checked as it runs. The proof shows that the check covers every cell and can't
+  because every step and stroke is checked as it runs. The proof shows that the check covers every cell and can't
   be skipped, and that a refused step leaves the amounts and the time alone.
 - **Conservation, flow by flow.** Each flow that a cell loses is gained by exactly one cell, as the
   very same number if its weight is finite. A cell's net flow is divided by the area that
   `surface.total` multiplies by. A step changes an amount only by that and the reaction, by Heun's
-  method, except that a subnormal float becomes 0. However long it runs, a call changes the amounts
+  method, except that a subnormal float becomes 0. However long it runs, `advance` changes the amounts
   by nothing but the steps that it counts. How much rounding a total gathers is only tested.
 - **Step length.** No step is longer than the stable limit that was worked out for either substance.
   That those limits are right is only tested.
@@ -179,6 +214,11 @@ These are proved of the calls that return or fail. They don't rule out a panic.
   meanwhile, how far ahead a short run looks, and recording the peak are only tested.
 - **`run`** keeps all that `advance` and `pattern` promise, and returns the simulation's own amounts
   and their pattern. A new simulation starts from the amounts and the tolerances that you gave.
+- **Strokes.** `paint` adds each number to the substance that you name. The other substance, each
+  cell whose number is 0, the clock, the counts, the rates and the tolerances stay exactly as they
+  were. It fails exactly when the length is wrong, a number isn't finite or an amount would be negative
+  or infinite. A stroke that fails or is all 0 leaves the whole simulation as it was. Which cell a
+  problem names is only tested.
 - **`Surface.mesh` always comes to an end.** That's because it limits how often it flips each edge.
   That real meshes stay far below the limit is only tested.
 - **Baking.** No texel's number is outside the range of those that you gave, even by rounding. The
@@ -195,6 +235,8 @@ Only tested:
 - With reactions off, each total stays the same up to rounding, and there's no new peak or dip.
   That's tried on generated grids and crumpled meshes, and totals also on a million cells and over
   60,000 steps.
+- After a stroke: totals keep what it added, a faint dab isn't read as having died out, and the run
+  settles again, but not on its old balance or while a painted ripple grows.
 - Walls hold, on grids, on generated meshes and on one of 160,000 vertices. On generated meshes, slow
   cells let through no more than their rate allows.
 - How fast a substance spreads, and a mesh's areas. Runs match exact solutions: decay, and waves that
