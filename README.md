@@ -195,23 +195,27 @@ These are proved of the calls that return or fail. They don't rule out a panic.
   along their sides, including those that wrap, and a mesh's along the sides of the triangles that it
   kept. Which it keeps is only tested.
 - **Valid amounts.** A simulation never holds an amount that's negative, infinite or NaN. That's
-  because every step and stroke is checked as it runs. The proof shows that the check covers every cell and can't
-  be skipped, and that a refused step leaves the amounts and the time alone.
-- **Conservation, flow by flow.** Each flow that a cell loses is gained by exactly one cell, as the
-  very same number if its weight is finite. A cell's net flow is divided by the area that
-  `surface.total` multiplies by. A step changes an amount only by that and the reaction, by Heun's
-  method, except that a subnormal float becomes 0. However long it runs, `advance` changes the amounts
-  by nothing but the steps that it counts. How much rounding a total gathers is only tested.
+  because every step and stroke is checked as it runs. The proof shows that the check covers every
+  cell and can't be skipped, and that a refused step leaves the amounts and the time alone.
+- **Conservation, flow by flow.** Whatever flows out of a cell flows into exactly one cell, as the
+  very same number, unless the rate between them overflows. Flows are turned into amounts by the same
+  areas that `surface.total` uses. `advance` changes the amounts only by the steps that it counts, and
+  a step only by those flows and the reaction, except that an amount under 2.2e-308 becomes 0. That a
+  total therefore stays the same, up to rounding, is only tested.
 - **Step length.** No step is longer than the stable limit that was worked out for either substance.
   That those limits are right is only tested.
 - **Budgets.** A call never takes more steps or simulated time than its budget, and it only says that
-  it ran out of one when it has. Each step moves the clock by its own length.
-- **Settled.** A call only says so if each substance is at rest or in balance. At rest, no cell's
-  slope, kept up for as long again, would change it by more than a trace of the recorded peak, or
-  raise it by more than a trace of the most that there is now. In balance, there's a pattern, and no
-  cell's slope is over `imbalance` times the fastest spreading. That alone would let a run pass that's
-  growing, or has only just begun. That the balance has lasted, that the pattern hasn't grown
-  meanwhile, how far ahead a short run looks, and recording the peak are only tested.
+  it ran out of one when it has. Each step moves the clock by its own length. Times are rounded, so a
+  budget under about 1e-16 of the clock runs out at once.
+- **Settled.** A call only says so if each substance is at rest or in balance at that moment.
+  - At rest: at its present pace, for as long again, no cell would change by more than a trace of the
+    substance's peak, or rise by more than a trace of the most that there is now.
+  - In balance: there's a pattern somewhere, and no cell changes faster than `imbalance` times the
+    fastest spreading anywhere on the surface.
+
+  It isn't proved that a settled pattern has stopped growing. The checks for that are only tested, as
+  are keeping track of the peak and how far ahead a short run looks. They can miss a faint ripple that's
+  growing while there's a finished pattern elsewhere (REVIEWS.md, bug 1).
 - **`run`** keeps all that `advance` and `pattern` promise, and returns the simulation's own amounts
   and their pattern. A new simulation starts from the amounts and the tolerances that you gave.
 - **Strokes.** `paint` adds each number to the substance that you name. The other substance, each
@@ -236,14 +240,17 @@ Only tested:
   That's tried on generated grids and crumpled meshes, and totals also on a million cells and over
   60,000 steps.
 - After a stroke: totals keep what it added, a faint dab isn't read as having died out, and the run
-  settles again, but not on its old balance or while a painted ripple grows.
+  settles again, but not on its old balance. Nor does it settle while a ripple grows that was painted
+  on level amounts, with no pattern elsewhere.
 - Walls hold, on grids, on generated meshes and on one of 160,000 vertices. On generated meshes, slow
   cells let through no more than their rate allows.
 - How fast a substance spreads, and a mesh's areas. Runs match exact solutions: decay, and waves that
   fade on a line and on a sphere. Reactions that switch on are followed, in any units, and at any
   accuracy if the run starts on the switch.
 - A blob's area, outline and roundness, the default threshold, and what's flat or has died out.
-- The labels, on drawn and grown patterns, and on generated discs and halves at borders.
+- The labels, on drawn and grown patterns, and on generated discs and halves at borders. A hard-edged
+  dot on long, thin triangles can be misread, and so can the rounding that an eraser leaves
+  (REVIEWS.md, bugs 2 and 3).
 - Which meshes are rejected as pinched.
 - Merging, which texels are covered and what they get, and margins. Each is compared with a slow, plain
   version on generated input. A PNG's bytes are compared with what Python's zlib gives.
