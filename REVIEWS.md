@@ -64,3 +64,56 @@ These follow from what README.md or NOTES.md says, but could hurt a user.
   cut as a fan from one corner, and divided to 1.6. Its shortest side goes from 2 to 0.03, and 40,000
   steps of the first example's reaction reach time 46. An octagon of about that size, cut and divided
   the same way, reaches 10,000 in 15,584 steps.
+
+## 2027-01-07, at 30cd347
+This looked where the review above didn't, through callers that aren't committed. No code has changed
+since then, so its three bugs stand, and the numbers go on from them.
+- **Pictures:** 1,500 random bakes with ties and margins matched a plain version that used exact
+  fractions. Python's zlib read each PNG, and also those at a block's edge and at 8,192 by 8,192.
+- **Labels:** 48 runs of four kinds of reaction, checked by eye, and 28 on grids with or without walls.
+  Also caps and bands on spheres and cubes, thin slabs, fins, doubled faces and narrow strips.
+- **Settling:** about 370 Gray-Scott runs from one patch. Those that settled with a pattern were run
+  on with an `imbalance` of 0. Also changing the reaction between calls.
+- **Units and accuracy:** on a grid, lengths from 1e-100 to 1e100 and times from 1e-12 to 1e12 gave the
+  same steps and blobs. A wave on a divided sheet fades as it should, with a quarter of the error at
+  half the side.
+- **Awkward models:** needles, flat triangles, 10,000 triangles on one edge, sheared sheets, twisted
+  tubes, and merging 250,000 close vertices. None took over 4 s to make.
+
+There was no panic.
+
+### Bugs
+**4. Plain dots inside a frame of walls read as `stripes`, and u and v get different labels.**
+- Input: a 64 by 64 grid that doesn't wrap, whose outermost cells are walls for both substances.
+  Elsewhere u's rate is 0.16 and v's is 0.08. v is 0.25 where 26 <= x < 34 and 24 <= y < 32, and 0
+  elsewhere, and u is 1 - 2v. Run `gray_scott(u, v, feed: 0.039, kill: 0.058)` with the default budget
+  and reading.
+- Right answer: `spots`. It settles as round dots of u, with no stripe among them. By NOTES.md, plain
+  dots are spots wherever they lie (rule 7), and a pattern has the same label whichever substance is
+  read. A 62 by 62 grid with no walls ends with exactly the same u in those cells, and both substances
+  read as `spots`, with a `spot_share` of 1.00.
+- It did: u is `stripes`, with a share of 0.35, while v is `spots`, with 0.55. When walls left a disc,
+  a square or a band open, both substances were `stripes` in 7 of 8 runs that grew such dots, and u in
+  all 8. Each was `spots` on a mesh of just the open cells.
+
+### For the owner to decide
+- **Should a lone spot that's about to grow into a stripe be `settled`?** README.md warns that a long
+  pause can pass for settled, but an ordinary input gets there. Its first example, with a feed of 0.06
+  and a kill of 0.065, ends `settled` and `spots` at time 609, and another call takes no step. With an
+  `imbalance` of 0, it's `stripes` by time 5,000, and has 17 times as much v by 20,000. On a 48 by 48
+  grid, four other lone spots that were called settled went on to become 10 to 16.
+- **Should changing the reaction restart the wait, as a stroke does?** Settle the first example, and
+  then switch its kill between 0.064 and 0.062, with a call for each. The first two switches take 25,392
+  and 59,952 steps, and the next four all end `out_of_steps`. A new simulation from the same amounts
+  settles in under 3,500 each time.
+- **Should walls count as part of a pattern?** In bug 4's grid, start the patch at 20 <= x < 44, with a
+  feed of 0.046 and a kill of 0.059. The open cells end level, yet both substances read as `spots`. With
+  column 32 as the only wall, and no v in it, they read as `stripes`.
+- **Should a `uniform` result bake to a flat picture?** A PNG is stretched from its least number to its
+  greatest, however close they are. On a cube like README.md's, with a kill of 0.08, v dies out at 7e-41
+  and reads as `uniform`, but its PNG uses all 256 levels.
+- **Should a vertex in the middle of another triangle's side join the two?** Today that leaves a crack,
+  with no warning, and dividing doesn't close it. Take a square of side 20 whose left half is two
+  triangles, and whose right half is two squares that share a vertex at (10, 10). Divided to 0.5, a dot
+  there is two blobs. With u = 1 on the left and a rate of 1, 3.8 crosses in a time of 10, where 33
+  does if the left half has that vertex too.
