@@ -11,13 +11,14 @@
 2. With reactions off, nothing but a stroke changes a total, up to rounding, however long the run.
    Nothing but a step or a stroke changes the amounts.
 3. Steps are stable: spreading alone never makes a new peak or a new dip, on any grid or mesh.
-4. Every cell above the threshold is in exactly one blob, and no other cell is in any.
+4. Every cell above the threshold is in exactly one blob, even a wall, and no other cell is in any.
 5. Cells above the threshold share a blob exactly when a path of such cells joins them.
 6. A run never goes past its budget, and doesn't call faint ripples or a growing pattern settled. Nor
    is it settled while its amounts are plainly changing, within the limits that README.md gives.
 7. A pattern that anyone would call spots, stripes or uniform gets that label. Plain dots are spots
    and plain halves are stripes, wherever they lie and however much of the substance there once was,
-   within the limits that README.md gives.
+   within the limits that README.md gives. Plain dots are spots and a level surface is uniform,
+   whatever lies in the shut cells around them.
 8. A cell whose rate is 0 is a wall. Nothing spreads into it or out of it, or between two cells unless
    a path of touching cells that aren't walls joins them.
 9. A seam is never a border. However a model's vertices are split, and however finely it's divided,
@@ -33,7 +34,10 @@
   the label of its larger part.
 - A cell that's exactly at the threshold is in no blob.
 - Amounts are flat if they differ by at most 1% of the largest (`Reading.least_contrast`). If they're
-  flat or have died out, there are no blobs unless a threshold is given.
+  flat or have died out, there are no blobs unless a threshold is given. The default is then the
+  largest amount in any cell, even a shut one.
+- Shut cells join blobs like any others, and a blob's area, outline and roundness take no notice of
+  walls. `spot_share` goes by the open cells, as the label does.
 - A substance is fading if its largest amount would lose a quarter by going on at the last step's pace
   for as long again, and is under half of any remnant at which it has stopped before.
 - A straight border between two halves, at any angle, a ring, and a band on a line or a tube are
@@ -76,6 +80,7 @@
   it would leave. Each problem with a cell names the first that has it.
 - A painted substance's peak starts again from the painted amounts, and it's no longer fading. But one
   that has died out stays so if the stroke adds to no cell. The other substance keeps its history.
+  What a stroke does in shut cells has no say in whether a substance has died out.
 - A stroke ends a spell of balance. The next has to last for the latter half of the time since the run
   last settled, or since its start if it never has. For rest, "as long again" is still the whole run.
 - After a stroke, the length of the next step is chosen afresh, as at the start. But none can be

@@ -62,6 +62,9 @@ zebra's and a tapering tail in the terminal: `stet build demo/main.stet -o tmp/d
 - **The label** is `uniform` if the amounts are flat, have died out or nowhere cross the threshold.
   It's `spots` if most of the outline goes around blobs or holes that are at most about three times
   as long as they're wide, and otherwise `stripes`. `pattern.spot_share` shows how close that was.
+- **A shut cell** is a wall for both substances. The label, the default threshold, and whether the
+  amounts are flat or have died out go by the other cells alone, with a shut cell's side as a border.
+  If every cell is shut, they all count. Shut cells above the threshold are still in blobs.
 - **At a border,** a disc that's cut or grazed is a spot, so long as its center is on the surface. Two
   halves with a straight line between them are stripes, at any angle. So is a corner that's cut off
   straight, unless it has under a tenth of the area beyond the cut. Then it goes by its length and width.
@@ -74,7 +77,7 @@ Watch out for these:
   fastest reaction, passes for rest. So starting noise of 1e-11 may never grow.
 - A diagonal line of single cells that don't touch is `spots`.
 - A hard-edged shape at a border can be misread if it's only a few cells across, or is in a ragged
-  corner of a mesh.
+  corner of a mesh or of a wall.
 - On a mesh, a corridor between walls that's one vertex wide may be closed.
 
 On four cores, a step takes 5 to 10 ns a cell on a grid, and about 35 ns on a mesh. The fastest cell
@@ -248,6 +251,7 @@ Only tested:
   fade on a line and on a sphere. Reactions that switch on are followed, in any units, and at any
   accuracy if the run starts on the switch.
 - A blob's area, outline and roundness, the default threshold, and what's flat or has died out.
+- A room is read as it would be without the shut cells around it, whatever they hold.
 - The labels, on drawn and grown patterns, and on generated discs and halves at borders. A hard-edged
   dot on long, thin triangles can be misread, and so can the rounding that an eraser leaves
   (REVIEWS.md, bugs 2 and 3).

@@ -1,6 +1,7 @@
 // Decides when a substance has died out. What's left of it then may be very uneven, but isn't a
-// pattern.
+// pattern. Only the open cells count.
 
+import ./open_cells { OpenCells }
 import ./pace { instant }
 import ./settling { negligible }
 import ./stepper { Motion }
@@ -13,32 +14,54 @@ const least_loss = 0.25
 
 // Follows a substance's largest amount from step to step.
 pub type Decline {
+  level: F64,
+  // The highest level since the substance was last painted.
+  peak: F64,
   is_fading: Bool = false,
   // The lowest level at which a remnant has stopped falling.
   trough: F64 = F64.infinity(),
 }
 
-pub fn Decline.new() -> Decline { Decline {} }
+pub fn Decline.new(open: OpenCells, amounts: [F64]) -> Decline {
+  level = open.largest(amounts)
+  Decline { level, peak: level }
+}
 
 // Takes in a step that ended at `time`.
-pub fn Decline.follow(edit self, motion: Motion, step: F64, time: F64, peak: F64) {
-  loss = motion.before - motion.after
+pub fn Decline.follow(edit self, motion: Motion, step: F64, time: F64) {
+  loss = @level - motion.open_after
+  @level = motion.open_after
+  @peak = max(@peak, @level)
 
   // The last step of a budget can be too short to show anything.
   if loss == 0.0 and step <= instant * time { return }
 
-  if motion.after > remnant * peak {
+  if @level > remnant * @peak {
     @trough = F64.infinity()
   } else if loss <= 0.0 {
-    @trough = min(@trough, motion.after)
+    @trough = min(@trough, @level)
   }
 
   // A pattern that throbs or slides keeps falling too, but only as far as it has before.
-  @is_fading = loss * (time / step) > least_loss * motion.after and motion.after < @trough / 2.0
+  @is_fading = loss * (time / step) > least_loss * @level and @level < @trough / 2.0
 }
+
+// Takes in a stroke, and the amounts that it left.
+pub fn Decline.follow_stroke(edit self, open: OpenCells, numbers: [F64], painted: [F64]) {
+  if not open.any(numbers, number => number != 0.0) { return }
+
+  // An old peak could hide the stroke. But without it, rubbing would turn a remnant into a pattern.
+  if open.any(numbers, number => number > 0.0) or @level > @died_out_at() {
+    self = Decline.new(open, painted)
+  } else {
+    @level = open.largest(painted)
+  }
+}
+
+pub fn Decline.forget_fall(edit self) { (@is_fading, @trough) = (false, F64.infinity()) }
 
 // Returns the amount at or below which the substance has died out. A run doesn't follow a
 // negligible one to its end, so it can't tell whether that's steady.
-pub fn Decline.died_out_at(self, peak: F64) -> F64 {
-  peak * if @is_fading { remnant } else { negligible }
+pub fn Decline.died_out_at(self) -> F64 {
+  @peak * if @is_fading { remnant } else { negligible }
 }

@@ -2,6 +2,7 @@
 
 import ./amounts { Which }
 import ./cells { Edge }
+import ./open_cells { OpenCells }
 import ./regions
 import ./shape { Shape }
 import ./surface { Surface }
@@ -12,8 +13,9 @@ pub type Contrast = F64 where 0.0 <= it <= 1.0
 // How to look at a simulation.
 pub data Reading {
   substance: Which = :u,
-  // By default it's halfway between the smallest amount and the largest, or is the largest if the
-  // amounts are flat, so that rounding errors aren't reported as blobs.
+  // By default it's halfway between the smallest amount and the largest, leaving out cells that are
+  // walls for both substances. If the amounts are flat it's the largest in any cell, so that
+  // neither rounding errors nor walls are reported as blobs.
   threshold: Threshold? = none,
   // The amounts are flat if they differ by no more than this fraction of the largest.
   least_contrast: Contrast = 0.01,
@@ -90,21 +92,32 @@ pub spec fn has_right_blobs(
     and (reading.threshold is none or reading.threshold == pattern.threshold)
 }
 
-// The substance has died out if no cell has more than `died_out_at`.
-pub fn classify(surface: Surface, amounts: [F64], died_out_at: F64, reading: Reading) -> Pattern {
+// The substance has died out if no open cell has more than `died_out_at`. The label goes by the
+// open cells alone, but the blobs are those of the whole surface.
+pub fn classify(
+  surface: Surface,
+  open: OpenCells,
+  amounts: [F64],
+  died_out_at: F64,
+  reading: Reading,
+) -> Pattern {
   require amounts.size == surface.areas.size
 
   claim has_right_blobs(result, amounts, surface.edges(), reading)
 
-  low = amounts.min() else panic("a surface has at least one cell")
-  high = amounts.max() else panic("a surface has at least one cell")
+  (low, high) = (open.smallest(amounts), open.largest(amounts))
   is_flat = high - low <= reading.least_contrast * high or high <= died_out_at
-  threshold: F64 = reading.threshold else if is_flat { high } else { low + (high - low) / 2.0 }
+  threshold: F64 = reading.threshold
+    else if is_flat {
+      amounts.max() else panic("a surface has at least one cell")
+    } else {
+      low + (high - low) / 2.0
+    }
 
   is_above = amounts.map(amount => amount > threshold)
   edges = surface.edges()
   roots = regions.find_roots(is_above, edges)
-  shapes = shape.measure(surface, amounts, threshold, roots)
+  shapes = shape.measure(surface, OpenCells.all(amounts.size), amounts, threshold, roots)
   blobs = regions.cells_above(is_above, roots).map(cells => Blob {
     cells,
     area: cells.sum(cell => surface.areas[cell]),
@@ -112,8 +125,17 @@ pub fn classify(surface: Surface, amounts: [F64], died_out_at: F64, reading: Rea
     roundness: shapes[cells[0]].roundness(),
   })
 
-  is_uniform = is_flat or edges.all(edge => is_above[edge.a] == is_above[edge.b])
-  spot_share = if is_uniform { 0.0 } else { share_of_spots(shapes) }
+  is_uniform =
+    is_flat or edges.all(edge => is_above[edge.a] == is_above[edge.b] or not open.has_edge(edge))
+  spot_share = if is_uniform {
+    0.0
+  } else if open.are_all {
+    share_of_spots(shapes)
+  } else {
+    open_roots = regions.find_roots(is_above, edges.filter(edge => open.has_edge(edge)))
+    share_of_spots(shape.measure(surface, open, amounts, threshold, open_roots))
+  }
+
   label: Label = if is_uniform { :uniform } else if spot_share > 0.5 { :spots } else { :stripes }
   Pattern { label, spot_share, threshold, blobs }
 }

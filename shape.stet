@@ -13,6 +13,7 @@
 import math { pi }
 import vectors { Vec3 }
 import ./contours { Contours, Segment }
+import ./open_cells { OpenCells }
 import ./surface { Surface }
 
 // A spot with round ends that's three times as long as it's wide is just rounder than this.
@@ -77,11 +78,20 @@ fn Shape.roundness_by(self, turning: F64) -> F64 {
 
 pub fn Shape.is_round(self) -> Bool { @roundness() >= least_roundness }
 
-// Returns a list that has each region's shape at the position of its root.
-pub fn measure(surface: Surface, amounts: [F64], threshold: F64, roots: [Size]) -> List<Shape> {
+// Returns a list that has each region's shape at the position of its root. The surface ends where
+// the open cells do.
+pub fn measure(
+  surface: Surface,
+  open: OpenCells,
+  amounts: [F64],
+  threshold: F64,
+  roots: [Size],
+) -> List<Shape> {
   var shapes = List.filled(roots.size, Shape {}), piece = List<Vec3<F64>>()
   var outlines = Contours.new()
   surface.each_facet((cells, points) => {
+    if not cells.all(cell => open.has(cell)) { return }
+
     if cells.all(cell => roots[cell] == roots[cells[0]]) {
       shapes[roots[cells[0]]].area += area_of(points)
       return

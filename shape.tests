@@ -6,7 +6,9 @@ fn shape_on(surface: Surface, depth: fn(F64, F64) -> F64) -> Shape {
   amounts = List.filled_by(900, cell => depth(F64(cell % 30), F64(cell / 30)))
   is_above = amounts.map(amount => amount > 0.0)
   roots = regions.find_roots(is_above, surface.edges())
-  measure(surface, amounts, 0.0, roots)[is_above.find(true) else panic("nothing is drawn")]
+  measure(surface, OpenCells.all(900), amounts, 0.0, roots)[
+    is_above.find(true) else panic("nothing is drawn")
+  ]
 }
 
 fn flat_mesh() -> Surface {

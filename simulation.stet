@@ -2,6 +2,7 @@
 
 import ./amounts { Amounts, Pair, Which, all_valid }
 import ./fading { Decline }
+import ./open_cells { OpenCells }
 import ./pace { Accuracy }
 import ./pattern { Pattern, Reading }
 import ./problem { Problem }
@@ -37,9 +38,10 @@ pub type Simulation {
   // How often a step was tried again at half its length.
   pub readonly retries: Size = 0,
   spreading: Pair<Spreading>,
+  open: OpenCells,
   tolerances: Tolerances,
   watch: Watch = Watch.new(),
-  declines: Pair<Decline> = Pair { u: Decline.new(), v: Decline.new() },
+  declines: Pair<Decline>,
   planned_step: F64? = none,
   // When the run last settled, or 0 if it never has.
   settled_at: F64 = 0.0,
@@ -155,7 +157,10 @@ pub fn Simulation.new(
   }
 
   spreading = Pair { u: u.prepare(:u, surface), v: v.prepare(:v, surface) }
-  Simulation { surface, amounts: Pair { u: u.amounts, v: v.amounts }, spreading, tolerances }
+  open = OpenCells.new(surface.cell_count(), cell => u.is_wall(cell) and v.is_wall(cell))
+  declines = Pair { u: Decline.new(open, u.amounts), v: Decline.new(open, v.amounts) }
+  amounts = Pair { u: u.amounts, v: v.amounts }
+  Simulation { surface, amounts, spreading, open, tolerances, declines }
 }
 
 // Advances, and then returns the amounts and their pattern.
@@ -191,15 +196,14 @@ pub fn Simulation.pattern(self, reading: Reading = Reading {}) -> Pattern {
 
   pattern.classify(
     @surface,
+    @open,
     @amounts.of(reading.substance),
     @died_out_at(reading.substance),
     reading,
   )
 }
 
-fn Simulation.died_out_at(self, which: Which) -> F64 {
-  @declines.of(which).died_out_at(@watch.peaks.of(which))
-}
+fn Simulation.died_out_at(self, which: Which) -> F64 { @declines.of(which).died_out_at() }
 
 // Adds each number to one substance's amount in its cell. This takes no time, and is no step.
 //
@@ -227,13 +231,14 @@ pub fn Simulation.paint(edit self, which: Which, numbers: [F64]) fails Problem {
   if numbers.all(number => number == 0.0) { return }
   @old_peaks = Pair { u: max(@old_peaks.u, @watch.peaks.u), v: max(@old_peaks.v, @watch.peaks.v) }
 
-  // An old peak could hide the stroke. But without it, rubbing would turn a remnant into a pattern.
+  // An old peak could make the stroke pass for rest, but a remnant that's rubbed may stay at rest.
   died_out_at = @died_out_at(which)
   if numbers.any(number => number > 0.0) or @amounts.of(which).any(amount => amount > died_out_at) {
     @watch.restart_peak(which, painted)
-    @declines.set(which, Decline.new())
   }
 
+  edit decline = if which == :u { @declines.u } else { @declines.v }
+  decline.follow_stroke(@open, numbers, painted)
   @amounts.set(which, painted)
   @planned_step = none
 
@@ -265,7 +270,8 @@ pub fn Simulation.advance(
 
     if @steps % steps_between_looks == 0 and @look(reaction) {
       // Whatever the last step showed, it may have been under another reaction.
-      @declines = Pair { u: Decline.new(), v: Decline.new() }
+      @declines.u.forget_fall()
+      @declines.v.forget_fall()
       @settled_at = @time
       return :settled
     }
@@ -336,7 +342,7 @@ fn Simulation.take_step(
     if not (@time + planned > @time) { break }
     is_last = planned >= end_time - @time
     step = if is_last { end_time - @time } else { planned }
-    motion = stepper.try_step(@spreading, reaction, @amounts, step) catch reason {
+    motion = stepper.try_step(@spreading, @open, reaction, @amounts, step) catch reason {
       (refusal, planned) = (reason, 0.5 * step)
       continue
     }
@@ -356,8 +362,8 @@ fn Simulation.take_step(
     @time = if is_last { end_time } else { min(@time + step, end_time) }
     @steps += 1
     @retries += halvings
-    @declines.u.follow(motion.u, step, @time, @watch.peaks.u)
-    @declines.v.follow(motion.v, step, @time, @watch.peaks.v)
+    @declines.u.follow(motion.u, step, @time)
+    @declines.v.follow(motion.v, step, @time)
     @planned_step = pace.next_step(planned, step, motion, accuracy)
     return
   }

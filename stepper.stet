@@ -3,6 +3,7 @@
 
 import parallel
 import ./amounts { Amounts, Pair, Which, all_valid, are_valid, find_invalid }
+import ./open_cells { OpenCells }
 import ./spreading { Spreading }
 
 // Cells are worked on in blocks that stay in a core's cache. The result is the same on any number
@@ -31,6 +32,8 @@ pub data Motion {
   // The amounts at the step's two ends.
   before: F64 = 0.0,
   after: F64 = 0.0,
+  // The amount at its end, in just the open cells.
+  open_after: F64 = 0.0,
   // The change in the first Euler step.
   change: F64 = 0.0,
   // The difference between the changes in the two Euler steps.
@@ -91,6 +94,7 @@ spec fn in_cell(amounts: Amounts, cell: Size) -> Pair<F64> {
 pub fn Stepper.try_step(
   edit self,
   spreading: Pair<Spreading>,
+  open: OpenCells,
   reaction: pure fn(Int, F64, F64) -> (F64, F64),
   start: Amounts,
   step: F64,
@@ -144,9 +148,10 @@ pub fn Stepper.try_step(
     edit u = end_u.chunk_up_to(k, block_size)
     edit v = end_v.chunk_up_to(k, block_size)
     euler_step(spreading, reaction, middle, step, first, edit u, edit v)
+    is_open = open.is_open[first..][..u.size]
     motions[k] = Pair {
-      u: go_halfway(start.u[first..][..u.size], middle.u[first..][..u.size], edit u),
-      v: go_halfway(start.v[first..][..v.size], middle.v[first..][..v.size], edit v),
+      u: go_halfway(start.u[first..][..u.size], middle.u[first..][..u.size], is_open, edit u),
+      v: go_halfway(start.v[first..][..v.size], middle.v[first..][..v.size], is_open, edit v),
     }
 
     is_valid[k] = are_valid(u) and are_valid(v)
@@ -211,12 +216,12 @@ simd fn euler_step(
   }
 }
 
-simd fn go_halfway(start: [F64], middle: [F64], edit end: [F64]) -> Motion {
-  require start.size == end.size, middle.size == end.size
+simd fn go_halfway(start: [F64], middle: [F64], is_open: [Bool], edit end: [F64]) -> Motion {
+  require start.size == end.size, middle.size == end.size, is_open.size == end.size
 
   claim every i, amount in end { identical(amount, mean(start[i], (old end)[i])) }
 
-  var before = 0.0, after = 0.0, change = 0.0, bend = 0.0
+  var before = 0.0, after = 0.0, open_after = 0.0, change = 0.0, bend = 0.0
   for i in 0..end.size {
     (first, second) = (middle[i] - start[i], end[i] - middle[i])
     halfway = start[i] + 0.5 * (end[i] - start[i])
@@ -225,11 +230,12 @@ simd fn go_halfway(start: [F64], middle: [F64], edit end: [F64]) -> Motion {
     end[i] = if (halfway >= 0.0) & (halfway < F64.smallest_normal()) { 0.0 } else { halfway }
     before = max(before, start[i])
     after = max(after, end[i])
+    open_after = max(open_after, if is_open[i] { end[i] } else { 0.0 })
     change = max(change, first.abs())
     bend = max(bend, (second - first).abs())
   }
 
-  Motion { before, after, change, bend }
+  Motion { before, after, open_after, change, bend }
 }
 
 fn combine(motions: [Motion]) -> Motion {
@@ -238,6 +244,7 @@ fn combine(motions: [Motion]) -> Motion {
     all = Motion {
       before: max(all.before, each.before),
       after: max(all.after, each.after),
+      open_after: max(all.open_after, each.open_after),
       change: max(all.change, each.change),
       bend: max(all.bend, each.bend),
     }

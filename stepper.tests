@@ -7,15 +7,15 @@ fn step_with(step: F64, reaction: pure fn(Int, F64, F64) -> (F64, F64)) -> (Amou
   still = Spreading.new(Surface.grid(2, 1), [0.0, 0.0])
   start = Amounts { u: [1.0, 2.0], v: [4.0, 0.0] }
   var stepper = Stepper.new(2)
-  motion = stepper.try_step(Pair { u: still, v: still }, reaction, start, step)
+  motion = stepper.try_step(Pair { u: still, v: still }, OpenCells.all(2), reaction, start, step)
   (stepper.end, motion)
 }
 
 test "a step of decay matches the first three terms of the exponential" {
   (end, motion) = step_with(0.5, (_, u, _) => (-u, 0.0))
   expect end == Amounts { u: [0.625, 1.25], v: [4.0, 0.0] }
-  expect motion.u == Motion { before: 2.0, after: 1.25, change: 1.0, bend: 0.5 }
-  expect motion.v == Motion { before: 4.0, after: 4.0, change: 0.0, bend: 0.0 }
+  expect motion.u == Motion { before: 2.0, after: 1.25, open_after: 1.25, change: 1.0, bend: 0.5 }
+  expect motion.v == Motion { before: 4.0, after: 4.0, open_after: 4.0, change: 0.0, bend: 0.0 }
 }
 
 test "a step that makes a bad amount says where" {
@@ -86,17 +86,20 @@ test "a step over several blocks is the plain one" {
   start = Amounts { u: noise[2], v: noise[3] }
 
   var stepper = Stepper.new(count)
-  motion = stepper.try_step(spreading, mixing, start, 0.01)
+  open = OpenCells.new(count, cell => cell % 3 != 0)
+  motion = stepper.try_step(spreading, open, mixing, start, 0.01)
   expected = plain_step(spreading, start, 0.01)
   for which in Which.all {
     end = stepper.end.of(which)
     for cell, amount in expected.of(which) { expect end[cell].is_near(amount, 1e-14) }
     expect motion.of(which).before == start.of(which).max() and motion.of(which).after == end.max()
+    expect motion.of(which).open_after == end.chunks(3).map(three => three[0]).max()
   }
 
   bad = each(block_size - 1, block_size, count - 1)
   expect stepper.try_step(
     spreading,
+    open,
     (cell, _, _) => (0.0, if cell == bad { -1e3 } else { 0.0 }),
     start,
     0.01,
@@ -112,13 +115,14 @@ test "every block counts toward a step's motion, and is checked before the react
   var stepper = Stepper.new(count)
   motion = stepper.try_step(
     spreading,
+    OpenCells.all(count),
     (cell, u, _) => (if cell == special { -u } else { 0.0 }, 0.0),
     start,
     0.5,
   )
-  expect motion.u == Motion { before: 2.0, after: 2.0, change: 1.0, bend: 0.5 }
+  expect motion.u == Motion { before: 2.0, after: 2.0, open_after: 2.0, change: 1.0, bend: 0.5 }
 
-  expect stepper.try_step(spreading, (cell, _, v) => {
+  expect stepper.try_step(spreading, OpenCells.all(count), (cell, _, v) => {
     if v < 0.0 { panic("negative") }
     (0.0, if cell == special { -9.0 } else { 0.0 })
   }, start, 0.5) fails :negative(:v, special)
@@ -127,6 +131,6 @@ test "every block counts toward a step's motion, and is checked before the react
 test "the smallest normal amount is kept" {
   var end = [F64.smallest_normal(), F64.smallest_normal() / 2.0]
   start = end
-  _ = go_halfway(start, start, edit end)
+  _ = go_halfway(start, start, [true, true], edit end)
   expect end == [F64.smallest_normal(), 0.0]
 }

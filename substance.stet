@@ -11,6 +11,13 @@ pub type Rate = everywhere(F64) | by_cell(List<F64>)
 // The amounts are those that each cell starts with, per unit of area.
 pub data Substance { rate: Rate, amounts: List<F64> }
 
+internal fn Substance.is_wall(self, cell: Int) -> Bool {
+  match @rate {
+    :everywhere(rate) => rate == 0.0
+    :by_cell(rates) => rates[cell] == 0.0
+  }
+}
+
 // Checks the substance, and works out how it spreads over this surface.
 internal fn Substance.prepare(self, which: Which, surface: Surface) -> Spreading fails Problem {
   claim if succeeds { @amounts.size == surface.areas.size and all_valid(@amounts) }
