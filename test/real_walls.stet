@@ -1,6 +1,7 @@
-// Patterns that are grown among walls, at their real size.
+// Patterns that are grown among walls and gaps, at their real size.
 
 import turing { Budget, Label, Reading, Simulation, Substance, Surface, Which }
+import vectors { vec3 }
 
 type Wrong { what: Text }
 
@@ -63,8 +64,70 @@ fn level_amounts_in_a_frame_are_uniform() {
   confirm(frame.blobs.map(blob => blob.cells.size) == [252], "the frame to be one blob")
 }
 
+fn schnakenberg(_cell: Int, u: F64, v: F64) -> (F64, F64) { turing.schnakenberg(u, v, 0.1, 0.9) }
+
+// Starts level, but for a bump in cell 0.
+fn bumped(surface: Surface, is_shut: fn(Int) -> Bool) -> Simulation {
+  open = List.filled_by(surface.cell_count(), cell => F64(Int(not is_shut(cell))))
+  Simulation.new(
+    surface,
+    Substance { rate: :by_cell(open), amounts: [1.5] + List.filled(open.size - 1, 1.0) },
+    Substance { rate: :by_cell(open.map(x => 20.0 * x)), amounts: List.filled(open.size, 0.9) },
+  )
+}
+
+fn confirm_spots(edit simulation: Simulation, count: Size) {
+  outcome = simulation.run(schnakenberg)
+  (ending, label, found) = (outcome.ending, outcome.pattern.label, outcome.pattern.blobs.size)
+  confirm(
+    ending == :settled and label == :spots and found == count,
+    "{count} settled spots, and not {found} {ending} {label}",
+  )
+}
+
+fn dab(edit simulation: Simulation, cell: Int, amount: F64) {
+  numbers =
+    List.filled_by(simulation.surface.cell_count(), i => if i == cell { amount } else { 0.0 })
+  simulation.paint(:u, numbers)
+}
+
+fn right_half(simulation: Simulation) -> List<F64> {
+  List.filled_by(24 * 24, i => simulation.amounts.u[i / 24 * 49 + 25 + i % 24])
+}
+
+fn a_faint_dab_grows_beyond_a_wall() {
+  var grown = bumped(Surface.grid(49, 24), cell => cell % 49 == 24)
+  confirm_spots(edit grown, 8)
+  confirm(right_half(grown).all(u => u.is_near(1.0, 1e-12)), "the right half to be level")
+  for amount in [0.001, 1e-6] {
+    var simulation = copy grown
+    dab(edit simulation, 624, amount)
+    confirm_spots(edit simulation, 16)
+    u = right_half(simulation)
+    confirm(u.any(each => each < 0.3) and u.any(each => each > 2.8), "u from 0.3 to 2.8")
+  }
+}
+
+fn a_faint_dab_grows_on_another_piece() {
+  points = List.filled_by(2 * 576, i => vec3(F64(i % 24), F64(i % 576 / 24), F64(10 * (i / 576))))
+  var triangles = List<[Int; 3]>()
+  for i in 0..points.size {
+    if i % 24 < 23 and i % 576 / 24 < 23 {
+      triangles.extend([[i, i + 1, i + 25], [i, i + 25, i + 24]])
+    }
+  }
+
+  var simulation = bumped(Surface.mesh(points, triangles), _ => false)
+  confirm_spots(edit simulation, 8)
+  confirm(simulation.amounts.u[576..].all(u => u.is_near(1.0, 1e-12)), "a level second sheet")
+  dab(edit simulation, 876, 1e-6)
+  confirm_spots(edit simulation, 16)
+}
+
 fn main() {
   dots_in_a_frame_are_spots()
   dots_in_a_dish_are_spots_and_rings_are_stripes()
   level_amounts_in_a_frame_are_uniform()
+  a_faint_dab_grows_beyond_a_wall()
+  a_faint_dab_grows_on_another_piece()
 }
