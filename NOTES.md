@@ -14,7 +14,8 @@
 4. Every cell above the threshold is in exactly one blob, even a wall, and no other cell is in any.
 5. Cells above the threshold share a blob exactly when a path of such cells joins them.
 6. A run never goes past its budget, and doesn't call faint ripples or a growing pattern settled. Nor
-   is it settled while its amounts are plainly changing, within the limits that README.md gives.
+   is it settled while its amounts are plainly changing. No part of a surface is called settled while a
+   ripple is growing in it. All of that is within the limits that README.md gives.
 7. A pattern that anyone would call spots, stripes or uniform gets that label. Plain dots are spots
    and plain halves are stripes, wherever they lie and however much of the substance there once was,
    within the limits that README.md gives. Plain dots are spots and a level surface is uniform,
@@ -63,6 +64,8 @@
   it, it's placed to within that amount's rounding.
 - One that switches on as both substances start from nothing is placed to within 1e-50 of a step.
 - An amount below 2.2e-308, the smallest normal float, becomes 0 in a step.
+- The rules for rest and balance go by one part's cells and peaks at a time. All the parts have to
+  meet them at the same look, so a run with several may take longer than any would alone.
 - A substance is at rest if going on for as long again would change it by less than 1e-12 of its
   peak, or by no more than rounding, and raise it by as little of its largest amount now. Above
   1e-12 of its peak, the change also has to be under 1% of that amount. Ripples under 1%, and a

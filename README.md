@@ -57,6 +57,8 @@ zebra's and a tapering tail in the terminal: `stet build demo/main.stet -o tmp/d
   1% for the latter half of the run, while the pattern has neither grown nor faded. It may still be
   sliding slowly. Some patterns drift faster than that forever, and end by their budget.
   `Tolerances { accuracy, imbalance }` makes the steps or the settling stricter or looser.
+- **Each part has to have settled,** as judged by itself, if walls or gaps cut the surface into parts
+  that neither substance flows between. Cells that exchange nothing with any other count as one part.
 - **A reading** chooses the substance (u by default) and the threshold (by default, halfway between
   the smallest amount and the largest). Each blob has its `cells`, `area`, `outline` and `roundness`.
 - **The label** is `uniform` if the amounts are flat, have died out or nowhere cross the threshold.
@@ -74,7 +76,12 @@ zebra's and a tapering tail in the terminal: `stet build demo/main.stet -o tmp/d
 
 Watch out for these:
 - Change that's about 1e12 times slower than the fastest spreading, or than the same substance's
-  fastest reaction, passes for rest. So starting noise of 1e-11 may never grow.
+  fastest reaction, passes for rest. So starting noise of 1e-11, or a dab of 1e-10 in one cell, may
+  never grow.
+- Within one part, a finished pattern can hide a faint ripple that's growing, so long as that changes
+  by less than 1% of the pattern's fastest spreading. A door, a line of slow cells or a wall for just
+  one substance doesn't cut a part off. To let such a ripple grow, give an `imbalance` of 0 and a
+  budget of time.
 - A diagonal line of single cells that don't touch is `spots`.
 - A hard-edged shape at a border can be misread if it's only a few cells across, or is in a ragged
   corner of a mesh or of a wall.
@@ -210,15 +217,15 @@ These are proved of the calls that return or fail. They don't rule out a panic.
 - **Budgets.** A call never takes more steps or simulated time than its budget, and it only says that
   it ran out of one when it has. Each step moves the clock by its own length. Times are rounded, so a
   budget under about 1e-16 of the clock runs out at once.
-- **Settled.** A call only says so if each substance is at rest or in balance at that moment.
+- **Settled.** A call only says so if each substance is at rest or in balance at that moment, in each
+  part of the surface. Every cell is in some part. That the parts are the right ones is only tested.
   - At rest: at its present pace, for as long again, no cell would change by more than a trace of the
-    substance's peak, or rise by more than a trace of the most that there is now.
-  - In balance: there's a pattern somewhere, and no cell changes faster than `imbalance` times the
-    fastest spreading anywhere on the surface.
+    substance's peak, or rise by more than a trace of the most that the part has now.
+  - In balance: there's a pattern in that part, and none of its cells changes faster than `imbalance`
+    times the fastest spreading in it.
 
   It isn't proved that a settled pattern has stopped growing. The checks for that are only tested, as
-  are keeping track of the peak and how far ahead a short run looks. They can miss a faint ripple that's
-  growing while there's a finished pattern elsewhere (REVIEWS.md, bug 1).
+  are keeping track of the peak and how far ahead a short run looks.
 - **`run`** keeps all that `advance` and `pattern` promise, and returns the simulation's own amounts
   and their pattern. A new simulation starts from the amounts and the tolerances that you gave.
 - **Strokes.** `paint` adds each number to the substance that you name. The other substance, each
@@ -244,7 +251,7 @@ Only tested:
   60,000 steps.
 - After a stroke: totals keep what it added, a faint dab isn't read as having died out, and the run
   settles again, but not on its old balance. Nor does it settle while a ripple grows that was painted
-  on level amounts, with no pattern elsewhere.
+  on level amounts, even if there's a finished pattern in another part.
 - Walls hold, on grids, on generated meshes and on one of 160,000 vertices. On generated meshes, slow
   cells let through no more than their rate allows.
 - How fast a substance spreads, and a mesh's areas. Runs match exact solutions: decay, and waves that

@@ -1,7 +1,7 @@
 // Chooses the length of each time step from what the last one did. Every rule here compares like
 // with like, so none depends on the caller's units.
 
-import ./amounts { Pair }
+import ./amounts { Pair, Which }
 import ./settling { Activity }
 import ./stepper { Motion, rounding }
 
@@ -31,8 +31,16 @@ pub const instant = 1e-9
 const first_instant = 1e-50
 
 // Returns a first guess: the time in which either substance could change by the accuracy.
-pub fn first_step(activity: Pair<Activity>, accuracy: Accuracy) -> F64 {
-  guesses = [activity.u, activity.v].map(each => accuracy * each.amount / each.net)
+pub fn first_step(activities: [Pair<Activity>], accuracy: Accuracy) -> F64 {
+  guesses = Which.all.map(which => {
+    var amount = 0.0, net = 0.0
+    for each in activities {
+      (amount, net) = (max(amount, each.of(which).amount), max(net, each.of(which).net))
+    }
+
+    accuracy * amount / net
+  })
+
   guesses.filter(step => step > 0.0 and step.is_finite()).min() else 1.0
 }
 

@@ -39,6 +39,6 @@ test "a step that a budget cut short doesn't slow the next" {
 
 test "the first step is positive and finite, whatever the slopes" {
   (amount, net) = (each(0.0, 1.0, 1e308), each(0.0, 1e-300, 1.0, F64.infinity(), F64.nan()))
-  step = first_step(Pair { u: Activity { amount, net }, v: Activity {} }, 1e-3)
+  step = first_step([Pair { u: Activity { amount, net }, v: Activity {} }], 1e-3)
   expect step > 0.0 and step.is_finite()
 }

@@ -2,8 +2,12 @@
 //
 // A small slope isn't enough, since a pattern starts as faint ripples that grow very slowly. What
 // marks a finished pattern is balance: spreading and reaction are both at work, and they cancel.
+//
+// Each part of the surface is judged by itself, or a steep pattern in one would make any ripple in
+// another seem calm.
 
 import ./amounts { Amounts, Pair, Which }
+import ./parts { Parts, covers }
 import ./spreading { Spreading }
 
 // How far from canceling a settled substance's spreading and reaction may be, as a fraction of the
@@ -29,7 +33,7 @@ const nudge = 1e-9
 // Near a state of rest, a nudge makes the slope at least this many times steeper.
 const least_steepening = 10.0
 
-// What a substance is doing at one moment.
+// What a substance is doing in one part at one moment.
 pub data Activity {
   // The cells' mean amount, and their mean distance from it. A pattern that only slides keeps both.
   mean: F64 = 0.0,
@@ -46,22 +50,24 @@ pub data Activity {
   gain: F64 = 0.0,
 }
 
-// The activity doesn't make a run seem calmer than it is. No cell's change is overlooked, and its
-// amount, spreading and unevenness aren't overstated.
+// The activity doesn't make these cells seem calmer than they are. No change is overlooked, and
+// their amount, spreading and unevenness aren't overstated.
 pub spec fn describes(
   activity: Pair<Activity>,
   spreading: Pair<Spreading>,
   reaction: pure fn(Int, F64, F64) -> (F64, F64),
   amounts: Amounts,
+  cells: [Size],
 ) -> Bool {
   amounts.u.size == amounts.v.size
-    and (every cell, u in amounts.u {
-      v = amounts.v[cell]
+    and (every cell in cells { cell < amounts.u.size })
+    and (every cell in cells {
+      (u, v) = (amounts.u[cell], amounts.v[cell])
       activity.u.covers(u, spreading.u.slope_at(amounts.u, cell) + reaction(cell, u, v).0)
         and activity.v.covers(v, spreading.v.slope_at(amounts.v, cell) + reaction(cell, u, v).1)
     })
-    and activity.u.is_found_in(amounts.u, spreading.u)
-    and activity.v.is_found_in(amounts.v, spreading.v)
+    and activity.u.is_found_in(amounts.u, spreading.u, cells)
+    and activity.v.is_found_in(amounts.v, spreading.v, cells)
 }
 
 spec fn Activity.covers(self, amount: F64, slope: F64) -> Bool {
@@ -70,47 +76,70 @@ spec fn Activity.covers(self, amount: F64, slope: F64) -> Bool {
     and (slope <= @gain or @gain.is_nan())
 }
 
-spec fn Activity.is_found_in(self, amounts: [F64], spreading: Spreading) -> Bool {
-  (identical(@spreading, 0.0)
+spec fn Activity.is_found_in(self, amounts: [F64], spreading: Spreading, cells: [Size]) -> Bool {
+  (every cell in cells { cell < amounts.size })
+    and (identical(@spreading, 0.0)
       or @spreading.is_nan()
-      or any cell in 0..amounts.size { spreading.slope_at(amounts, cell).abs() == @spreading })
-    and (not (@amount > 0.0) or any amount in amounts { amount == @amount })
+      or any cell in cells { spreading.slope_at(amounts, cell).abs() == @spreading })
+    and (not (@amount > 0.0) or any cell in cells { amounts[cell] == @amount })
     and (not (@unevenness > 0.0)
-      or any amount in amounts { (amount - amounts[0]).abs() == @unevenness })
+      or any cell in cells { (amounts[cell] - amounts[cells[0]]).abs() == @unevenness })
 }
 
+// Returns the activity in each part.
 pub fn measure(
   spreading: Pair<Spreading>,
   reaction: pure fn(Int, F64, F64) -> (F64, F64),
   amounts: Amounts,
-) -> Pair<Activity> {
+  parts: Parts,
+) -> List<Pair<Activity>> {
   require amounts.u.size == amounts.v.size
+  proved require covers(parts, amounts.u.size)
 
-  claim describes(result, spreading, reaction, amounts)
+  claim result.size == parts.size
+  claim every part, cells in parts { describes(result[part], spreading, reaction, amounts, cells) }
 
   var u_slopes = List.filled(amounts.u.size, 0.0), v_slopes = List.filled(amounts.v.size, 0.0)
   spreading.u.write_slopes(amounts.u, 0, edit u_slopes)
   spreading.v.write_slopes(amounts.v, 0, edit v_slopes)
 
-  var u = Activity.of_levels(amounts.u), v = Activity.of_levels(amounts.v)
-  for cell in 0..amounts.u.size {
-    invariant u.is_found_in(amounts.u, spreading.u) and v.is_found_in(amounts.v, spreading.v)
+  var activities = List<Pair<Activity>>()
+  for done, cells in parts {
+    invariant activities.size == done
+    invariant every part, activity in activities {
+      describes(activity, spreading, reaction, amounts, parts[part])
+    }
 
-    (u_reaction, v_reaction) = reaction(cell, amounts.u[cell], amounts.v[cell])
-    u.include(amounts.u[cell], amounts.u[0], u_slopes[cell], u_reaction)
-    v.include(amounts.v[cell], amounts.v[0], v_slopes[cell], v_reaction)
+    var u = Activity.of_levels(amounts.u, cells), v = Activity.of_levels(amounts.v, cells)
+    (first_u, first_v) = (amounts.u[cells[0]], amounts.v[cells[0]])
+    for at, cell in cells {
+      invariant every seen in cells[..at] {
+        (a, b) = (amounts.u[seen], amounts.v[seen])
+        u.covers(a, spreading.u.slope_at(amounts.u, seen) + reaction(seen, a, b).0)
+          and v.covers(b, spreading.v.slope_at(amounts.v, seen) + reaction(seen, a, b).1)
+      }
+
+      invariant u.is_found_in(amounts.u, spreading.u, cells)
+        and v.is_found_in(amounts.v, spreading.v, cells)
+
+      (u_reaction, v_reaction) = reaction(cell, amounts.u[cell], amounts.v[cell])
+      u.include(amounts.u[cell], first_u, u_slopes[cell], u_reaction)
+      v.include(amounts.v[cell], first_v, v_slopes[cell], v_reaction)
+    }
+
+    activities.push(Pair { u, v })
   }
 
-  Pair { u, v }
+  activities
 }
 
-fn Activity.of_levels(amounts: [F64]) -> Activity {
+fn Activity.of_levels(amounts: [F64], cells: [Size]) -> Activity {
   claim identical(result, Activity { mean: result.mean, deviation: result.deviation })
 
   // Each amount is scaled first, since their plain sum could overflow.
-  share = 1.0 / F64(amounts.size)
-  mean = amounts.sum(amount => amount * share)
-  Activity { mean, deviation: amounts.sum(amount => (amount - mean).abs() * share) }
+  share = 1.0 / F64(cells.size)
+  mean = cells.sum(cell => amounts[cell] * share)
+  Activity { mean, deviation: cells.sum(cell => (amounts[cell] - mean).abs() * share) }
 }
 
 fn Activity.include(edit self, amount: F64, first: F64, spreading: F64, reaction: F64) {
@@ -121,7 +150,7 @@ fn Activity.include(edit self, amount: F64, first: F64, spreading: F64, reaction
   @gain = max(@gain, spreading + reaction)
 }
 
-// Remembers what earlier looks at a run have seen.
+// Remembers what earlier looks at one part have seen.
 pub type Watch {
   // The most that there has been of each substance, since it was last painted.
   pub readonly peaks: Pair<F64> = Pair { u: 0.0, v: 0.0 },
@@ -131,9 +160,16 @@ pub type Watch {
 
 pub fn Watch.new() -> Watch { Watch {} }
 
-// Forgets how much there has been of a substance, which now has these amounts.
-pub fn Watch.restart_peak(edit self, which: Which, amounts: [F64]) {
-  @peaks.set(which, amounts.max() else panic("a surface has at least one cell"))
+// Forgets how much there has been of a substance, which now has these amounts in the part's cells.
+pub fn Watch.restart_peak(edit self, which: Which, amounts: [F64], cells: [Size]) {
+  // Most surfaces are one part, and gathering its cells would double the cost of a stroke.
+  peak = if cells.size == amounts.size {
+    amounts.max()
+  } else {
+    cells.map(cell => amounts[cell]).max()
+  }
+
+  @peaks.set(which, peak else panic("a part has at least one cell"))
 }
 
 // Ends any spell of balance. The next is judged as if the run had begun at `origin`.
@@ -160,7 +196,7 @@ pub spec fn is_calm(
   }
 }
 
-// Takes a look at the run, and returns true if it has settled. It looks at least `step` ahead.
+// Takes a look at the part, and returns true if it has settled. It looks at least `step` ahead.
 pub fn Watch.look(
   edit self,
   activity: Pair<Activity>,
@@ -213,33 +249,51 @@ pub fn Watch.look(
 // Whether a substance only seems to be at rest because the run is so short, as it is when a switch
 // or a very fast reaction makes the steps tiny. Its slope would tell within `span`, and is much the
 // same if the amounts are nudged, so it's neither rounding nor the last of a fall to rest.
-pub fn Watch.is_too_soon(
-  self,
-  activity: Pair<Activity>,
+pub fn is_too_soon(
+  parts: Parts,
+  watches: [Watch],
+  activities: [Pair<Activity>],
   amounts: Amounts,
   time: F64,
   steps: Size,
   span: F64,
-  activity_at: fn(Amounts) -> Pair<Activity>,
+  activities_at: fn(Amounts) -> List<Pair<Activity>>,
 ) -> Bool {
-  Which.all.any(which => {
-    (each, peak) = (activity.of(which), @peaks.of(which))
-    each.is_at_rest(peak, time, steps)
-      and each.net * span > negligible * peak
-      and [(1.0, 0.0), (-1.0, 0.0), (0.0, 1.0), (0.0, -1.0)].all(((u_way, v_way)) => {
-        near = Amounts {
-          u: nudged(amounts.u, u_way * @peaks.u),
-          v: nudged(amounts.v, v_way * @peaks.v),
-        }
+  var doubtful = List<(Size, Which)>()
+  for part, watch in watches {
+    for which in Which.all {
+      (each, peak) = (activities[part].of(which), watch.peaks.of(which))
+      if each.is_at_rest(peak, time, steps) and each.net * span > negligible * peak {
+        doubtful.push((part, which))
+      }
+    }
+  }
 
-        activity_at(near).of(which).net < least_steepening * each.net
-      })
-  })
+  for (way, nudged_one) in [(1.0, Which.u), (-1.0, :u), (1.0, :v), (-1.0, :v)] {
+    if doubtful.is_empty() { break }
+    near = activities_at(nudged(amounts, nudged_one, way, parts, watches))
+    doubtful.retain(((part, which)) => {
+      near[part].of(which).net < least_steepening * activities[part].of(which).net
+    })
+  }
+
+  not doubtful.is_empty()
 }
 
-// A reaction is only ever given valid amounts.
-fn nudged(amounts: [F64], scale: F64) -> List<F64> {
-  amounts.map(amount => (amount + nudge * scale).clamp(0.0, F64.max_value()))
+// Nudges one substance up or down in every part at once, by that part's own peak.
+fn nudged(amounts: Amounts, which: Which, way: F64, parts: Parts, watches: [Watch]) -> Amounts {
+  var near = copy amounts
+  edit moved = if which == :u { near.u } else { near.v }
+  for part, cells in parts {
+    shift = nudge * way * watches[part].peaks.of(which)
+
+    // A reaction is only ever given valid amounts.
+    for cell in cells {
+      moved[cell] = (moved[cell] + shift).clamp(0.0, F64.max_value())
+    }
+  }
+
+  near
 }
 
 fn Activity.imbalance(self) -> F64 { @net / @spreading }

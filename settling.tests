@@ -2,7 +2,8 @@ import ./surface { Surface }
 
 fn activity_with(reaction: pure fn(Int, F64, F64) -> (F64, F64)) -> Pair<Activity> {
   spreading = Spreading.new(Surface.grid(2, 1), [1.0, 1.0])
-  measure(Pair { u: spreading, v: spreading }, reaction, Amounts { u: [1.0, 3.0], v: [5.0, 5.0] })
+  amounts = Amounts { u: [1.0, 3.0], v: [5.0, 5.0] }
+  measure(Pair { u: spreading, v: spreading }, reaction, amounts, [[0, 1]])[0]
 }
 
 test "the net slope is 0 where the reaction undoes the spreading" {

@@ -4,6 +4,7 @@ import ./amounts { Amounts, Pair, Which, all_valid }
 import ./fading { Decline }
 import ./open_cells { OpenCells }
 import ./pace { Accuracy }
+import ./parts { Parts }
 import ./pattern { Pattern, Reading }
 import ./problem { Problem }
 import ./settling { Activity, Imbalance, Watch }
@@ -40,7 +41,9 @@ pub type Simulation {
   spreading: Pair<Spreading>,
   open: OpenCells,
   tolerances: Tolerances,
-  watch: Watch = Watch.new(),
+  parts: Parts,
+  // There's one for each part.
+  watches: List<Watch>,
   declines: Pair<Decline>,
   planned_step: F64? = none,
   // When the run last settled, or 0 if it never has.
@@ -52,6 +55,7 @@ pub type Simulation {
   claim @amounts.u.size == @surface.areas.size and @amounts.v.size == @surface.areas.size
   claim 0.0 <= @time <= F64.max_value()
   claim @spreading.u.has_areas_of(@surface) and @spreading.v.has_areas_of(@surface)
+  claim parts.covers(@parts, @surface.areas.size) and @watches.size == @parts.size
 
 // A call went no further than its budget, and changed nothing unless it took a step.
 pub spec fn Simulation.kept_to(self, budget: Budget, start: Simulation) -> Bool {
@@ -131,12 +135,15 @@ pub spec fn Simulation.ended_as_told(
   }
 }
 
-// The amounts that there are now are in balance, or would stay as they are for as long again.
+// In each part, the amounts that there are now are in balance, or would stay as they are for as
+// long again.
 spec fn Simulation.is_calm(self, reaction: pure fn(Int, F64, F64) -> (F64, F64)) -> Bool {
-  any activity: Pair<Activity> {
-    settling.describes(activity, @spreading, reaction, @amounts) and any span: F64 {
-      not (span < @time)
-        and settling.is_calm(activity, @watch.peaks, span, @steps, @tolerances.imbalance)
+  any activities: List<Pair<Activity>> {
+    activities.size == @parts.size and any span: F64 {
+      not (span < @time) and every part, activity in activities {
+        settling.describes(activity, @spreading, reaction, @amounts, @parts[part])
+          and settling.is_calm(activity, @watches[part].peaks, span, @steps, @tolerances.imbalance)
+      }
     }
   }
 }
@@ -160,7 +167,9 @@ pub fn Simulation.new(
   open = OpenCells.new(surface.cell_count(), cell => u.is_wall(cell) and v.is_wall(cell))
   declines = Pair { u: Decline.new(open, u.amounts), v: Decline.new(open, v.amounts) }
   amounts = Pair { u: u.amounts, v: v.amounts }
-  Simulation { surface, amounts, spreading, open, tolerances, declines }
+  found = parts.find(spreading, surface.cell_count())
+  watches = List.filled(found.size, Watch.new())
+  Simulation { surface, amounts, spreading, open, tolerances, parts: found, watches, declines }
 }
 
 // Advances, and then returns the amounts and their pattern.
@@ -229,12 +238,14 @@ pub fn Simulation.paint(edit self, which: Which, numbers: [F64]) fails Problem {
 
   painted = stroke.added_to(@amounts.of(which), which, numbers)
   if numbers.all(number => number == 0.0) { return }
-  @old_peaks = Pair { u: max(@old_peaks.u, @watch.peaks.u), v: max(@old_peaks.v, @watch.peaks.v) }
+  for watch in @watches {
+    @old_peaks = Pair { u: max(@old_peaks.u, watch.peaks.u), v: max(@old_peaks.v, watch.peaks.v) }
+  }
 
   // An old peak could make the stroke pass for rest, but a remnant that's rubbed may stay at rest.
   died_out_at = @died_out_at(which)
   if numbers.any(number => number > 0.0) or @amounts.of(which).any(amount => amount > died_out_at) {
-    @watch.restart_peak(which, painted)
+    for part, cells in @parts { @watches[part].restart_peak(which, painted, cells) }
   }
 
   edit decline = if which == :u { @declines.u } else { @declines.v }
@@ -244,7 +255,7 @@ pub fn Simulation.paint(edit self, which: Which, numbers: [F64]) fails Problem {
 
   // Counting from the run's start, each healing would take as long as all before it. Counting from
   // the stroke, a pattern that had only paused could pass for settled.
-  @watch.restart_balance(origin: @settled_at)
+  for edit watch in @watches { watch.restart_balance(origin: @settled_at) }
 }
 
 // Takes steps until the amounts settle or the budget ends. It can be called again to go on.
@@ -283,29 +294,51 @@ pub fn Simulation.advance(
   }
 }
 
-// Returns true if both substances have settled.
+// Returns true if both substances have settled in every part.
 fn Simulation.look(edit self, reaction: pure fn(Int, F64, F64) -> (F64, F64)) -> Bool {
   claim if result { @is_calm(reaction) }
 
-  activity = settling.measure(@spreading, reaction, @amounts)
+  activities = settling.measure(@spreading, reaction, @amounts, @parts)
 
   // A few tiny cells can make the steps so short that nothing seems to move.
   stiffness = max(@spreading.u.stiffness, @spreading.v.stiffness)
-  @watch.look(activity, @time, @next_step(reaction) * stiffness, @steps, @tolerances.imbalance)
-    and not @watch.is_too_soon(
-      activity,
+  step = @next_step(reaction) * stiffness
+  var has_settled = true
+  for part, activity in activities {
+    invariant if has_settled {
+      every done in 0..part {
+        settling.is_calm(
+          activities[done],
+          @watches[done].peaks,
+          max(@time, step),
+          @steps,
+          @tolerances.imbalance,
+        )
+      }
+    }
+
+    if not @watches[part].look(activity, @time, step, @steps, @tolerances.imbalance) {
+      has_settled = false
+    }
+  }
+
+  has_settled
+    and not settling.is_too_soon(
+      @parts,
+      @watches,
+      activities,
       @amounts,
       @time,
       @steps,
       min(@spreading.u.longest_step, @spreading.v.longest_step) * stiffness,
-      near => settling.measure(@spreading, reaction, near),
+      near => settling.measure(@spreading, reaction, near, @parts),
     )
 }
 
 // Returns the length of step to try first.
 fn Simulation.next_step(self, reaction: pure fn(Int, F64, F64) -> (F64, F64)) -> F64 {
   planned = @planned_step else {
-    pace.first_step(settling.measure(@spreading, reaction, @amounts), @tolerances.accuracy)
+    pace.first_step(settling.measure(@spreading, reaction, @amounts, @parts), @tolerances.accuracy)
   }
 
   // The smallest step that moves the clock gets a try if it's stable, so that a refusal has its

@@ -71,6 +71,22 @@ pub fn Spreading.write_slopes(self, amounts: [F64], first: Size, edit slopes: [F
   }
 }
 
+// Visits each pair of cells that the substance can flow between.
+pub fn Spreading.each_flow(self, visit: fn(Size, Size)) {
+  match @weights {
+    :grid(grid) => for cell in 0..grid.east.size {
+      if grid.east[cell] > 0.0 {
+        visit(cell, if (cell + 1) % grid.width == 0 { cell + 1 - grid.width } else { cell + 1 })
+      }
+
+      if grid.south[cell] > 0.0 { visit(cell, (cell + grid.width) % grid.south.size) }
+    }
+    :mesh(mesh) => for end in mesh.ends {
+      if end.weight > 0.0 { visit(end.from, end.to) }
+    }
+  }
+}
+
 // A substance crosses half of each cell in turn, so the rates combine as their harmonic mean, and a
 // cell whose rate is 0 is a wall. This form of the mean can't overflow.
 fn rate_between(a: F64, b: F64) -> F64 {

@@ -1,5 +1,6 @@
 // Patterns that are grown among walls and gaps, at their real size.
 
+import random
 import turing { Budget, Label, Reading, Simulation, Substance, Surface, Which }
 import vectors { vec3 }
 
@@ -124,10 +125,31 @@ fn a_faint_dab_grows_on_another_piece() {
   confirm_spots(edit simulation, 16)
 }
 
+// Each of 64 rooms grows a spot, and they all have to be calm at the same look.
+fn many_rooms_settle_together() {
+  var rng = random.new(1)
+  open = List.filled_by(104 * 104, i => F64(Int(i % 13 < 12 and i / 104 % 13 < 12)))
+  v = List.filled_by(104 * 104, i => F64(Int(i % 13 < 6 and i / 104 % 13 < 5)) * rng.float() / 2.0)
+  var simulation = Simulation.new(
+    Surface.grid(104, 104),
+    Substance { rate: :by_cell(open.map(x => 0.16 * x)), amounts: v.map(x => 1.0 - 2.0 * x) },
+    Substance { rate: :by_cell(open.map(x => 0.08 * x)), amounts: v },
+  )
+
+  outcome = simulation.run(
+    (_, a, b) => turing.gray_scott(a, b, feed: 0.03, kill: 0.062),
+    Budget { steps: 20_000 },
+    Reading { substance: :v },
+  )
+
+  confirm(outcome.ending == :settled and outcome.pattern.blobs.size == 64, "64 settled spots")
+}
+
 fn main() {
   dots_in_a_frame_are_spots()
   dots_in_a_dish_are_spots_and_rings_are_stripes()
   level_amounts_in_a_frame_are_uniform()
   a_faint_dab_grows_beyond_a_wall()
   a_faint_dab_grows_on_another_piece()
+  many_rooms_settle_together()
 }
