@@ -184,6 +184,42 @@ fn rubbed_out_spots_heal() {
   }
 }
 
+fn confirm_v(simulation: Simulation, label: Label, count: Size, when: Str) {
+  pattern = simulation.pattern(Reading { substance: :v })
+  confirm(
+    pattern.label == label and pattern.blobs.size == count,
+    "{label} with {count} blobs {when}, and not {pattern.label} with {pattern.blobs.size}",
+  )
+}
+
+fn rubbed_out_spots_are_uniform() {
+  var grown = first_example()
+  _ = grown.advance(spots)
+  start = grown.amounts.v
+  for count in [3, 10, 100] {
+    var faded = copy grown
+    for _ in 0..count {
+      faded.paint(:v, List.filled_by(64 * 64, i => -min(start[i] / F64(count), faded.amounts.v[i])))
+    }
+
+    confirm(faded.amounts.v.any(v => v > 1e-17), "the rounding to be left as it is")
+    confirm_v(faded, :uniform, 0, "after {count} strokes")
+  }
+
+  grown.paint(:v, start.map(v => (1e-9 - 1.0) * v))
+  confirm_v(grown, :spots, 29, "at a billionth")
+}
+
+fn a_dab_thats_undone_leaves_nothing() {
+  var simulation = first_example()
+  _ = simulation.advance(spots)
+  _ = simulation.advance((_, u, v) => turing.gray_scott(u, v, feed: 0.03, kill: 0.08))
+  for (dab, label, count) in [(0.5, Label.spots, 1), (-0.5, :uniform, 0), (1e-30, :spots, 1)] {
+    simulation.paint(:v, [dab] + List.filled(64 * 64 - 1, 0.0))
+    confirm_v(simulation, label, count, "after adding {dab}")
+  }
+}
+
 fn main() {
   known_patterns_get_their_labels()
   a_slow_worm_is_left_to_fill_the_grid()
@@ -192,4 +228,6 @@ fn main() {
   walls_hold(400)
   an_empty_stroke_changes_nothing()
   rubbed_out_spots_heal()
+  rubbed_out_spots_are_uniform()
+  a_dab_thats_undone_leaves_nothing()
 }
