@@ -172,3 +172,52 @@ test "what's left when a peak is rubbed out is read, and isn't taken for rest" {
   expect run.advance(turing.no_reaction) == :settled
   expect run.amounts.u.all(amount => amount.is_near(0.5, 1e-9))
 }
+
+// A rub leaves 10^-n of each cell or of just one, a dab adds 10^-n to one cell, and growth is by a
+// reaction, to about 10^n times as much.
+type Change = rub_all(u8) | rub_one(Bool, u8) | dab(Bool, u8) | grow(u8)
+
+fn stroke_on(is_second: Bool, number: F64) -> List<F64> {
+  if is_second { [0.0, number, 0.0] } else { [number, 0.0, 0.0] }
+}
+
+test "a substance is read just while it's above 1e-12 of the most since it was last dabbed" (
+  changes: [Change; 6],
+  which: Which,
+) {
+  start = Substance { rate: :everywhere(0.0), amounts: [1.0, 1e-7, 0.0] }
+  var run = Simulation.new(Surface.grid(3, 1), start, start, turing.Tolerances { accuracy: 0.1 })
+  var most = 1.0
+  for change in changes {
+    before = run.amounts.of(which)
+    match change {
+      :rub_all(n) => run.paint(which, before.map(x => (0.1.powi(Int(n % 17)) - 1.0) * x))
+      :rub_one(is_second, n) => {
+        run.paint(
+          which,
+          stroke_on(is_second, (0.1.powi(Int(n % 17)) - 1.0) * before[Int(is_second)]),
+        )
+      }
+      :dab(is_second, n) => {
+        run.paint(which, stroke_on(is_second, 0.1.powi(Int(n % 40))))
+        most = 0.0
+      }
+      :grow(n) => _ = run.advance((_, u, v) => (u, v), Budget { time: F64(n % 8) * 10.0.ln() })
+    }
+
+    high = max(run.amounts.of(which)[0], run.amounts.of(which)[1])
+    most = max(most, high)
+    expect blobs_of(run, which).is_empty() == (high <= 1e-12 * most)
+  }
+}
+
+// A run only looks at its amounts every 16 steps.
+test "the most that there has been counts, however briefly it was there" (steps: u8) {
+  var run = two_cells([0.0, 0.0], 0.0)
+  _ = run.advance((cell, _, _) => (F64(cell), 0.0), Budget { steps: 1 + steps % 20 })
+  most = run.amounts.u[1]
+  _ = run.advance((cell, _, _) => (-most * F64(cell), 0.0), Budget { time: 0.9 })
+  (left, count) = each((0.9e-12, 0), (1.1e-12, 1))
+  run.paint(:u, [0.0, left * most - run.amounts.u[1]])
+  expect blobs_of(run, :u).size == count
+}

@@ -181,3 +181,14 @@ test "halves of a dish, and a band across it, are stripes at any angle" (
 
   expect pattern.label == :stripes
 }
+
+test "a dot that's rubbed out has died out by its own peak, whatever happens in the walls" (
+  wall: u8,
+  dab: u8,
+) {
+  (left, label) = each((1e-13, turing.Label.uniform), (1e-11, :spots))
+  var run = framed(any_amount(wall), dot)
+  stroke = List.filled_by(144, i => (left - 1.0) * dot(F64(i % 12), F64(i / 12)))
+  run.paint(:u, [any_amount(dab)] + stroke[1..])
+  expect run.pattern().label == label
+}
