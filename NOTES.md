@@ -1,9 +1,7 @@
 # Notes
 
 ## Open questions
-- Should a stroke that rubs out more than a cell has stop at 0? The ticket adds each number, and rule 1
-  forbids a negative amount. For now the whole stroke is refused, as a step would be, so that no number
-  is silently changed. README.md shows an eraser that takes no more than there is.
+None.
 
 ## Rules that must always hold
 1. No amount is ever negative, infinite or NaN. A step that would make one is retried smaller or
@@ -84,6 +82,9 @@
 - A painted substance's peak starts again from the painted amounts, and it's no longer fading. But one
   that has died out stays so if the stroke adds to no cell. The other substance keeps its history.
   What a stroke does in shut cells has no say in whether a substance has died out.
+- A stroke that adds to any open cell is a dab, even if it rubs out others. The most since a dab counts
+  from the amounts that it leaves, and takes in every step. A substance that's rubbed down to just
+  above 1e-12 of that has died out once the run takes it below.
 - A stroke ends a spell of balance. The next has to last for the latter half of the time since the run
   last settled, or since its start if it never has. For rest, "as long again" is still the whole run.
 - After a stroke, the length of the next step is chosen afresh, as at the start. But none can be

@@ -122,6 +122,11 @@ model, `model.carry` turns a number for each vertex into a stroke.
 - **The next call goes on from the painted amounts,** also if the run had settled. It then has to stay
   in balance for the latter half of the time since it last settled. The substance's peak starts again
   too, so a faint dab shows. But rubbing alone doesn't bring back one that has died out.
+- **A substance that's rubbed out has died out** if, after a stroke that adds to no cell, no cell has
+  more than 1e-12 of the most that there has been since it was last dabbed, or since the start. Nothing
+  can tell rounding from a real amount so small, so that includes an amount of 1 beside a rubbed-out
+  1e20. It's read again once it's dabbed, or grows back above that. Only the reading changes: the
+  amounts stay exactly as painted, and the run follows them.
 - **The clock can't count a step under about 2e-16 of its time.** If a stroke sets off a reaction
   that's faster than that, the next call may be refused, where a new simulation would go on.
 
@@ -252,6 +257,7 @@ Only tested:
 - After a stroke: totals keep what it added, a faint dab isn't read as having died out, and the run
   settles again, but not on its old balance. Nor does it settle while a ripple grows that was painted
   on level amounts, even if there's a finished pattern in another part.
+- What's rubbed out has died out by the rule above, on generated rubs, dabs and growth.
 - Walls hold, on grids, on generated meshes and on one of 160,000 vertices. On generated meshes, slow
   cells let through no more than their rate allows.
 - How fast a substance spreads, and a mesh's areas. Runs match exact solutions: decay, and waves that
@@ -260,8 +266,7 @@ Only tested:
 - A blob's area, outline and roundness, the default threshold, and what's flat or has died out.
 - A room is read as it would be without the shut cells around it, whatever they hold.
 - The labels, on drawn and grown patterns, and on generated discs and halves at borders. A hard-edged
-  dot on long, thin triangles can be misread, and so can the rounding that an eraser leaves
-  (REVIEWS.md, bugs 2 and 3).
+  dot on long, thin triangles can be misread (REVIEWS.md, bug 2).
 - Which meshes are rejected as pinched.
 - Merging, which texels are covered and what they get, and margins. Each is compared with a slow, plain
   version on generated input. A PNG's bytes are compared with what Python's zlib gives.

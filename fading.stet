@@ -15,8 +15,9 @@ const least_loss = 0.25
 // Follows a substance's largest amount from step to step.
 pub type Decline {
   level: F64,
-  // The highest level since the substance was last painted.
+  // The highest levels since the substance was last painted, and since it was last dabbed.
   peak: F64,
+  peak_since_dab: F64,
   is_fading: Bool = false,
   // The lowest level at which a remnant has stopped falling.
   trough: F64 = F64.infinity(),
@@ -24,14 +25,14 @@ pub type Decline {
 
 pub fn Decline.new(open: OpenCells, amounts: [F64]) -> Decline {
   level = open.largest(amounts)
-  Decline { level, peak: level }
+  Decline { level, peak: level, peak_since_dab: level }
 }
 
 // Takes in a step that ended at `time`.
 pub fn Decline.follow(edit self, motion: Motion, step: F64, time: F64) {
   loss = @level - motion.open_after
   @level = motion.open_after
-  @peak = max(@peak, @level)
+  (@peak, @peak_since_dab) = (max(@peak, @level), max(@peak_since_dab, @level))
 
   // The last step of a budget can be too short to show anything.
   if loss == 0.0 and step <= instant * time { return }
@@ -51,8 +52,10 @@ pub fn Decline.follow_stroke(edit self, open: OpenCells, numbers: [F64], painted
   if not open.any(numbers, number => number != 0.0) { return }
 
   // An old peak could hide the stroke. But without it, rubbing would turn a remnant into a pattern.
-  if open.any(numbers, number => number > 0.0) or @level > @died_out_at() {
+  if open.any(numbers, number => number > 0.0) {
     self = Decline.new(open, painted)
+  } else if @level > @faded_at() {
+    self = Decline { ..Decline.new(open, painted), peak_since_dab: @peak_since_dab }
   } else {
     @level = open.largest(painted)
   }
@@ -60,8 +63,12 @@ pub fn Decline.follow_stroke(edit self, open: OpenCells, numbers: [F64], painted
 
 pub fn Decline.forget_fall(edit self) { (@is_fading, @trough) = (false, F64.infinity()) }
 
-// Returns the amount at or below which the substance has died out. A run doesn't follow a
+// Returns the amount at or below which the substance has died out, by fading or by rubbing. Nothing
+// can tell the rounding that an eraser leaves from a real amount so small.
+pub fn Decline.died_out_at(self) -> F64 { max(@faded_at(), negligible * @peak_since_dab) }
+
+// Returns the amount at or below which it has faded away in the run. A run doesn't follow a
 // negligible one to its end, so it can't tell whether that's steady.
-pub fn Decline.died_out_at(self) -> F64 {
+pub fn Decline.faded_at(self) -> F64 {
   @peak * if @is_fading { remnant } else { negligible }
 }

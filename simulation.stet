@@ -243,8 +243,8 @@ pub fn Simulation.paint(edit self, which: Which, numbers: [F64]) fails Problem {
   }
 
   // An old peak could make the stroke pass for rest, but a remnant that's rubbed may stay at rest.
-  died_out_at = @died_out_at(which)
-  if numbers.any(number => number > 0.0) or @amounts.of(which).any(amount => amount > died_out_at) {
+  faded_at = @declines.of(which).faded_at()
+  if numbers.any(number => number > 0.0) or @amounts.of(which).any(amount => amount > faded_at) {
     for part, cells in @parts { @watches[part].restart_peak(which, painted, cells) }
   }
 

@@ -164,11 +164,11 @@ test "a dab dies out in its turn" {
   expect blobs_of(run, :u).is_empty()
 }
 
-test "what's left when a peak is rubbed out is read, and isn't taken for rest" {
+test "what's left when a peak is rubbed out has died out, but isn't taken for rest" {
   var run = two_cells([1e20, 1.0])
   _ = run.advance(turing.no_reaction, Budget { steps: 0 })
   run.paint(:u, [-1e20, 0.0])
-  expect blobs_of(run, :u) == [[1]]
+  expect run.amounts.u == [0.0, 1.0] and blobs_of(run, :u).is_empty()
   expect run.advance(turing.no_reaction) == :settled
   expect run.amounts.u.all(amount => amount.is_near(0.5, 1e-9))
 }
