@@ -127,6 +127,10 @@ model, `model.carry` turns a number for each vertex into a stroke.
   can tell rounding from a real amount so small, so that includes an amount of 1 beside a rubbed-out
   1e20. It's read again once it's dabbed, or grows back above that. Only the reading changes: the
   amounts stay exactly as painted, and the run follows them.
+- **A strong dab can lift the default threshold above the pattern for a while,** since that's halfway
+  to the largest amount. Then only the dab is read, so a maze can be `spots`. To read the pattern, keep
+  `pattern.threshold` from just before the dab, and give it as the `Reading`'s `threshold`. Or run on
+  until the dab has spread.
 - **The clock can't count a step under about 2e-16 of its time.** If a stroke sets off a reaction
   that's faster than that, the next call may be refused, where a new simulation would go on.
 

@@ -133,16 +133,20 @@ fn spots(_cell: Int, u: F64, v: F64) -> (F64, F64) {
   turing.gray_scott(u, v, feed: 0.03, kill: 0.062)
 }
 
-// Returns README.md's first example, after 1,000 steps.
-fn first_example() -> Simulation {
+// Returns README.md's first example, before its first step.
+fn ragged_patch() -> Simulation {
   var rng = random.new(1)
   v = List.filled_by(64 * 64, i => if i % 64 < 8 and i / 64 < 8 { rng.float() / 2.0 } else { 0.0 })
-  var simulation = Simulation.new(
+  Simulation.new(
     Surface.grid(64, 64, wrap: :both),
     Substance { rate: :everywhere(0.16), amounts: v.map(amount => 1.0 - 2.0 * amount) },
     Substance { rate: :everywhere(0.08), amounts: v },
   )
+}
 
+// Returns it after 1,000 steps.
+fn first_example() -> Simulation {
+  var simulation = ragged_patch()
   _ = simulation.advance(spots, Budget { steps: 1000 })
   simulation
 }
@@ -220,6 +224,28 @@ fn a_dab_thats_undone_leaves_nothing() {
   }
 }
 
+fn maze(_cell: Int, u: F64, v: F64) -> (F64, F64) {
+  turing.gray_scott(u, v, feed: 0.029, kill: 0.057)
+}
+
+// README.md warns of this, and gives two ways around it.
+fn a_dabbed_maze_is_stripes_at_its_old_threshold_or_later() {
+  reading = Reading { substance: :v }
+  var simulation = ragged_patch()
+  before = simulation.run(maze, Budget { time: 10_000.0 }, reading).pattern
+  confirm(before.label == :stripes and before.threshold.is_near(0.18, 0.01), "a maze")
+
+  dab = List.filled_by(64 * 64, i => 0.3 * F64(Int(F64(i % 64 - 20).hypot(F64(i / 64 - 20)) < 4.0)))
+  simulation.paint(:v, dab)
+  confirm(simulation.pattern(reading).label == :spots, "the dab to lift the default threshold")
+
+  kept = simulation.pattern(Reading { substance: :v, threshold: before.threshold })
+  confirm(kept.label == :stripes, "stripes at the threshold from before the dab")
+
+  later = simulation.run(maze, Budget { time: 100.0 }, reading).pattern
+  confirm(later.label == :stripes, "stripes once the dab has spread")
+}
+
 fn main() {
   known_patterns_get_their_labels()
   a_slow_worm_is_left_to_fill_the_grid()
@@ -230,4 +256,5 @@ fn main() {
   rubbed_out_spots_heal()
   rubbed_out_spots_are_uniform()
   a_dab_thats_undone_leaves_nothing()
+  a_dabbed_maze_is_stripes_at_its_old_threshold_or_later()
 }
