@@ -43,7 +43,8 @@ None.
   stripes. A border is straight if it turns by less than 30 degrees.
 - A stripe's stub that ends at a border is measured with its mirror image, so it's a spot only up to
   about twice as long as it's wide.
-- A blob's roundness leaves out the zigzags of a hard edge. Its `outline` includes them.
+- A blob's roundness leaves out the zigzags of a hard edge, however thin the triangles are. Its
+  `outline` includes them.
 - Between cells with different rates, a substance spreads at their harmonic mean.
 - On a mesh, a substance can flow straight across an edge whose two facing angles add up to more than
   180 degrees, at no more than twice the rate of the edge's faster end. Nothing flows along such an

@@ -85,6 +85,8 @@ Watch out for these:
 - A diagonal line of single cells that don't touch is `spots`.
 - A hard-edged shape at a border can be misread if it's only a few cells across, or is in a ragged
   corner of a mesh or of a wall.
+- A dot or a stripe on long, thin triangles can be misread if it's less than about three of their
+  lengths across, however many cells it has. To shorten them, give `Model.new` a smaller longest side.
 - On a mesh, a corridor between walls that's one vertex wide may be closed.
 
 On four cores, a step takes 5 to 10 ns a cell on a grid, and about 35 ns on a mesh. The fastest cell
@@ -269,8 +271,8 @@ Only tested:
   accuracy if the run starts on the switch.
 - A blob's area, outline and roundness, the default threshold, and what's flat or has died out.
 - A room is read as it would be without the shut cells around it, whatever they hold.
-- The labels, on drawn and grown patterns, and on generated discs and halves at borders. A hard-edged
-  dot on long, thin triangles can be misread (REVIEWS.md, bug 2).
+- The labels, on drawn and grown patterns, on generated discs and halves at borders and walls, and on
+  generated dots and stripes on long, thin triangles.
 - Which meshes are rejected as pinched.
 - Merging, which texels are covered and what they get, and margins. Each is compared with a slow, plain
   version on generated input. A PNG's bytes are compared with what Python's zlib gives.

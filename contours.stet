@@ -1,16 +1,26 @@
 // Measures outlines without their zigzags. Where the amounts jump, a contour goes from the middle
-// of one edge to the next, which on an uneven mesh makes it about a quarter too long.
+// of one edge to the next, which on an uneven mesh makes it about a quarter too long. Across long,
+// thin triangles it can be many times too long, so there its segments are merged before it's
+// measured.
 
 import math { pi }
-import vectors { Vec3 }
+import vectors { Vec3, vec3 }
 
 // More of these would start to round off the ends of small stripes.
 const smoothing_passes = 2
 
+// Segments are merged up to this breadth. It's under a right angle, so that those in the halves of
+// squares, or in rounder triangles, stay as they are.
+const merged_breadth = 1.5
+
+// But none is merged to more than this share of its contour, or it would cut across the surface
+// where that's bent, as around the tip of a cone.
+const most_merged_share = 1.0 / 16.0
+
 // A cell inside a contour and its neighbor outside, which the contour passes between.
 pub type Crossing = (Size, Size)
 
-// The part of a contour that's in one facet.
+// The part of a contour that's in one facet, or in a row of thin ones.
 pub data Segment {
   // The region that it goes around, the one beyond it, and the way from its first end to its
   // second.
@@ -21,6 +31,12 @@ pub data Segment {
   slant: F64,
   // How far the way out has turned by the side that it ends on.
   turning: F64,
+  // The sum of the angles at the corners of triangles that it cuts off. A square counts as pi.
+  breadth: F64,
+}
+
+fn Segment.reversed(self) -> Segment {
+  Segment { ..self, span: @span * -1.0, slant: pi - @slant + @turning }
 }
 
 // Straight segments that are joined end to end. Segment i has the ends 2i and 2i + 1.
@@ -58,6 +74,63 @@ pub fn Contours.add(edit self, segment: Segment, from: Crossing, to: Crossing) {
 
 fn Contours.join(edit self, a: Size, b: Size) { (@joined_to[a], @joined_to[b]) = (b, a) }
 
+// Visits each contour's segments in order, with whether it's closed.
+pub fn Contours.each(self, visit: fn([Segment], Bool)) {
+  var is_seen = List.filled(@segments.size, false), contour = List<Segment>()
+
+  // Those that end at borders go first, so that each is followed from one of its ends.
+  for is_closed in [false, true] {
+    for start, other in @joined_to {
+      if is_seen[start / 2] or (other is not none and not is_closed) { continue }
+
+      contour.clear()
+      var end = start
+      while not is_seen[end / 2] {
+        is_seen[end / 2] = true
+        contour.push(if end % 2 == 0 { @segments[end / 2] } else { @segments[end / 2].reversed() })
+        end = @joined_to[end ^ 1] else break
+      }
+
+      merge_narrow(edit contour)
+      visit(contour, is_closed)
+    }
+  }
+}
+
+// Leaves about as many segments as there would be if the triangles were as wide as they're long.
+fn merge_narrow(edit contour: List<Segment>) {
+  most = min(merged_breadth, most_merged_share * contour.sum(segment => segment.breadth))
+  var first = 0, kept = 0
+  while first < contour.size {
+    var end = first + 1, breadth = contour[first].breadth
+    while end < contour.size and breadth + contour[end].breadth <= most {
+      breadth += contour[end].breadth
+      end += 1
+    }
+
+    contour[kept] = if end == first + 1 { contour[first] } else { merged(contour[first..end]) }
+    (first, kept) = (end, kept + 1)
+  }
+
+  contour.truncate(kept)
+}
+
+// Returns one segment from the start of these to their end. Its slant is found by laying them flat.
+fn merged(row: [Segment]) -> Segment {
+  var whole = Segment { ..row[0], span: vec3(0.0, 0.0, 0.0), turning: 0.0, breadth: 0.0 }
+  var outward = 0.0, onward = 0.0
+  for segment in row {
+    (length, heading) = (segment.span.length(), whole.turning + segment.slant)
+    outward += length * heading.cos()
+    onward += length * heading.sin()
+    whole.span += segment.span
+    whole.turning += segment.turning
+    whole.breadth += segment.breadth
+  }
+
+  Segment { ..whole, slant: pi / 2.0 - outward.atan2(onward) }
+}
+
 // Sums over the contours around one region that run from a border to a border.
 pub data Arcs {
   // The region beyond the first of them.
@@ -77,63 +150,39 @@ pub fn Arcs.turning(self) -> F64 {
   if @weight == 0.0 { 0.0 } else { @moment / @weight * @length }
 }
 
-// Returns the arcs of each region that has some.
-pub fn Contours.arcs(self) -> Map<Size, Arcs> {
-  var found = Map<Size, Arcs>(), far_ends = Set<Size>()
-  for end, other in @joined_to {
-    if other is none and not far_ends.has(end) {
-      Segment { root, beyond, .. } = @segments[end / 2]
-      _ = far_ends.add(@walk(end, edit found.get_or_insert(root, Arcs { beyond })))
-    }
-  }
-
-  found
-}
-
-// Adds the contour that starts at this end, and returns its other end. Its turning comes from a
-// least-squares line through its headings, which zigzags hardly change, and nor does bending the
-// surface.
-fn Contours.walk(self, start: Size, edit arcs: Arcs) -> Size {
-  var end = start, along = 0.0, turned = 0.0, sum = 0.0, moment = 0.0
-  loop {
-    segment = @segments[end / 2]
-    length = segment.span.length()
-    heading = turned
-      + if end % 2 == 0 { segment.slant } else { pi - segment.slant + segment.turning }
+// Adds a contour that runs from a border to a border. Its turning comes from a least-squares line
+// through its headings, which zigzags hardly change, and nor does bending the surface.
+pub fn Arcs.add(edit self, contour: [Segment]) {
+  var along = 0.0, turned = 0.0, sum = 0.0, moment = 0.0
+  for segment in contour {
+    (length, heading) = (segment.span.length(), turned + segment.slant)
     sum += heading * length
     moment += heading * length * (along + length / 2.0)
     along += length
     turned += segment.turning
-    end = @joined_to[end ^ 1] else break
   }
 
-  arcs.count += 1
-  arcs.length += along
-  arcs.squared_off += turned
-  if along > 0.0 { arcs.moment += 12.0 * (moment / along - sum / 2.0) }
-  arcs.weight += along * along
-  end ^ 1
+  @count += 1
+  @length += along
+  @squared_off += turned
+  if along > 0.0 { @moment += 12.0 * (moment / along - sum / 2.0) }
+  @weight += along * along
 }
 
-// Returns the length around each region after every segment has been averaged with its neighbors.
-pub fn Contours.smoothed_lengths(self, region_count: Size) -> List<F64> {
-  var spans = @segments.map(segment => segment.span)
+// Returns a contour's length after every segment has been averaged with its neighbors.
+pub fn smoothed_length(contour: [Segment], is_closed: Bool) -> F64 {
+  var spans = contour.map(segment => segment.span)
+  last = spans.size - 1
   for _ in 0..smoothing_passes {
     spans = List.filled_by(spans.size, i => {
-      before = @joined_to[2 * i].map(end => away_from(end, spans[end / 2]) * -1.0) else spans[i]
-      after = @joined_to[2 * i + 1].map(end => away_from(end, spans[end / 2])) else spans[i]
-      (before + after) * 0.25 + spans[i] * 0.5
+      before = if i > 0 { i - 1 } else if is_closed { last } else { i }
+      after = if i < last { i + 1 } else if is_closed { 0 } else { i }
+      (spans[before] + spans[after]) * 0.25 + spans[i] * 0.5
     })
   }
 
-  var lengths = List.filled(region_count, 0.0)
-  for i, span in spans { lengths[@segments[i].root] += span.length() }
-  lengths
+  spans.sum(span => span.length())
 }
 
 // Returns how much of its length smoothing leaves to a contour that turns this far at every joint.
 pub fn left_by_smoothing(turn: F64) -> F64 { (turn / 2.0).cos().powi(2 * smoothing_passes) }
-
-fn away_from(end: Size, span: Vec3<F64>) -> Vec3<F64> {
-  span * if end % 2 == 0 { 1.0 } else { -1.0 }
-}

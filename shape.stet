@@ -12,7 +12,7 @@
 
 import math { pi }
 import vectors { Vec3 }
-import ./contours { Contours, Segment }
+import ./contours { Arcs, Contours, Segment }
 import ./open_cells { OpenCells }
 import ./surface { Surface }
 
@@ -119,24 +119,34 @@ pub fn measure(
       var turning = pi
       for k in 0..piece.size - 2 { turning -= outer_angle(points, (first + k) % count) }
       slant = angle_between(points[previous] - points[first], span)
-      segment = Segment { root: roots[cell], beyond: roots[cells[previous]], span, slant, turning }
+      breadth = if count == 3 { turning.abs() } else { pi }
+      (root, beyond) = (roots[cell], roots[cells[previous]])
+      segment = Segment { root, beyond, span, slant, turning, breadth }
       outlines.add(segment, (cell, cells[previous]), (cells[last], cells[at]))
 
-      edit shape = shapes[roots[cell]]
+      edit shape = shapes[root]
       shape.area += area_of(piece)
       shape.outline += span.length()
       shape.turning += turning
-      shape.segments += 1
     }
   })
 
-  for root, arcs in outlines.arcs() {
+  var arcs_around = Map<Size, Arcs>()
+  outlines.each((contour, is_closed) => {
+    Segment { root, beyond, .. } = contour[0]
+    shapes[root].segments += contour.size
+    shapes[root].smoothed += contours.smoothed_length(contour, is_closed)
+    if not is_closed {
+      arcs_around.get_or_insert(root, Arcs { beyond }).add(contour)
+    }
+  })
+
+  for root, arcs in arcs_around {
     shapes[root].area_beyond = shapes[arcs.beyond].area
     shapes[root].arcs = arcs.count
     shapes[root].extra_turning = arcs.turning() - arcs.squared_off
   }
 
-  for root, length in outlines.smoothed_lengths(roots.size) { shapes[root].smoothed = length }
   shapes
 }
 
