@@ -84,7 +84,7 @@ Watch out for these:
   budget of time.
 - A diagonal line of single cells that don't touch is `spots`.
 - A hard-edged shape at a border can be misread if it's only a few cells across, or is in a ragged
-  corner of a mesh or of a wall.
+  corner of a mesh. On a mesh, the side of a wall is a ragged border.
 - A dot or a stripe on long, thin triangles can be misread if it's less than about three of their
   lengths across, however many cells it has. To shorten them, give `Model.new` a smaller longest side.
 - On a mesh, a corridor between walls that's one vertex wide may be closed.

@@ -89,9 +89,7 @@ pub fn measure(
 ) -> List<Shape> {
   var shapes = List.filled(roots.size, Shape {}), piece = List<Vec3<F64>>()
   var outlines = Contours.new()
-  surface.each_facet((cells, points) => {
-    if not cells.all(cell => open.has(cell)) { return }
-
+  each_open_facet(surface, open, roots, (cells, points) => {
     if cells.all(cell => roots[cell] == roots[cells[0]]) {
       shapes[roots[cells[0]]].area += area_of(points)
       return
@@ -148,6 +146,29 @@ pub fn measure(
   }
 
   shapes
+}
+
+// Visits the facets that lie between open cells. Of a square with one shut corner that's the other
+// half, so that a slanting wall is a straight border and not a staircase.
+fn each_open_facet(
+  surface: Surface,
+  open: OpenCells,
+  roots: [Size],
+  visit: fn([Size], [Vec3<F64>]),
+) {
+  surface.each_facet((cells, points) => {
+    shut = cells.find_where(cell => not open.has(cell)) else return visit(cells, points)
+    if cells.size < 4 { return }
+
+    (a, b, c) = ((shut + 1) % 4, (shut + 2) % 4, (shut + 3) % 4)
+    half = [cells[a], cells[b], cells[c]]
+
+    // The ends of the diagonal don't touch, so they can be in two regions with no contour between.
+    has_three_regions = [(a, b), (b, c), (c, a)].all(((i, j)) => roots[cells[i]] != roots[cells[j]])
+    if half.all(cell => open.has(cell)) and not has_three_regions {
+      visit(half, [points[a], points[b], points[c]])
+    }
+  })
 }
 
 // Returns where the contour crosses the side of a facet that runs from this corner to the next.

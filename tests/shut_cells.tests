@@ -166,6 +166,11 @@ test "a disc or a round hole is a spot wherever its center is in a dish" (
   expect pattern.label == :spots
 }
 
+test "a small hard dot on a grid is a spot where a slanting wall cuts it in half" {
+  center = toward(each(32, 96, 160, 224)) * 13.5
+  expect in_dish(false, true, 0, p => 3.0 - (p - center).length()).label == :spots
+}
+
 test "halves of a dish, and a band across it, are stripes at any angle" (
   is_mesh: Bool,
   is_hard: Bool,
