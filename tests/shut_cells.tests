@@ -72,7 +72,10 @@ test "a room is read as it would be without the shut cells around it, whatever t
   })
 
   (whole, room) = if is_mesh {
-    (shapes.sheet(9, 0.0, 0).surface(), shapes.sheet(6, 0.0, 0).surface())
+    // The room is in the same place, since rounding decides a shape that's exactly on a limit.
+    small = shapes.sheet(6, 0.0, 0)
+    moved = small.points.map(p => p + vec3(1.0, 2.0, 0.0))
+    (shapes.sheet(9, 0.0, 0).surface(), Surface.mesh(moved, small.triangles))
   } else {
     (Surface.grid(9, 9, :both), Surface.grid(6, 6))
   }
@@ -80,7 +83,7 @@ test "a room is read as it would be without the shut cells around it, whatever t
   reading = Reading { threshold: threshold.map(n => F64(n % 5)) }
   found = walled(whole, amounts, cell => is_shut[cell]).pattern(reading)
   alone = walled(room, inside, _ => false).pattern(reading)
-  expect found.label == alone.label and found.spot_share.is_near(alone.spot_share, 1e-9)
+  expect found.label == alone.label and found.spot_share == alone.spot_share
   if alone.blobs.is_empty() and threshold is none {
     expect found.blobs.is_empty()
   } else {
