@@ -63,7 +63,10 @@ pub fn Shape.roundness(self) -> F64 {
   (squared_off, own) = (@roundness_by(@turning), @roundness_by(own_turning))
   stray = most_stray_turning * F64(@arcs)
   is_front = squared_off == 0.0 and own_turning <= most_stray_turning
-  is_stub = @turning > stray and @extra_turning <= stray and own < nearly_a_disc
+
+  // A stub makes half a turn. At a ragged border, squaring off can make that seem more.
+  stub_turning = min(@turning, pi * F64(@arcs))
+  is_stub = @turning > stray and own_turning <= stub_turning + stray and own < nearly_a_disc
   may_be_disc = not is_front and not is_stub and own <= most_roundness
   if may_be_disc { max(squared_off, min(own, 1.0)) } else { squared_off }
 }

@@ -162,7 +162,8 @@ test "a disc or a round hole is a spot wherever its center is in a dish" (
   inset: u8,
   is_hole: Bool,
 ) {
-  radius = 3.0 + 4.0 * fraction(size)
+  // README.md warns of a hard shape that's only a few cells across at a mesh's ragged border.
+  radius = 4.0 * fraction(size) + if is_mesh and is_hard { 3.5 } else { 3.0 }
   center = toward(direction) * (13.5 - 1.2 * radius * fraction(inset))
   sign = if is_hole { -1.0 } else { 1.0 }
   pattern = in_dish(is_mesh, is_hard, wall, p => sign * (radius - (p - center).length()))
@@ -172,6 +173,11 @@ test "a disc or a round hole is a spot wherever its center is in a dish" (
 test "a small hard dot on a grid is a spot where a slanting wall cuts it in half" {
   center = toward(each(32, 96, 160, 224)) * 13.5
   expect in_dish(false, true, 0, p => 3.0 - (p - center).length()).label == :spots
+}
+
+test "a hard dot on a mesh is a spot where it grazes a ragged wall" {
+  center = toward(110) * (13.5 - 1.2 * 3.0 * fraction(212))
+  expect in_dish(true, true, 0, p => 3.0 - (p - center).length()).label == :spots
 }
 
 test "halves of a dish, and a band across it, are stripes at any angle" (
