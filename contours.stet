@@ -17,6 +17,11 @@ const merged_breadth = 1.5
 // where that's bent, as around the tip of a cone.
 const most_merged_share = 1.0 / 16.0
 
+// A hard edge zigzags by up to a facet's length, so a contour that strays further than this many of
+// those isn't coming back. A merged segment is shorter, like one on an even mesh.
+const longest_zigzag = 1.25
+const longest_merged = 0.75
+
 // A cell inside a contour and its neighbor outside, which the contour passes between.
 pub type Crossing = (Size, Size)
 
@@ -31,8 +36,9 @@ pub data Segment {
   slant: F64,
   // How far the way out has turned by the side that it ends on.
   turning: F64,
-  // The sum of the angles at the corners of triangles that it cuts off. A square counts as pi.
+  // Its facet's smallest angle and longest side.
   breadth: F64,
+  facet_length: F64,
 }
 
 fn Segment.reversed(self) -> Segment {
@@ -102,12 +108,7 @@ fn merge_narrow(edit contour: List<Segment>) {
   most = min(merged_breadth, most_merged_share * contour.sum(segment => segment.breadth))
   var first = 0, kept = 0
   while first < contour.size {
-    var end = first + 1, breadth = contour[first].breadth
-    while end < contour.size and breadth + contour[end].breadth <= most {
-      breadth += contour[end].breadth
-      end += 1
-    }
-
+    end = first + count_to_merge(contour[first..], most)
     contour[kept] = if end == first + 1 { contour[first] } else { merged(contour[first..end]) }
     (first, kept) = (end, kept + 1)
   }
@@ -115,9 +116,23 @@ fn merge_narrow(edit contour: List<Segment>) {
   contour.truncate(kept)
 }
 
+// Returns how many segments to take as one, from the start of these. It's at least 1.
+fn count_to_merge(segments: [Segment], most_breadth: F64) -> Int {
+  var count = 1, breadth = 0.0, facet_length = 0.0, span = vec3(0.0, 0.0, 0.0)
+  for at, segment in segments {
+    breadth += segment.breadth
+    facet_length = max(facet_length, segment.facet_length)
+    span += segment.span
+    if breadth >= most_breadth or span.length() > longest_zigzag * facet_length { break }
+    if span.length() <= longest_merged * facet_length { count = at + 1 }
+  }
+
+  count
+}
+
 // Returns one segment from the start of these to their end. Its slant is found by laying them flat.
 fn merged(row: [Segment]) -> Segment {
-  var whole = Segment { ..row[0], span: vec3(0.0, 0.0, 0.0), turning: 0.0, breadth: 0.0 }
+  var whole = Segment { ..row[0], span: vec3(0.0, 0.0, 0.0), turning: 0.0 }
   var outward = 0.0, onward = 0.0
   for segment in row {
     (length, heading) = (segment.span.length(), whole.turning + segment.slant)
@@ -125,7 +140,6 @@ fn merged(row: [Segment]) -> Segment {
     onward += length * heading.sin()
     whole.span += segment.span
     whole.turning += segment.turning
-    whole.breadth += segment.breadth
   }
 
   Segment { ..whole, slant: pi / 2.0 - outward.atan2(onward) }

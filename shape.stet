@@ -98,6 +98,8 @@ pub fn measure(
       return
     }
 
+    (breadth, facet_length) = proportions(points)
+
     // The contour cuts off each run of corners that are in one region.
     count = cells.size
     for first, cell in cells {
@@ -120,9 +122,8 @@ pub fn measure(
       var turning = pi
       for k in 0..piece.size - 2 { turning -= outer_angle(points, (first + k) % count) }
       slant = angle_between(points[previous] - points[first], span)
-      breadth = if count == 3 { turning.abs() } else { pi }
       (root, beyond) = (roots[cell], roots[cells[previous]])
-      segment = Segment { root, beyond, span, slant, turning, breadth }
+      segment = Segment { root, beyond, span, slant, turning, breadth, facet_length }
       outlines.add(segment, (cell, cells[previous]), (cells[last], cells[at]))
 
       edit shape = shapes[root]
@@ -185,6 +186,19 @@ fn crossing(
   next = (corner + 1) % cells.size
   (near, far) = (amounts[cells[corner]], amounts[cells[next]])
   points[corner].mix(points[next], (threshold - near) / (far - near))
+}
+
+// Returns a facet's smallest angle and its longest side.
+fn proportions(facet: [Vec3<F64>]) -> (F64, F64) {
+  if facet.size == 4 { return (pi / 2.0, (facet[1] - facet[0]).length()) }
+
+  var shortest = 0, sides = [0.0; 3]
+  for k in 0..3 {
+    sides[k] = (facet[(k + 1) % 3] - facet[k]).length()
+    if sides[k] < sides[shortest] { shortest = k }
+  }
+
+  (pi - outer_angle(facet, (shortest + 2) % 3), max(max(sides[0], sides[1]), sides[2]))
 }
 
 // Returns how far a walk around a polygon turns at one corner.

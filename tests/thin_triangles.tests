@@ -100,6 +100,12 @@ test "a shape's label doesn't depend on how thin the triangles are, or which way
   }
 }
 
+test "an oval is a spot even if a row of vertices makes a comb of its side" {
+  sheet = slivers(each(4, 12), 0.002, 0)
+  amounts = sheet.points.map(p => F64(Int((p.x - p.x.clamp(9.0, 11.0)).hypot(p.y - 10.0) < 3.0)))
+  expect pattern_of(sheet.surface(), amounts).label == :spots
+}
+
 test "the tip of a cone is a round spot, however sharp it is and however many sides it has" {
   (sides, height) = (each(16, 64, 1000), each(0.0, 1.0, 4.0))
   rim = List.filled_by(sides, i => tau * F64(i) / F64(sides)).map(a => vec3(a.cos(), a.sin(), 0.0))
