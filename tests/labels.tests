@@ -237,3 +237,9 @@ test "a mesh that lists each face's front and back has the same labels" {
     sheet.points.map(p => 50.0 - max((p.x - 14.5).abs() - half_length, 0.0).hypot(p.y - 14.5))
   expect pattern_of(both, amounts, Reading { threshold: 48.0 }).label == label
 }
+
+test "the corner of a triangle that's listed four times has a roundness" {
+  points = [vec3(0.0, 0.0, 0.0), vec3(1.0, 0.0, 0.0), vec3(0.0, 1.0, 0.0)]
+  pattern = pattern_of(Surface.mesh(points, [[0, 1, 2]; 4]), [1.0, 0.0, 0.0])
+  expect pattern.blobs[0].roundness.is_near(0.785, 0.001)
+}
