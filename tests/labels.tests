@@ -243,3 +243,13 @@ test "the corner of a triangle that's listed four times has a roundness" {
   pattern = pattern_of(Surface.mesh(points, [[0, 1, 2]; 4]), [1.0, 0.0, 0.0])
   expect pattern.blobs[0].roundness.is_near(0.785, 0.001)
 }
+
+test "every roundness is finite, however flat two faces are and however often they're listed" {
+  points = List.filled_by(4, i => vec3(F64(i), if i % 3 == 0 { each(0.0, 1.0) } else { 0.0 }, 0.0))
+  triangles =
+    List<[Int; 3]>.filled(each(1..7), [0, 1, 2]) + List<[Int; 3]>.filled(each(1..7), [1, 2, 3])
+  above = each(1..15)
+  pattern =
+    pattern_of(Surface.mesh(points, triangles), List.filled_by(4, i => F64((above >> i) & 1)))
+  expect pattern.blobs.all(blob => blob.roundness.is_finite())
+}
