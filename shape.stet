@@ -74,8 +74,10 @@ pub fn Shape.roundness(self) -> F64 {
 fn Shape.roundness_by(self, turning: F64) -> F64 {
   if @outline == 0.0 or turning < least_turning { return 0.0 }
 
-  // Smoothing takes out the zigzags, but also shrinks a small disc, and that part is put back.
-  length = min(@outline, @smoothed / contours.left_by_smoothing(turning / F64(@segments)))
+  // Smoothing takes out the zigzags, but also shrinks a small disc, and that part is put back. It
+  // leaves nothing at all of an outline that only goes there and back.
+  restored = @smoothed / contours.left_by_smoothing(turning / F64(@segments))
+  length = if @smoothed == 0.0 { @outline } else { min(@outline, restored) }
   2.0 * turning * (@area / length) / length
 }
 
