@@ -136,7 +136,7 @@ model, `model.carry` turns a number for each vertex into a stroke.
 - **The clock can't count a step under about 2e-16 of its time.** If a stroke sets off a reaction
   that's faster than that, the next call may be refused, where a new simulation would go on.
 
-A stroke takes about 3 ns a cell, or 15 ns on a grid of 16 million.
+A stroke takes about 3 ns a cell, or 15 ns on a grid of 16 million or one that's cut into tiny parts.
 
 ## A texture for a model
 `Model.new` merges the vertices that an exporter split along the seams, and divides the triangles so

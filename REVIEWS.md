@@ -1,4 +1,6 @@
 # Reviews
+Bugs 1 to 4 below have been fixed, and the owner has settled the questions. README.md and NOTES.md say
+what holds today.
 
 ## 2027-01-07, at 0a71f11
 Tried through callers that aren't committed.
