@@ -119,6 +119,20 @@ test "a run that's wiped clean starts again, however late it is" {
   expect run.amounts.v[0].is_near(1.0 / F64(order + 1), 1e-3)
 }
 
+// Beside the old 1e20, a step of any length across the switch would pass for accurate.
+test "a peak that was rubbed out doesn't make the steps after it coarse" {
+  var run = Simulation.new(
+    Surface.grid(1, 1),
+    Substance { rate: :everywhere(0.0), amounts: [0.0] },
+    Substance { rate: :everywhere(0.0), amounts: [1e20] },
+  )
+
+  _ = run.advance((_, _, _) => (0.5, 0.0), Budget { time: 1.0 })
+  run.paint(:v, [-1e20])
+  expect run.advance((_, u, _) => (1.0, F64(Int(u > 1.0))), Budget { time: 1.5 }) == :out_of_time
+  expect run.amounts.u[0].is_near(2.0, 1e-6) and run.amounts.v[0].is_near(1.0, 1e-6)
+}
+
 test "an explosion that's painted in is still refused when it happens" {
   var run = wiped_at(1000.0)
   run.paint(:u, [1.0])
@@ -153,6 +167,17 @@ test "rubbing doesn't revive a substance that has died out" {
   var run = faded(each(fades))
   run.paint(:u, [-0.5 * run.amounts.u[0], 0.0])
   expect run.amounts.u[0] > 0.0 and blobs_of(run, :u).is_empty()
+}
+
+test "a remnant that's rubbed is still at rest" {
+  var run = two_cells([1.0, 0.0], 0.0)
+  outcome = run.run(decay)
+  expect outcome.ending == :settled and outcome.pattern.label == :uniform
+
+  steps = run.steps
+  run.paint(:u, [-0.5 * run.amounts.u[0], 0.0])
+  expect run.advance(decay) == :settled and run.steps == steps
+  expect run.pattern().label == :uniform
 }
 
 test "a dab dies out in its turn" {

@@ -110,3 +110,45 @@ test "a shut cell that's still reacting isn't hidden by a pattern" (which: Which
   ending = advance_beside_a_pattern(edit run, which, 1.0, Budget {}, (_, x) => x * (1.0 - x))
   expect ending == :settled and run.amounts.of(which)[2].is_near(1.0, 1e-9)
 }
+
+// Cell 2 is shut, so cells 0 and 1 are one room, and 3 and 4 are another.
+fn two_rooms(u: [F64], v: [F64]) -> Simulation {
+  rate = turing.Rate.by_cell([1.0, 1.0, 0.0, 1.0, 1.0])
+  Simulation.new(Surface.grid(5, 1), Substance { rate, amounts: u }, Substance { rate, amounts: v })
+}
+
+// It holds the second room's cells at 8 and 12, and the others at 10.
+fn pull_second_room_apart(cell: Int, u: F64, _v: F64) -> (F64, F64) {
+  ([10.0, 10.0, 10.0, 4.0, 16.0][cell] - u, 0.0)
+}
+
+test "a stroke ends a balance in the second room too" {
+  var run = two_rooms([10.0; 5], [0.0; 5])
+  expect run.advance(pull_second_room_apart) == :settled
+  expect run.amounts.u[3].is_near(8.0, 0.01) and run.amounts.u[4].is_near(12.0, 0.01)
+
+  run.paint(:u, [0.0, 0.0, 0.0, (8.0 - run.amounts.u[3]) / 2.0, (12.0 - run.amounts.u[4]) / 2.0])
+  expect run.advance(pull_second_room_apart, Budget { steps: 0 }) == :out_of_steps
+  expect run.advance(pull_second_room_apart) == :settled
+}
+
+test "a run that's wiped clean starts again, though only the second room ever had anything" {
+  second_room = [0.0, 0.0, 0.0, 1.0, 1.0]
+  var run = two_rooms(second_room, second_room)
+  _ = run.advance((cell, _, _) => (0.001 * second_room[cell], 0.0), Budget { time: 1000.0 })
+  for which in Which.all {
+    run.paint(which, run.amounts.of(which).map(amount => -amount))
+  }
+
+  ending = run.advance((cell, u, _) => (second_room[cell], u), Budget { time: 1.0 })
+  expect ending == :out_of_time and run.time == 1001.0
+  expect run.amounts.u[3..].all(amount => amount.is_near(1.0, 1e-5))
+  expect run.amounts.v[3..].all(amount => amount.is_near(0.5, 0.001))
+}
+
+test "a very fast reaction doesn't hide a substance that's rising in the second room" {
+  var run = two_rooms([1.0; 5], [1.0; 5])
+  budget = Budget { steps: 1000 }
+  expect run.advance((cell, u, _) => (1e20 * (2.0 - u), F64(Int(cell > 2))), budget)
+    == :out_of_steps
+}
