@@ -2,7 +2,9 @@
 
 import math { tau }
 import random
-import turing { Budget, Ending, Label, Outcome, Reading, Simulation, Substance, Surface }
+import turing {
+  Budget, Ending, Label, Outcome, Reading, Simulation, Substance, Surface, Tolerances,
+}
 import vectors { vec3 }
 
 type Wrong { what: Text }
@@ -134,17 +136,31 @@ fn spots(_cell: Int, u: F64, v: F64) -> (F64, F64) {
 }
 
 // Returns README.md's first example, before its first step.
-fn ragged_patch() -> Simulation {
+fn ragged_patch(tolerances: Tolerances = Tolerances {}) -> Simulation {
   var rng = random.new(1)
   v = List.filled_by(64 * 64, i => if i % 64 < 8 and i / 64 < 8 { rng.float() / 2.0 } else { 0.0 })
   Simulation.new(
     Surface.grid(64, 64, wrap: :both),
     Substance { rate: :everywhere(0.16), amounts: v.map(amount => 1.0 - 2.0 * amount) },
     Substance { rate: :everywhere(0.08), amounts: v },
+    tolerances,
   )
 }
 
-// Returns it after 1,000 steps.
+fn worm(_cell: Int, u: F64, v: F64) -> (F64, F64) {
+  turing.gray_scott(u, v, feed: 0.06, kill: 0.065)
+}
+
+// README.md warns of this, and gives the way around it.
+fn a_lone_spot_passes_for_settled_unless_the_imbalance_is_smaller() {
+  var paused = ragged_patch(), grown = ragged_patch(Tolerances { imbalance: 0.001 })
+  confirm(paused.advance(worm) == :settled and paused.time < 1000.0, "a pause to pass for settled")
+  confirm_v(paused, :spots, 1, "in the pause")
+  confirm(grown.advance(worm) == :settled, "the stripe to settle")
+  confirm_v(grown, :stripes, 1, "with a smaller imbalance")
+}
+
+// Returns the example after 1,000 steps.
 fn first_example() -> Simulation {
   var simulation = ragged_patch()
   _ = simulation.advance(spots, Budget { steps: 1000 })
@@ -252,6 +268,7 @@ fn main() {
   noise_is_conserved_and_divided_into_blobs(Surface.grid(1024, 1024))
   noise_is_conserved_and_divided_into_blobs(doughnut(400))
   walls_hold(400)
+  a_lone_spot_passes_for_settled_unless_the_imbalance_is_smaller()
   an_empty_stroke_changes_nothing()
   rubbed_out_spots_heal()
   rubbed_out_spots_are_uniform()

@@ -1,7 +1,7 @@
 // Baking a number for each cell into the texels that a model covers.
 
 import random
-import turing { Model, Picture, Vertex }
+import turing { Model, Picture, Simulation, Substance, Vertex }
 import vectors { vec3 }
 import ./exports { Export, is_close }
 
@@ -35,6 +35,17 @@ test "a picture has the detail that dividing added" {
   for i, texel in model.bake(model.positions.map(p => p.x * p.x), 20, 20, margin: 0.0).texels {
     expect texel is some(number) and number.is_near(((F64(i % 20) + 0.5) / 20.0).powi(2), 0.0025)
   }
+}
+
+// README.md warns of this.
+test "amounts that read as uniform still bake at full contrast" {
+  model = exports.unit_square().model()
+  amounts = model.positions.map(p => if p.x == 0.0 { 1.0 } else { 1.001 })
+  faint = Substance { rate: :everywhere(0.0), amounts }
+  expect Simulation.new(model.surface, faint, faint).pattern().label == :uniform
+
+  // A row begins with a 0, which says that it isn't filtered.
+  expect model.bake(amounts, 4, 1).png().contains([0, 0, 85, 170, 255])
 }
 
 // The first carries 1, and the second 3.

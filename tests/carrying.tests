@@ -50,3 +50,11 @@ test "a wall that's painted on one side of a seam holds, and without it the seam
 
   expect end.u == amounts and end.v.all(amount => amount > 0.1)
 }
+
+// README.md warns of this.
+test "a stroke that's carried from just one side of a seam is lost on the seam" {
+  model = exports.two_squares().model()
+  stroke = model.carry([1.0, 1.0, 1.0, 1.0, 0.0, 0.0, 0.0, 0.0])
+  expect stroke == model.positions.map(p => F64(Int(p.x == 0.0)))
+  expect stroke.size == 6 and stroke.sum() == 2.0
+}
