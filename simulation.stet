@@ -1,4 +1,6 @@
-// Runs two substances forward in time.
+// Runs two substances forward in time. This file has the calls that a user makes.
+
+part promises, retrying
 
 import ./amounts { Amounts, Pair, Which, all_valid }
 import ./fading { Decline }
@@ -16,9 +18,6 @@ import ./surface { Surface }
 
 // Looking costs nearly as much as a step does.
 const steps_between_looks = 16
-
-// A step is refused once it has been halved this often, or is too short to move the clock.
-const most_halvings = 200
 
 pub data Tolerances { accuracy: Accuracy = 1e-3, imbalance: Imbalance = 1e-2 }
 
@@ -56,97 +55,6 @@ pub type Simulation {
   claim 0.0 <= @time <= F64.max_value()
   claim @spreading.u.has_areas_of(@surface) and @spreading.v.has_areas_of(@surface)
   claim parts.covers(@parts, @surface.areas.size) and @watches.size == @parts.size
-
-// A call went no further than its budget, and changed nothing unless it took a step.
-pub spec fn Simulation.kept_to(self, budget: Budget, start: Simulation) -> Bool {
-  start.steps <= @steps <= start.steps + budget.steps
-    and start.time <= @time <= start.time + budget.time
-    and (@steps > start.steps or (identical(@amounts, start.amounts) and @time == start.time))
-    and identical(@surface, start.surface)
-    and identical(@spreading, start.spreading)
-    and identical(@tolerances, start.tolerances)
-}
-
-// The amounts and the time before and after each of a call's steps.
-spec data Trail { stages: List<Stage> }
-spec data Stage { amounts: Amounts, time: F64 }
-
-spec fn Simulation.stage(self) -> Stage { Stage { amounts: @amounts, time: @time } }
-
-// The amounts and the time came from the start's by a chain of steps, one for each that was
-// counted, and by nothing else.
-pub spec fn Simulation.came_by_steps(
-  self,
-  reaction: pure fn(Int, F64, F64) -> (F64, F64),
-  budget: Budget,
-  start: Simulation,
-) -> Bool {
-  end_time = min(start.time + budget.time, F64.max_value())
-  any trail: Trail { trail.leads_to(self, reaction, start, end_time) }
-}
-
-spec fn Trail.leads_to(
-  self,
-  end: Simulation,
-  reaction: pure fn(Int, F64, F64) -> (F64, F64),
-  start: Simulation,
-  end_time: F64,
-) -> Bool {
-  count = end.steps - start.steps
-  count >= 0
-    and @stages.size == count + 1
-    and identical(@stages[0], start.stage())
-    and identical(@stages[count], end.stage())
-    and every i in 0..count {
-      @stages[i + 1].is_a_step_after(@stages[i], start.spreading, reaction, end_time)
-    }
-}
-
-// The clock moves by the same step as the amounts do, or the budget of time would mean nothing.
-spec fn Stage.is_a_step_after(
-  self,
-  before: Stage,
-  spreading: Pair<Spreading>,
-  reaction: pure fn(Int, F64, F64) -> (F64, F64),
-  end_time: F64,
-) -> Bool {
-  opaque
-  any stepper: Stepper {
-    any step: F64 {
-      stepper.stepped(spreading, reaction, before.amounts, @amounts, step)
-        and (@time == min(before.time + step, end_time)
-          or (@time == end_time and step == end_time - before.time))
-    }
-  }
-}
-
-// A call that ran out of steps or time has used them all, and one that settled is calm now.
-pub spec fn Simulation.ended_as_told(
-  self,
-  ending: Ending,
-  reaction: pure fn(Int, F64, F64) -> (F64, F64),
-  budget: Budget,
-  start: Simulation,
-) -> Bool {
-  match ending {
-    :out_of_steps => @steps == start.steps + budget.steps
-    :out_of_time => @time == min(start.time + budget.time, F64.max_value())
-    :settled => @is_calm(reaction)
-  }
-}
-
-// In each part, the amounts that there are now are in balance, or would stay as they are for as
-// long again.
-spec fn Simulation.is_calm(self, reaction: pure fn(Int, F64, F64) -> (F64, F64)) -> Bool {
-  any activities: List<Pair<Activity>> {
-    activities.size == @parts.size and any span: F64 {
-      not (span < @time) and every part, activity in activities {
-        settling.describes(activity, @spreading, reaction, @amounts, @parts[part])
-          and settling.is_calm(activity, @watches[part].peaks, span, @steps, @tolerances.imbalance)
-      }
-    }
-  }
-}
 
 pub fn Simulation.new(
   take surface: Surface,
@@ -333,75 +241,4 @@ fn Simulation.look(edit self, reaction: pure fn(Int, F64, F64) -> (F64, F64)) ->
       min(@spreading.u.longest_step, @spreading.v.longest_step) * stiffness,
       near => settling.measure(@spreading, reaction, near, @parts),
     )
-}
-
-// Returns the length of step to try first.
-fn Simulation.next_step(self, reaction: pure fn(Int, F64, F64) -> (F64, F64)) -> F64 {
-  planned = @planned_step else {
-    pace.first_step(settling.measure(@spreading, reaction, @amounts, @parts), @tolerances.accuracy)
-  }
-
-  // The smallest step that moves the clock gets a try if it's stable, so that a refusal has its
-  // reason.
-  min(
-    max(planned, @time * F64.epsilon()),
-    min(@spreading.u.longest_step, @spreading.v.longest_step),
-  )
-}
-
-fn Simulation.take_step(
-  edit self,
-  reaction: pure fn(Int, F64, F64) -> (F64, F64),
-  edit stepper: Stepper,
-  end_time: F64,
-) fails Refusal {
-  require @time < end_time <= F64.max_value()
-
-  claim if succeeds {
-    @steps == old @steps + 1 and old @time <= @time <= end_time
-  } else {
-    @steps == old @steps and @time == old @time and identical(@amounts, old @amounts)
-  }
-
-  claim if succeeds {
-    @stage().is_a_step_after((old self).stage(), old @spreading, reaction, end_time)
-  }
-
-  var planned = @next_step(reaction), refusal = Refusal.too_fast
-  planned_end = min(@time + planned, end_time)
-  for halvings in 0..=most_halvings {
-    invariant not (planned > @spreading.u.longest_step or planned > @spreading.v.longest_step)
-
-    if not (@time + planned > @time) { break }
-    is_last = planned >= end_time - @time
-    step = if is_last { end_time - @time } else { planned }
-    motion = stepper.try_step(@spreading, @open, reaction, @amounts, step) catch reason {
-      (refusal, planned) = (reason, 0.5 * step)
-      continue
-    }
-
-    accuracy = @tolerances.accuracy
-    if not (pace.is_accurate(motion, accuracy)
-        or pace.is_switch(motion, step, planned_end, accuracy)
-        or pace.is_shortest_and_accurate_beside(motion, @old_peaks, step, @time, accuracy)
-        or pace.is_accurate(stepper.avoidable(motion, reaction, @amounts, step), accuracy)) {
-      (refusal, planned) = (Refusal.too_fast, 0.5 * step)
-      continue
-    }
-
-    spec start = @amounts
-    swap(edit @amounts, edit stepper.end)
-    prove stepper.stepped(@spreading, reaction, start, @amounts, step)
-    @time = if is_last { end_time } else { min(@time + step, end_time) }
-    @steps += 1
-    @retries += halvings
-    @declines.u.follow(motion.u, step, @time)
-    @declines.v.follow(motion.v, step, @time)
-    @planned_step = pace.next_step(planned, step, motion, accuracy)
-    return
-  }
-
-  // A caller who goes on with another reaction shouldn't have to start from a tiny step.
-  @planned_step = none
-  fail refusal
 }
