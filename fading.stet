@@ -3,8 +3,8 @@
 
 import ./open_cells { OpenCells }
 import ./pace { instant }
-import ./settling { negligible }
 import ./stepper { Motion }
+import ./watch { negligible }
 
 // A substance that's fading has died out at this fraction of its peak.
 const remnant = 1e-6

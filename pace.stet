@@ -1,8 +1,8 @@
 // Chooses the length of each time step from what the last one did. Every rule here compares like
 // with like, so none depends on the caller's units.
 
+import ./activity { Activity }
 import ./amounts { Pair, Which }
-import ./settling { Activity }
 import ./stepper { Motion, rounding }
 
 // A step's estimated error may be this fraction of a substance's largest amount.

@@ -86,8 +86,8 @@ spec fn Simulation.is_calm(self, reaction: pure fn(Int, F64, F64) -> (F64, F64))
   any activities: List<Pair<Activity>> {
     activities.size == @parts.size and any span: F64 {
       not (span < @time) and every part, activity in activities {
-        settling.describes(activity, @spreading, reaction, @amounts, @parts[part])
-          and settling.is_calm(activity, @watches[part].peaks, span, @steps, @tolerances.imbalance)
+        describes(activity, @spreading, reaction, @amounts, @parts[part])
+          and is_calm(activity, @watches[part].peaks, span, @steps, @tolerances.imbalance)
       }
     }
   }

@@ -2,6 +2,7 @@
 
 part promises, retrying
 
+import ./activity { Activity, describes, measure }
 import ./amounts { Amounts, Pair, Which, all_valid }
 import ./fading { Decline }
 import ./open_cells { OpenCells }
@@ -9,12 +10,13 @@ import ./pace { Accuracy }
 import ./parts { Parts }
 import ./pattern { Pattern, Reading }
 import ./problem { Problem }
-import ./settling { Activity, Imbalance, Watch }
+import ./settling
 import ./spreading { Spreading }
 import ./stepper { Refusal, Stepper }
 import ./stroke
 import ./substance { Substance }
 import ./surface { Surface }
+import ./watch { Imbalance, Watch, is_calm }
 
 // Looking costs nearly as much as a step does.
 const steps_between_looks = 16
@@ -206,7 +208,7 @@ pub fn Simulation.advance(
 fn Simulation.look(edit self, reaction: pure fn(Int, F64, F64) -> (F64, F64)) -> Bool {
   claim if result { @is_calm(reaction) }
 
-  activities = settling.measure(@spreading, reaction, @amounts, @parts)
+  activities = measure(@spreading, reaction, @amounts, @parts)
 
   // A few tiny cells can make the steps so short that nothing seems to move.
   stiffness = max(@spreading.u.stiffness, @spreading.v.stiffness)
@@ -215,7 +217,7 @@ fn Simulation.look(edit self, reaction: pure fn(Int, F64, F64) -> (F64, F64)) ->
   for part, activity in activities {
     invariant if has_settled {
       every done in 0..part {
-        settling.is_calm(
+        is_calm(
           activities[done],
           @watches[done].peaks,
           max(@time, step),
@@ -239,6 +241,6 @@ fn Simulation.look(edit self, reaction: pure fn(Int, F64, F64) -> (F64, F64)) ->
       @time,
       @steps,
       min(@spreading.u.longest_step, @spreading.v.longest_step) * stiffness,
-      near => settling.measure(@spreading, reaction, near, @parts),
+      near => measure(@spreading, reaction, near, @parts),
     )
 }

@@ -11,11 +11,11 @@ import ./pace
 import ./pattern
 import ./picture
 import ./problem
-import ./settling
 import ./simulation
 import ./stepper
 import ./substance
 import ./surface
+import ./watch
 
 pub type PictureSide = picture.PictureSide
 
@@ -42,7 +42,7 @@ pub type Timespan = simulation.Timespan
 pub type Ending = simulation.Ending
 pub type Tolerances = simulation.Tolerances
 pub type Accuracy = pace.Accuracy
-pub type Imbalance = settling.Imbalance
+pub type Imbalance = watch.Imbalance
 
 // What they made.
 pub type Outcome = simulation.Outcome
