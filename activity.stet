@@ -1,7 +1,6 @@
 // Measures what the substances are doing in a part of the surface.
 
 import ./amounts { Amounts, Pair }
-import ./parts { Parts, covers }
 import ./spreading { Spreading }
 
 // What a substance is doing in one part at one moment.
@@ -57,51 +56,58 @@ spec fn Activity.is_found_in(self, amounts: [F64], spreading: Spreading, cells: 
       or any cell in cells { (amounts[cell] - amounts[cells[0]]).abs() == @unevenness })
 }
 
-// Returns the activity in each part.
-pub fn measure(
-  spreading: Pair<Spreading>,
-  reaction: pure fn(Int, F64, F64) -> (F64, F64),
-  amounts: Amounts,
-  parts: Parts,
-) -> List<Pair<Activity>> {
+// How fast spreading alone is changing these amounts. It's worked out for the whole surface at
+// once, and then each part is measured by it.
+pub type Slopes {
+  pub readonly spreading: read Pair<Spreading>,
+  pub readonly amounts: read Amounts,
+  u: List<F64>,
+  v: List<F64>,
+}
+  claim @amounts.v.size == @amounts.u.size
+  claim @u.size == @amounts.u.size and @v.size == @amounts.u.size
+  claim every cell, slope in @u { identical(slope, @spreading.u.slope_at(@amounts.u, cell)) }
+  claim every cell, slope in @v { identical(slope, @spreading.v.slope_at(@amounts.v, cell)) }
+
+pub fn Slopes.new(spreading: Pair<Spreading>, amounts: Amounts) -> Slopes {
   require amounts.u.size == amounts.v.size
-  proved require covers(parts, amounts.u.size)
 
-  claim result.size == parts.size
-  claim every part, cells in parts { describes(result[part], spreading, reaction, amounts, cells) }
+  claim identical(result.spreading, spreading) and identical(result.amounts, amounts)
 
-  var u_slopes = List.filled(amounts.u.size, 0.0), v_slopes = List.filled(amounts.v.size, 0.0)
-  spreading.u.write_slopes(amounts.u, 0, edit u_slopes)
-  spreading.v.write_slopes(amounts.v, 0, edit v_slopes)
+  var u = List.filled(amounts.u.size, 0.0), v = List.filled(amounts.v.size, 0.0)
+  spreading.u.write_slopes(amounts.u, 0, edit u)
+  spreading.v.write_slopes(amounts.v, 0, edit v)
+  Slopes { spreading, amounts, u, v }
+}
 
-  var activities = List<Pair<Activity>>()
-  for done, cells in parts {
-    invariant activities.size == done
-    invariant every part, activity in activities {
-      describes(activity, spreading, reaction, amounts, parts[part])
+// Returns the activity in the part that has these cells.
+pub fn Slopes.measure(
+  self,
+  reaction: pure fn(Int, F64, F64) -> (F64, F64),
+  cells: [Size],
+) -> Pair<Activity> {
+  proved require cells.size > 0 and every cell in cells { cell < @amounts.u.size }
+
+  claim describes(result, @spreading, reaction, @amounts, cells)
+
+  var u = Activity.of_levels(@amounts.u, cells), v = Activity.of_levels(@amounts.v, cells)
+  (first_u, first_v) = (@amounts.u[cells[0]], @amounts.v[cells[0]])
+  for at, cell in cells {
+    invariant every seen in cells[..at] {
+      (a, b) = (@amounts.u[seen], @amounts.v[seen])
+      u.covers(a, @spreading.u.slope_at(@amounts.u, seen) + reaction(seen, a, b).0)
+        and v.covers(b, @spreading.v.slope_at(@amounts.v, seen) + reaction(seen, a, b).1)
     }
 
-    var u = Activity.of_levels(amounts.u, cells), v = Activity.of_levels(amounts.v, cells)
-    (first_u, first_v) = (amounts.u[cells[0]], amounts.v[cells[0]])
-    for at, cell in cells {
-      invariant every seen in cells[..at] {
-        (a, b) = (amounts.u[seen], amounts.v[seen])
-        u.covers(a, spreading.u.slope_at(amounts.u, seen) + reaction(seen, a, b).0)
-          and v.covers(b, spreading.v.slope_at(amounts.v, seen) + reaction(seen, a, b).1)
-      }
+    invariant u.is_found_in(@amounts.u, @spreading.u, cells)
+      and v.is_found_in(@amounts.v, @spreading.v, cells)
 
-      invariant u.is_found_in(amounts.u, spreading.u, cells)
-        and v.is_found_in(amounts.v, spreading.v, cells)
-
-      (u_reaction, v_reaction) = reaction(cell, amounts.u[cell], amounts.v[cell])
-      u.include(amounts.u[cell], first_u, u_slopes[cell], u_reaction)
-      v.include(amounts.v[cell], first_v, v_slopes[cell], v_reaction)
-    }
-
-    activities.push(Pair { u, v })
+    (u_reaction, v_reaction) = reaction(cell, @amounts.u[cell], @amounts.v[cell])
+    u.include(@amounts.u[cell], first_u, @u[cell], u_reaction)
+    v.include(@amounts.v[cell], first_v, @v[cell], v_reaction)
   }
 
-  activities
+  Pair { u, v }
 }
 
 fn Activity.of_levels(amounts: [F64], cells: [Size]) -> Activity {

@@ -4,7 +4,7 @@ import ./watch { Watch }
 fn activity_with(reaction: pure fn(Int, F64, F64) -> (F64, F64)) -> Pair<Activity> {
   spreading = Spreading.new(Surface.grid(2, 1), [1.0, 1.0])
   amounts = Amounts { u: [1.0, 3.0], v: [5.0, 5.0] }
-  measure(Pair { u: spreading, v: spreading }, reaction, amounts, [[0, 1]])[0]
+  Slopes.new(Pair { u: spreading, v: spreading }, amounts).measure(reaction, [0, 1])
 }
 
 test "the net slope is 0 where the reaction undoes the spreading" {
@@ -25,6 +25,6 @@ test "a reaction that isn't finite in some cell never looks settled" {
   (bad_cell, bad_slope) = (each(0, 1), each(F64.nan(), F64.infinity()))
   activity =
     activity_with((cell, u, _) => (2.0 * (u - 2.0), if cell == bad_cell { bad_slope } else { 0.0 }))
-  var watch = Watch.new()
+  var watch = Watch.new([0, 1])
   for time in [0.0, 1.0, 2.0] { expect not watch.look(activity, time, 1.0, 16, 0.5) }
 }

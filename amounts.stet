@@ -20,6 +20,11 @@ internal fn Pair.set(edit self, which: Which, take value: T) {
   }
 }
 
+// Returns the larger number for each substance.
+pub fn larger_of(a: Pair<F64>, b: Pair<F64>) -> Pair<F64> {
+  Pair { u: max(a.u, b.u), v: max(a.v, b.v) }
+}
+
 // Each substance's amount in each cell.
 pub type Amounts = Pair<List<F64>>
 

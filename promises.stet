@@ -80,15 +80,7 @@ pub spec fn Simulation.ended_as_told(
   }
 }
 
-// In each part, the amounts that there are now are in balance, or would stay as they are for as
-// long again.
 spec fn Simulation.is_calm(self, reaction: pure fn(Int, F64, F64) -> (F64, F64)) -> Bool {
-  any activities: List<Pair<Activity>> {
-    activities.size == @parts.size and any span: F64 {
-      not (span < @time) and every part, activity in activities {
-        describes(activity, @spreading, reaction, @amounts, @parts[part])
-          and is_calm(activity, @watches[part].peaks, span, @steps, @tolerances.imbalance)
-      }
-    }
-  }
+  now = Snapshot { spreading: @spreading, amounts: @amounts, time: @time, steps: @steps }
+  @settling.is_calm(now, reaction, @tolerances.imbalance)
 }

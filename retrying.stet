@@ -8,7 +8,7 @@ const most_halvings = 200
 // Returns the length of step to try first.
 fn Simulation.next_step(self, reaction: pure fn(Int, F64, F64) -> (F64, F64)) -> F64 {
   planned = @planned_step else {
-    pace.first_step(measure(@spreading, reaction, @amounts, @parts), @tolerances.accuracy)
+    pace.first_step(@settling.measure(@spreading, reaction, @amounts), @tolerances.accuracy)
   }
 
   // The smallest step that moves the clock gets a try if it's stable, so that a refusal has its

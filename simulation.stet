@@ -2,21 +2,19 @@
 
 part promises, retrying
 
-import ./activity { Activity, describes, measure }
-import ./amounts { Amounts, Pair, Which, all_valid }
+import ./amounts { Amounts, Pair, Which, all_valid, larger_of }
 import ./fading { Decline }
 import ./open_cells { OpenCells }
 import ./pace { Accuracy }
-import ./parts { Parts }
 import ./pattern { Pattern, Reading }
 import ./problem { Problem }
-import ./settling
+import ./settling { Settling, Snapshot }
 import ./spreading { Spreading }
 import ./stepper { Refusal, Stepper }
 import ./stroke
 import ./substance { Substance }
 import ./surface { Surface }
-import ./watch { Imbalance, Watch, is_calm }
+import ./watch { Imbalance }
 
 // Looking costs nearly as much as a step does.
 const steps_between_looks = 16
@@ -42,13 +40,9 @@ pub type Simulation {
   spreading: Pair<Spreading>,
   open: OpenCells,
   tolerances: Tolerances,
-  parts: Parts,
-  // There's one for each part.
-  watches: List<Watch>,
+  settling: Settling,
   declines: Pair<Decline>,
   planned_step: F64? = none,
-  // When the run last settled, or 0 if it never has.
-  settled_at: F64 = 0.0,
   // The highest peaks from before the last stroke, or 0 if there has been none.
   old_peaks: Pair<F64> = Pair { u: 0.0, v: 0.0 },
 }
@@ -56,7 +50,7 @@ pub type Simulation {
   claim @amounts.u.size == @surface.areas.size and @amounts.v.size == @surface.areas.size
   claim 0.0 <= @time <= F64.max_value()
   claim @spreading.u.has_areas_of(@surface) and @spreading.v.has_areas_of(@surface)
-  claim parts.covers(@parts, @surface.areas.size) and @watches.size == @parts.size
+  claim @settling.cell_count == @surface.areas.size
 
 pub fn Simulation.new(
   take surface: Surface,
@@ -77,9 +71,8 @@ pub fn Simulation.new(
   open = OpenCells.new(surface.cell_count(), cell => u.is_wall(cell) and v.is_wall(cell))
   declines = Pair { u: Decline.new(open, u.amounts), v: Decline.new(open, v.amounts) }
   amounts = Pair { u: u.amounts, v: v.amounts }
-  found = parts.find(spreading, surface.cell_count())
-  watches = List.filled(found.size, Watch.new())
-  Simulation { surface, amounts, spreading, open, tolerances, parts: found, watches, declines }
+  settling = Settling.new(spreading, surface.cell_count())
+  Simulation { surface, amounts, spreading, open, tolerances, settling, declines }
 }
 
 // Advances, and then returns the amounts and their pattern.
@@ -148,24 +141,19 @@ pub fn Simulation.paint(edit self, which: Which, numbers: [F64]) fails Problem {
 
   painted = stroke.added_to(@amounts.of(which), which, numbers)
   if numbers.all(number => number == 0.0) { return }
-  for watch in @watches {
-    @old_peaks = Pair { u: max(@old_peaks.u, watch.peaks.u), v: max(@old_peaks.v, watch.peaks.v) }
-  }
+  @old_peaks = larger_of(@old_peaks, @settling.highest_peaks())
 
   // An old peak could make the stroke pass for rest, but a remnant that's rubbed may stay at rest.
   faded_at = @declines.of(which).faded_at()
   if numbers.any(number => number > 0.0) or @amounts.of(which).any(amount => amount > faded_at) {
-    for part, cells in @parts { @watches[part].restart_peak(which, painted, cells) }
+    @settling.restart_peaks(which, painted)
   }
 
   edit decline = if which == :u { @declines.u } else { @declines.v }
   decline.follow_stroke(@open, numbers, painted)
   @amounts.set(which, painted)
   @planned_step = none
-
-  // Counting from the run's start, each healing would take as long as all before it. Counting from
-  // the stroke, a pattern that had only paused could pass for settled.
-  for edit watch in @watches { watch.restart_balance(origin: @settled_at) }
+  @settling.restart_balance()
 }
 
 // Takes steps until the amounts settle or the budget ends. It can be called again to go on.
@@ -193,7 +181,6 @@ pub fn Simulation.advance(
       // Whatever the last step showed, it may have been under another reaction.
       @declines.u.forget_fall()
       @declines.v.forget_fall()
-      @settled_at = @time
       return :settled
     }
 
@@ -208,39 +195,6 @@ pub fn Simulation.advance(
 fn Simulation.look(edit self, reaction: pure fn(Int, F64, F64) -> (F64, F64)) -> Bool {
   claim if result { @is_calm(reaction) }
 
-  activities = measure(@spreading, reaction, @amounts, @parts)
-
-  // A few tiny cells can make the steps so short that nothing seems to move.
-  stiffness = max(@spreading.u.stiffness, @spreading.v.stiffness)
-  step = @next_step(reaction) * stiffness
-  var has_settled = true
-  for part, activity in activities {
-    invariant if has_settled {
-      every done in 0..part {
-        is_calm(
-          activities[done],
-          @watches[done].peaks,
-          max(@time, step),
-          @steps,
-          @tolerances.imbalance,
-        )
-      }
-    }
-
-    if not @watches[part].look(activity, @time, step, @steps, @tolerances.imbalance) {
-      has_settled = false
-    }
-  }
-
-  has_settled
-    and not settling.is_too_soon(
-      @parts,
-      @watches,
-      activities,
-      @amounts,
-      @time,
-      @steps,
-      min(@spreading.u.longest_step, @spreading.v.longest_step) * stiffness,
-      near => measure(@spreading, reaction, near, @parts),
-    )
+  now = Snapshot { spreading: @spreading, amounts: @amounts, time: @time, steps: @steps }
+  @settling.look(now, reaction, @next_step(reaction), @tolerances.imbalance)
 }

@@ -23,23 +23,24 @@ pub const negligible = 1e-12
 // Rounding alone can leave a slope that's worth this fraction of the amount in each step.
 const rounding_per_step = 64.0 * F64.epsilon()
 
-// Remembers what earlier looks at one part have seen.
+// One part of the surface, and what earlier looks at it have seen.
 pub type Watch {
+  pub readonly cells: List<Size>,
   // The most that there has been of each substance, since it was last painted.
   pub readonly peaks: Pair<F64> = Pair { u: 0.0, v: 0.0 },
   balance: Balance? = none,
   origin: F64 = 0.0,
 }
 
-pub fn Watch.new() -> Watch { Watch {} }
+pub fn Watch.new(take cells: List<Size>) -> Watch { Watch { cells } }
 
-// Forgets how much there has been of a substance, which now has these amounts in the part's cells.
-pub fn Watch.restart_peak(edit self, which: Which, amounts: [F64], cells: [Size]) {
+// Forgets how much there has been of a substance, which now has these amounts on the whole surface.
+pub fn Watch.restart_peak(edit self, which: Which, amounts: [F64]) {
   // Most surfaces are one part, and gathering its cells would double the cost of a stroke.
-  peak = if cells.size == amounts.size {
+  peak = if @cells.size == amounts.size {
     amounts.max()
   } else {
-    cells.map(cell => amounts[cell]).max()
+    @cells.map(cell => amounts[cell]).max()
   }
 
   @peaks.set(which, peak else panic("a part has at least one cell"))
@@ -119,6 +120,20 @@ pub fn Watch.look(
   })
 }
 
+// Whether a substance passes for being at rest after a run of this `time`, though its slope would
+// tell within `span`.
+pub fn Watch.is_rest_doubtful(
+  self,
+  which: Which,
+  activity: Activity,
+  time: F64,
+  steps: Size,
+  span: F64,
+) -> Bool {
+  peak = @peaks.of(which)
+  is_at_rest(activity, peak, time, steps) and activity.net * span > negligible * peak
+}
+
 // Whether there's more or less of the substance than there was, or more or less of a pattern.
 fn has_outgrown(now: Activity, earlier: Activity, allowed: Imbalance) -> Bool {
   change = max((now.mean - earlier.mean).abs(), (now.deviation - earlier.deviation).abs())
@@ -127,7 +142,7 @@ fn has_outgrown(now: Activity, earlier: Activity, allowed: Imbalance) -> Bool {
 
 // Whether the substance would stay as it is if the run went on for as long again. This is how one
 // settles that's uniform, has died out or doesn't spread.
-pub fn is_at_rest(now: Activity, peak: F64, time: F64, steps: Size) -> Bool {
+fn is_at_rest(now: Activity, peak: F64, time: F64, steps: Size) -> Bool {
   trace = negligible + rounding_per_step * F64(steps)
 
   // A gain is compared with what there is now, since a remnant that grows can come all the way

@@ -1,6 +1,6 @@
 // Returns the times, from 1 on, at which a pattern with these imbalances counts as settled.
 fn settled_times(imbalances: [F64], unevenness: F64 = 0.5) -> List<Int> {
-  var watch = Watch {}, times = List<Int>()
+  var watch = Watch.new([0]), times = List<Int>()
   for look, net in imbalances {
     activity = Pair { u: Activity { amount: 1.0, unevenness, spreading: 1.0, net }, v: Activity {} }
     if watch.look(activity, F64(look + 1), 0.1, 16 * look, 0.01) { times.push(look + 1) }
@@ -31,7 +31,7 @@ test "a balance starts again if the mean or the deviation moves by a twentieth o
 
   later =
     each(Activity { ..first, mean: 0.7 + change }, Activity { ..first, deviation: 0.1 + change })
-  var watch = Watch {}
+  var watch = Watch.new([0])
   expect not watch.look(Pair { u: first, v: first }, 1.0, 0.1, 16, 0.01)
   activity = each(Pair { u: later, v: first }, Pair { u: first, v: later })
   expect watch.look(activity, 2.0, 0.1, 32, 0.01) == settles
@@ -44,7 +44,7 @@ test "a run that starts in balance lasts for as long as spreading takes to act" 
     v: Activity {},
   }
 
-  var watch = Watch {}
+  var watch = Watch.new([0])
   for time in [0.0, 1.0, 1.9, 2.0] {
     expect watch.look(activity, time, 0.1, 16, 0.01) == (time == 2.0)
   }
@@ -63,7 +63,7 @@ test "either substance can hold the pattern, and both have to be in balance" {
   (net, settles) = each((0.001, true), (0.5, false))
   faintly = Activity { amount: 1.0, unevenness: 0.001, spreading: 1.0, net }
   activity = each(Pair { u: patterned, v: faintly }, Pair { u: faintly, v: patterned })
-  var watch = Watch {}
+  var watch = Watch.new([0])
   expect not watch.look(activity, 1.0, 0.1, 16, 0.01)
   expect watch.look(activity, 2.0, 0.1, 32, 0.01) == settles
 }
