@@ -4,6 +4,7 @@
 import ./open_cells { OpenCells }
 import ./pace { instant }
 import ./stepper { Motion }
+import ./stroke { Effect }
 import ./watch { negligible }
 
 // A substance that's fading has died out at this fraction of its peak.
@@ -14,8 +15,8 @@ const least_loss = 0.25
 
 // Follows a substance's largest amount from step to step.
 pub type Decline {
-  level: F64,
-  // The highest levels since the substance was last painted, and since it was last dabbed.
+  pub readonly level: F64,
+  // Two highest levels. history.stet says what each is for, and which strokes start it again.
   peak: F64,
   peak_since_dab: F64,
   is_fading: Bool = false,
@@ -47,17 +48,13 @@ pub fn Decline.follow(edit self, motion: Motion, step: F64, time: F64) {
   @is_fading = loss * (time / step) > least_loss * @level and @level < @trough / 2.0
 }
 
-// Takes in a stroke, and the amounts that it left.
-pub fn Decline.follow_stroke(edit self, open: OpenCells, numbers: [F64], painted: [F64]) {
-  if not open.any(numbers, number => number != 0.0) { return }
-
-  // An old peak could hide the stroke. But without it, rubbing would turn a remnant into a pattern.
-  if open.any(numbers, number => number > 0.0) {
-    self = Decline.new(open, painted)
-  } else if @level > @faded_at() {
-    self = Decline { ..Decline.new(open, painted), peak_since_dab: @peak_since_dab }
-  } else {
-    @level = open.largest(painted)
+// Takes in what a stroke did in the open cells, and the amounts that it left.
+pub fn Decline.follow_stroke(edit self, effect: Effect, open: OpenCells, painted: [F64]) {
+  match effect {
+    :miss => {}
+    :dab => self = Decline.new(open, painted)
+    :rub => self = Decline { ..Decline.new(open, painted), peak_since_dab: @peak_since_dab }
+    :rub_of_remnant => @level = open.largest(painted)
   }
 }
 

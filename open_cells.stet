@@ -20,11 +20,6 @@ pub fn OpenCells.has(self, cell: Size) -> Bool { @is_open[cell] }
 
 pub fn OpenCells.has_edge(self, edge: Edge) -> Bool { @has(edge.a) and @has(edge.b) }
 
-// Whether the test is true of any open cell's number.
-pub fn OpenCells.any(self, numbers: [F64], test: fn(F64) -> Bool) -> Bool {
-  any cell, number in numbers { @is_open[cell] and test(number) }
-}
-
 pub simd fn OpenCells.smallest(self, amounts: [F64]) -> F64 {
   require amounts.size == @is_open.size
 

@@ -82,5 +82,5 @@ pub spec fn Simulation.ended_as_told(
 
 spec fn Simulation.is_calm(self, reaction: pure fn(Int, F64, F64) -> (F64, F64)) -> Bool {
   now = Snapshot { spreading: @spreading, amounts: @amounts, time: @time, steps: @steps }
-  @settling.is_calm(now, reaction, @tolerances.imbalance)
+  @history.settling.is_calm(now, reaction, @tolerances.imbalance)
 }

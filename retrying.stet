@@ -7,8 +7,8 @@ const most_halvings = 200
 
 // Returns the length of step to try first.
 fn Simulation.next_step(self, reaction: pure fn(Int, F64, F64) -> (F64, F64)) -> F64 {
-  planned = @planned_step else {
-    pace.first_step(@settling.measure(@spreading, reaction, @amounts), @tolerances.accuracy)
+  planned = @history.planned_step else {
+    pace.first_step(@history.settling.measure(@spreading, reaction, @amounts), @tolerances.accuracy)
   }
 
   // The smallest step that moves the clock gets a try if it's stable, so that a refusal has its
@@ -53,7 +53,7 @@ fn Simulation.take_step(
     accuracy = @tolerances.accuracy
     if not (pace.is_accurate(motion, accuracy)
         or pace.is_switch(motion, step, planned_end, accuracy)
-        or pace.is_shortest_and_accurate_beside(motion, @old_peaks, step, @time, accuracy)
+        or pace.is_shortest_and_accurate_beside(motion, @history.old_peaks, step, @time, accuracy)
         or pace.is_accurate(stepper.avoidable(motion, reaction, @amounts, step), accuracy)) {
       (refusal, planned) = (Refusal.too_fast, 0.5 * step)
       continue
@@ -65,13 +65,10 @@ fn Simulation.take_step(
     @time = if is_last { end_time } else { min(@time + step, end_time) }
     @steps += 1
     @retries += halvings
-    @declines.u.follow(motion.u, step, @time)
-    @declines.v.follow(motion.v, step, @time)
-    @planned_step = pace.next_step(planned, step, motion, accuracy)
+    @history.follow_step(motion, step, @time, pace.next_step(planned, step, motion, accuracy))
     return
   }
 
-  // A caller who goes on with another reaction shouldn't have to start from a tiny step.
-  @planned_step = none
+  @history.follow_refusal()
   fail refusal
 }

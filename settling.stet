@@ -7,6 +7,7 @@ import ./activity { Activity, Slopes, describes }
 import ./amounts { Amounts, Pair, Which, larger_of }
 import ./parts
 import ./spreading { Spreading }
+import ./stroke { Effect }
 import ./watch { Imbalance, Watch, is_calm }
 
 // A nudge is this fraction of a substance's peak, which is well above what passes for rest.
@@ -151,15 +152,13 @@ pub fn Settling.highest_peaks(self) -> Pair<F64> {
   highest
 }
 
-// Forgets how much there has been of a substance, which now has these amounts.
-pub fn Settling.restart_peaks(edit self, which: Which, amounts: [F64]) {
-  for edit watch in @watches { watch.restart_peak(which, amounts) }
-}
+// Takes in what a stroke did to a substance on the whole surface, and the amounts that it left.
+pub fn Settling.follow_stroke(edit self, effect: Effect, which: Which, painted: [F64]) {
+  for edit watch in @watches {
+    if effect is :dab | :rub { watch.restart_peak(which, painted) }
 
-// Ends every spell of balance. The wait for the next counts from when the run last settled.
-//
-// Counting from the run's start, each healing would take as long as all before it. Counting from
-// the stroke, a pattern that had only paused could pass for settled.
-pub fn Settling.restart_balance(edit self) {
-  for edit watch in @watches { watch.restart_balance(origin: @settled_at) }
+    // Counting from the run's start, each healing would take as long as all before it. Counting
+    // from the stroke, a pattern that had only paused could pass for settled.
+    watch.restart_balance(origin: @settled_at)
+  }
 }

@@ -2,13 +2,13 @@
 
 part promises, retrying
 
-import ./amounts { Amounts, Pair, Which, all_valid, larger_of }
-import ./fading { Decline }
+import ./amounts { Amounts, Pair, Which, all_valid }
+import ./history { History }
 import ./open_cells { OpenCells }
 import ./pace { Accuracy }
 import ./pattern { Pattern, Reading }
 import ./problem { Problem }
-import ./settling { Settling, Snapshot }
+import ./settling { Snapshot }
 import ./spreading { Spreading }
 import ./stepper { Refusal, Stepper }
 import ./stroke
@@ -40,17 +40,13 @@ pub type Simulation {
   spreading: Pair<Spreading>,
   open: OpenCells,
   tolerances: Tolerances,
-  settling: Settling,
-  declines: Pair<Decline>,
-  planned_step: F64? = none,
-  // The highest peaks from before the last stroke, or 0 if there has been none.
-  old_peaks: Pair<F64> = Pair { u: 0.0, v: 0.0 },
+  history: History,
 }
   claim all_valid(@amounts.u) and all_valid(@amounts.v)
   claim @amounts.u.size == @surface.areas.size and @amounts.v.size == @surface.areas.size
   claim 0.0 <= @time <= F64.max_value()
   claim @spreading.u.has_areas_of(@surface) and @spreading.v.has_areas_of(@surface)
-  claim @settling.cell_count == @surface.areas.size
+  claim @history.settling.cell_count == @surface.areas.size
 
 pub fn Simulation.new(
   take surface: Surface,
@@ -69,10 +65,9 @@ pub fn Simulation.new(
 
   spreading = Pair { u: u.prepare(:u, surface), v: v.prepare(:v, surface) }
   open = OpenCells.new(surface.cell_count(), cell => u.is_wall(cell) and v.is_wall(cell))
-  declines = Pair { u: Decline.new(open, u.amounts), v: Decline.new(open, v.amounts) }
   amounts = Pair { u: u.amounts, v: v.amounts }
-  settling = Settling.new(spreading, surface.cell_count())
-  Simulation { surface, amounts, spreading, open, tolerances, settling, declines }
+  history = History.new(spreading, open, amounts)
+  Simulation { surface, amounts, spreading, open, tolerances, history }
 }
 
 // Advances, and then returns the amounts and their pattern.
@@ -110,12 +105,10 @@ pub fn Simulation.pattern(self, reading: Reading = Reading {}) -> Pattern {
     @surface,
     @open,
     @amounts.of(reading.substance),
-    @died_out_at(reading.substance),
+    @history.died_out_at(reading.substance),
     reading,
   )
 }
-
-fn Simulation.died_out_at(self, which: Which) -> F64 { @declines.of(which).died_out_at() }
 
 // Adds each number to one substance's amount in its cell. This takes no time, and is no step.
 //
@@ -130,7 +123,7 @@ pub fn Simulation.paint(edit self, which: Which, numbers: [F64]) fails Problem {
   claim every other in Which.all {
     if other != which {
       identical(@amounts.of(other), (old @amounts).of(other))
-        and identical(@died_out_at(other), (old self).died_out_at(other))
+        and identical(@history.died_out_at(other), (old @history).died_out_at(other))
     }
   }
 
@@ -141,19 +134,8 @@ pub fn Simulation.paint(edit self, which: Which, numbers: [F64]) fails Problem {
 
   painted = stroke.added_to(@amounts.of(which), which, numbers)
   if numbers.all(number => number == 0.0) { return }
-  @old_peaks = larger_of(@old_peaks, @settling.highest_peaks())
-
-  // An old peak could make the stroke pass for rest, but a remnant that's rubbed may stay at rest.
-  faded_at = @declines.of(which).faded_at()
-  if numbers.any(number => number > 0.0) or @amounts.of(which).any(amount => amount > faded_at) {
-    @settling.restart_peaks(which, painted)
-  }
-
-  edit decline = if which == :u { @declines.u } else { @declines.v }
-  decline.follow_stroke(@open, numbers, painted)
+  @history.follow_stroke(@open, which, numbers, @amounts.of(which), painted)
   @amounts.set(which, painted)
-  @planned_step = none
-  @settling.restart_balance()
 }
 
 // Takes steps until the amounts settle or the budget ends. It can be called again to go on.
@@ -177,13 +159,7 @@ pub fn Simulation.advance(
     invariant trail.leads_to(self, reaction, old self, end_time)
     invariant identical(@spreading, old @spreading)
 
-    if @steps % steps_between_looks == 0 and @look(reaction) {
-      // Whatever the last step showed, it may have been under another reaction.
-      @declines.u.forget_fall()
-      @declines.v.forget_fall()
-      return :settled
-    }
-
+    if @steps % steps_between_looks == 0 and @look(reaction) { return :settled }
     if @time >= end_time { return :out_of_time }
     if @steps >= last_step { return :out_of_steps }
     @take_step(reaction, edit stepper, end_time)
@@ -196,5 +172,5 @@ fn Simulation.look(edit self, reaction: pure fn(Int, F64, F64) -> (F64, F64)) ->
   claim if result { @is_calm(reaction) }
 
   now = Snapshot { spreading: @spreading, amounts: @amounts, time: @time, steps: @steps }
-  @settling.look(now, reaction, @next_step(reaction), @tolerances.imbalance)
+  @history.look(now, reaction, @next_step(reaction), @tolerances.imbalance)
 }

@@ -41,3 +41,14 @@ pub fn added_to(amounts: [F64], which: Which, numbers: [F64]) -> List<F64> fails
   if find_invalid(painted) is some(cell) { fail :painted_out_of_range(which, cell) }
   painted
 }
+
+// What a stroke does to a substance in some set of cells. It's a dab if it adds to any of them,
+// even if it takes from others. A remnant is what's left of a substance that had faded away.
+pub type Effect = miss | dab | rub | rub_of_remnant
+
+// Goes by the cells that count, and by whether the substance had faded away in those.
+pub fn effect(numbers: [F64], counts: fn(Size) -> Bool, had_faded: fn() -> Bool) -> Effect {
+  if not any cell, number in numbers { number != 0.0 and counts(cell) } { return :miss }
+  if any cell, number in numbers { number > 0.0 and counts(cell) } { return :dab }
+  if had_faded() { :rub_of_remnant } else { :rub }
+}

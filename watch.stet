@@ -26,7 +26,7 @@ const rounding_per_step = 64.0 * F64.epsilon()
 // One part of the surface, and what earlier looks at it have seen.
 pub type Watch {
   pub readonly cells: List<Size>,
-  // The most that there has been of each substance, since it was last painted.
+  // The most that a look has seen of each substance. history.stet says which strokes restart these.
   pub readonly peaks: Pair<F64> = Pair { u: 0.0, v: 0.0 },
   balance: Balance? = none,
   origin: F64 = 0.0,
