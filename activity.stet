@@ -92,6 +92,11 @@ pub fn Slopes.measure(
 
   var u = Activity.of_levels(@amounts.u, cells), v = Activity.of_levels(@amounts.v, cells)
   (first_u, first_v) = (@amounts.u[cells[0]], @amounts.v[cells[0]])
+
+  // These are all one size, so a cell's number is only checked once.
+  size = @amounts.u.size
+  (u_amounts, v_amounts) = (@amounts.u[..size], @amounts.v[..size])
+  (u_slopes, v_slopes) = (@u[..size], @v[..size])
   for at, cell in cells {
     invariant every seen in cells[..at] {
       (a, b) = (@amounts.u[seen], @amounts.v[seen])
@@ -102,9 +107,9 @@ pub fn Slopes.measure(
     invariant u.is_found_in(@amounts.u, @spreading.u, cells)
       and v.is_found_in(@amounts.v, @spreading.v, cells)
 
-    (u_reaction, v_reaction) = reaction(cell, @amounts.u[cell], @amounts.v[cell])
-    u.include(@amounts.u[cell], first_u, @u[cell], u_reaction)
-    v.include(@amounts.v[cell], first_v, @v[cell], v_reaction)
+    (u_reaction, v_reaction) = reaction(cell, u_amounts[cell], v_amounts[cell])
+    u.include(u_amounts[cell], first_u, u_slopes[cell], u_reaction)
+    v.include(v_amounts[cell], first_v, v_slopes[cell], v_reaction)
   }
 
   Pair { u, v }

@@ -92,10 +92,11 @@ pub fn Settling.look(
   step = next_step * stiffness
   longest_step = min(now.spreading.u.longest_step, now.spreading.v.longest_step) * stiffness
 
-  slopes = Slopes.new(now.spreading, now.amounts)
+  // Measuring the parts in a loop of their own lets the compiler do several at once.
+  activities = @measure(now.spreading, reaction, now.amounts)
   var are_all_calm = true, doubts = List<Doubt>()
   for part, edit watch in @watches {
-    activity = slopes.measure(reaction, watch.cells)
+    activity = activities[part]
     if not watch.look(activity, now.time, step, now.steps, allowed) { are_all_calm = false }
     if not are_all_calm { continue }
 

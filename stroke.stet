@@ -48,7 +48,7 @@ pub type Effect = miss | dab | rub | rub_of_remnant
 
 // Goes by the cells that count, and by whether the substance had faded away in those.
 pub fn effect(numbers: [F64], counts: fn(Size) -> Bool, had_faded: fn() -> Bool) -> Effect {
-  if not any cell, number in numbers { number != 0.0 and counts(cell) } { return :miss }
   if any cell, number in numbers { number > 0.0 and counts(cell) } { return :dab }
+  if not any cell, number in numbers { number != 0.0 and counts(cell) } { return :miss }
   if had_faded() { :rub_of_remnant } else { :rub }
 }
