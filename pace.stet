@@ -1,5 +1,5 @@
-// Chooses the length of each time step from what the last one did. Every rule here compares like
-// with like, so none depends on the caller's units.
+// Decides whether to accept a time step, and chooses the length of the next from what it did. Every
+// rule here compares like with like, so none depends on the caller's units.
 
 import ./activity { Activity }
 import ./amounts { Pair, Which }
@@ -44,32 +44,58 @@ pub fn first_step(activities: [Pair<Activity>], accuracy: Accuracy) -> F64 {
   guesses.filter(step => step > 0.0 and step.is_finite()).min() else 1.0
 }
 
-pub fn is_accurate(motion: Pair<Motion>, accuracy: Accuracy) -> Bool { error(motion) <= accuracy }
+// A step that has been tried, and left valid amounts.
+pub data Trial {
+  motion: Pair<Motion>,
+  step: F64,
+  // When it starts, and when it would have ended if it had never been halved.
+  time: F64,
+  planned_end: F64,
+}
+
+// A step is accepted if it's accurate. So is one that isn't, in the three cases where halving it
+// again couldn't help. `rounding_jumps` takes a pass over the cells, so it's asked last.
+pub fn accepts(
+  trial: Trial,
+  accuracy: Accuracy,
+  old_peaks: Pair<F64>,
+  rounding_jumps: fn() -> Pair<F64>,
+) -> Bool {
+  is_accurate(trial.motion, accuracy)
+    or is_switch(trial.motion, trial.step, trial.planned_end, accuracy)
+    or is_shortest_and_accurate_beside(trial, old_peaks, accuracy)
+    or is_accurate_but_for(trial, rounding_jumps(), accuracy)
+}
+
+fn is_accurate(motion: Pair<Motion>, accuracy: Accuracy) -> Bool { error(motion) <= accuracy }
 
 // Whether the step is only inaccurate because a reaction switched on during it. If there was next
 // to none of the substance, that's so for any step across the switch, so a very short one has to
-// do. `time` is when the step would have ended if it had never been halved.
-pub fn is_switch(motion: Pair<Motion>, step: F64, time: F64, accuracy: Accuracy) -> Bool {
+// do.
+fn is_switch(motion: Pair<Motion>, step: F64, planned_end: F64, accuracy: Accuracy) -> Bool {
   were_still = [motion.u, motion.v].all(
     each => each.change <= accuracy * each.before
-      or (each.before == 0.0 and step <= first_instant * time)
+      or (each.before == 0.0 and step <= first_instant * planned_end)
   )
 
-  were_still and step <= instant * time
+  were_still and step <= instant * planned_end
 }
 
-// Whether the step is as short as a clock at `time` can count, and is accurate beside these peaks.
-// Amounts that grow from nothing may call for far shorter ones, which only a new clock could take.
-pub fn is_shortest_and_accurate_beside(
-  motion: Pair<Motion>,
-  peaks: Pair<F64>,
-  step: F64,
-  time: F64,
-  accuracy: Accuracy,
-) -> Bool {
-  u = Motion { ..motion.u, before: max(motion.u.before, peaks.u) }
-  v = Motion { ..motion.v, before: max(motion.v.before, peaks.v) }
-  step <= time * F64.epsilon() and is_accurate(Pair { u, v }, accuracy)
+// Whether the step is as short as the clock can count, and is accurate beside these peaks. Amounts
+// that grow from nothing may call for far shorter ones, which only a new clock could take.
+fn is_shortest_and_accurate_beside(trial: Trial, peaks: Pair<F64>, accuracy: Accuracy) -> Bool {
+  u = Motion { ..trial.motion.u, before: max(trial.motion.u.before, peaks.u) }
+  v = Motion { ..trial.motion.v, before: max(trial.motion.v.before, peaks.v) }
+  trial.step <= trial.time * F64.epsilon() and is_accurate(Pair { u, v }, accuracy)
+}
+
+// Whether the step is accurate but for these jumps in the reaction's slopes, which came from
+// amounts that moved by no more than rounding. That's a switch which no shorter step could cross,
+// since it would leave them unmoved.
+fn is_accurate_but_for(trial: Trial, jumps: Pair<F64>, accuracy: Accuracy) -> Bool {
+  u = Motion { ..trial.motion.u, bend: trial.motion.u.bend - trial.step * jumps.u }
+  v = Motion { ..trial.motion.v, bend: trial.motion.v.bend - trial.step * jumps.v }
+  is_accurate(Pair { u, v }, accuracy)
 }
 
 // Returns the step to try next, after one of length `taken` succeeded. That's less than `planned`

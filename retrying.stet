@@ -45,17 +45,8 @@ fn Simulation.take_step(
     if not (@time + planned > @time) { break }
     is_last = planned >= end_time - @time
     step = if is_last { end_time - @time } else { planned }
-    motion = stepper.try_step(@spreading, @open, reaction, @amounts, step) catch reason {
+    motion = @try_step(reaction, edit stepper, step, planned_end) catch reason {
       (refusal, planned) = (reason, 0.5 * step)
-      continue
-    }
-
-    accuracy = @tolerances.accuracy
-    if not (pace.is_accurate(motion, accuracy)
-        or pace.is_switch(motion, step, planned_end, accuracy)
-        or pace.is_shortest_and_accurate_beside(motion, @history.old_peaks, step, @time, accuracy)
-        or pace.is_accurate(stepper.avoidable(motion, reaction, @amounts, step), accuracy)) {
-      (refusal, planned) = (Refusal.too_fast, 0.5 * step)
       continue
     }
 
@@ -65,10 +56,33 @@ fn Simulation.take_step(
     @time = if is_last { end_time } else { min(@time + step, end_time) }
     @steps += 1
     @retries += halvings
-    @history.follow_step(motion, step, @time, pace.next_step(planned, step, motion, accuracy))
+    next = pace.next_step(planned, step, motion, @tolerances.accuracy)
+    @history.follow_step(motion, step, @time, next)
     return
   }
 
   @history.follow_refusal()
   fail refusal
+}
+
+// Leaves the new amounts in the stepper, or fails if they're invalid or not accurate enough.
+fn Simulation.try_step(
+  self,
+  reaction: pure fn(Int, F64, F64) -> (F64, F64),
+  edit stepper: Stepper,
+  step: F64,
+  planned_end: F64,
+) -> Pair<Motion> fails Refusal {
+  proved require 0.0 <= step <= @spreading.u.longest_step and step <= @spreading.v.longest_step
+
+  motion = stepper.try_step(@spreading, @open, reaction, @amounts, step)
+  is_accepted = pace.accepts(
+    Trial { motion, step, time: @time, planned_end },
+    @tolerances.accuracy,
+    @history.old_peaks,
+    () => stepper.rounding_jumps(reaction, @amounts),
+  )
+
+  if not is_accepted { fail :too_fast }
+  motion
 }

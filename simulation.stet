@@ -5,12 +5,12 @@ part promises, retrying
 import ./amounts { Amounts, Pair, Which, all_valid }
 import ./history { History }
 import ./open_cells { OpenCells }
-import ./pace { Accuracy }
+import ./pace { Accuracy, Trial }
 import ./pattern { Pattern, Reading }
 import ./problem { Problem }
 import ./settling { Snapshot }
 import ./spreading { Spreading }
-import ./stepper { Refusal, Stepper }
+import ./stepper { Motion, Refusal, Stepper }
 import ./stroke
 import ./substance { Substance }
 import ./surface { Surface }

@@ -32,7 +32,7 @@ pub data Motion {
   // The amounts at the step's two ends.
   before: F64 = 0.0,
   after: F64 = 0.0,
-  // The amount at its end, in just the open cells.
+  // The amount at its end, in just the open cells, by which a substance dies out.
   open_after: F64 = 0.0,
   // The change in the first Euler step.
   change: F64 = 0.0,
@@ -91,6 +91,10 @@ spec fn in_cell(amounts: Amounts, cell: Size) -> Pair<F64> {
 }
 
 // The first Euler step is checked too, so that the reaction only ever sees valid amounts.
+//
+// The step itself takes no notice of which cells are open. That's only for `Motion.open_after`,
+// which is found here while each block is in the cache. A pass of its own made steps among walls a
+// third slower.
 pub fn Stepper.try_step(
   edit self,
   spreading: Pair<Spreading>,
@@ -161,15 +165,13 @@ pub fn Stepper.try_step(
   Pair { u: combine(motions.map(each => each.u)), v: combine(motions.map(each => each.v)) }
 }
 
-// Returns the last step's motion, less the bend that came from amounts that moved by no more than
-// rounding. That's a switch which no shorter step could cross, since it would leave them unmoved.
-pub fn Stepper.avoidable(
+// Returns the largest jump that the last step made in the reaction's slope for each substance, by
+// moving amounts no further than rounding does.
+pub fn Stepper.rounding_jumps(
   self,
-  motion: Pair<Motion>,
   reaction: pure fn(Int, F64, F64) -> (F64, F64),
   start: Amounts,
-  step: F64,
-) -> Pair<Motion> {
+) -> Pair<F64> {
   var u_jump = 0.0, v_jump = 0.0
   for cell, u in start.u {
     v = start.v[cell]
@@ -180,10 +182,7 @@ pub fn Stepper.avoidable(
     v_jump = max(v_jump, (after.1 - before.1).abs())
   }
 
-  Pair {
-    u: Motion { ..motion.u, bend: motion.u.bend - step * u_jump },
-    v: Motion { ..motion.v, bend: motion.v.bend - step * v_jump },
-  }
+  Pair { u: u_jump, v: v_jump }
 }
 
 fn if_barely_moved(from: F64, to: F64) -> F64 {
