@@ -49,20 +49,22 @@ pub proof fn each_flow_on_a_grid_arrives_once(weights: GridWeights, from: Int, t
   claim (weights.south_of(from) == to) == (weights.north_of(to) == from)
 }
 
+// These four are the claims' own account of a cell's neighbors, which the fast loop is proved
+// against.
 spec fn GridWeights.east_of(self, cell: Int) -> Int {
-  if cell % @width == @width - 1 { cell + 1 - @width } else { cell + 1 }
+  if cell % @grid.width == @grid.width - 1 { cell + 1 - @grid.width } else { cell + 1 }
 }
 
 spec fn GridWeights.west_of(self, cell: Int) -> Int {
-  if cell % @width == 0 { cell + @width - 1 } else { cell - 1 }
+  if cell % @grid.width == 0 { cell + @grid.width - 1 } else { cell - 1 }
 }
 
 spec fn GridWeights.south_of(self, cell: Int) -> Int {
-  if cell + @width < @east.size { cell + @width } else { cell + @width - @east.size }
+  if cell + @grid.width < @east.size { cell + @grid.width } else { cell + @grid.width - @east.size }
 }
 
 spec fn GridWeights.north_of(self, cell: Int) -> Int {
-  if cell >= @width { cell - @width } else { cell - @width + @east.size }
+  if cell >= @grid.width { cell - @grid.width } else { cell - @grid.width + @east.size }
 }
 
 // Each pipe takes its flow from one cell, and gives it to another.

@@ -61,6 +61,18 @@ pub fn Grid.south_of(self, cell: Size) -> Size? {
   if @wrap.joins_y { cell % @width } else { none }
 }
 
+// Returns the cell in the column before, or none at a closed side.
+pub fn Grid.west_of(self, cell: Size) -> Size? {
+  if cell % @width != 0 { return cell - 1 }
+  if @wrap.joins_x { cell + @width - 1 } else { none }
+}
+
+// Returns the cell in the row before, or none at a closed side.
+pub fn Grid.north_of(self, cell: Size) -> Size? {
+  if cell >= @width { return cell - @width }
+  if @wrap.joins_y { cell + @width * (@height - 1) } else { none }
+}
+
 // A wrapped grid that's two cells across has two edges between them, since they share two sides.
 pub fn Grid.edges(self) -> List<Edge> {
   claim every edge: Edge {

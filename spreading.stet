@@ -74,13 +74,7 @@ pub fn Spreading.write_slopes(self, amounts: [F64], first: Size, edit slopes: [F
 // Visits each pair of cells that the substance can flow between.
 pub fn Spreading.each_flow(self, visit: fn(Size, Size)) {
   match @weights {
-    :grid(grid) => for cell in 0..grid.east.size {
-      if grid.east[cell] > 0.0 {
-        visit(cell, if (cell + 1) % grid.width == 0 { cell + 1 - grid.width } else { cell + 1 })
-      }
-
-      if grid.south[cell] > 0.0 { visit(cell, (cell + grid.width) % grid.south.size) }
-    }
+    :grid(grid) => grid.each_flow(visit)
     :mesh(mesh) => for end in mesh.ends {
       if end.weight > 0.0 { visit(end.from, end.to) }
     }
@@ -96,14 +90,14 @@ fn rate_between(a: F64, b: F64) -> F64 {
 
 // The weights from each cell to the next column and the next row. Every grid is treated as wrapped,
 // with weights of 0 across its closed sides.
-type GridWeights { width: Size, east: List<F64>, south: List<F64>, inverse_area: F64 }
-  claim @width >= 1 and @south.size == @east.size and @east.size % @width == 0
+type GridWeights { grid: Grid, east: List<F64>, south: List<F64>, inverse_area: F64 }
+  claim @south.size == @east.size and @east.size % @grid.width == 0
 
 fn GridWeights.new(grid: Grid, rates: [F64]) -> GridWeights {
   require rates.size == grid.width * grid.height
 
   GridWeights {
-    width: grid.width,
+    grid,
     east: List.filled_by(rates.size, cell => weight_to(grid.east_of(cell), cell, rates)),
     south: List.filled_by(rates.size, cell => weight_to(grid.south_of(cell), cell, rates)),
     inverse_area: 1.0 / (grid.spacing * grid.spacing),
@@ -119,13 +113,20 @@ fn weight_to(neighbor: Size?, cell: Size, rates: [F64]) -> F64 {
 }
 
 fn GridWeights.total_at(self, cell: Size) -> F64 {
-  west = if cell % @width == 0 { cell + @width - 1 } else { cell - 1 }
-  north = (cell - @width).floor_mod(@south.size)
-  @east[cell] + @east[west] + @south[cell] + @south[north]
+  to_west = if @grid.west_of(cell) is some(west) { @east[west] } else { 0.0 }
+  to_north = if @grid.north_of(cell) is some(north) { @south[north] } else { 0.0 }
+  @east[cell] + to_west + @south[cell] + to_north
+}
+
+fn GridWeights.each_flow(self, visit: fn(Size, Size)) {
+  for cell in 0..@east.size {
+    if @east[cell] > 0.0 and @grid.east_of(cell) is some(east) { visit(cell, east) }
+    if @south[cell] > 0.0 and @grid.south_of(cell) is some(south) { visit(cell, south) }
+  }
 }
 
 // Works through runs of cells whose neighbors are all at the same offsets. Those are a row's first
-// cell, its middle and its last cell.
+// cell, its middle and its last cell. For speed, it finds the offsets without asking the grid.
 simd fn GridWeights.write_slopes(self, amounts: [F64], first: Size, edit slopes: [F64]) {
   proved require amounts.size == @east.size
 
@@ -133,16 +134,17 @@ simd fn GridWeights.write_slopes(self, amounts: [F64], first: Size, edit slopes:
     identical(slope, @net_inflow(amounts, first + i) * @inverse_area)
   }
 
-  var done = 0, x = first % @width
+  width = @grid.width
+  var done = 0, x = first % width
   while done < slopes.size {
-    invariant 0 <= done <= slopes.size and x == (first + done) % @width
+    invariant 0 <= done <= slopes.size and x == (first + done) % width
 
     at = first + done
-    count = if x == 0 or x == @width - 1 { 1 } else { min(@width - 1 - x, slopes.size - done) }
-    east = if x == @width - 1 { at - x } else { at + 1 }
-    west = if x == 0 { at + @width - 1 } else { at - 1 }
-    south = if at + @width < amounts.size { at + @width } else { x }
-    north = if at >= @width { at - @width } else { amounts.size - @width + x }
+    count = if x == 0 or x == width - 1 { 1 } else { min(width - 1 - x, slopes.size - done) }
+    east = if x == width - 1 { at - x } else { at + 1 }
+    west = if x == 0 { at + width - 1 } else { at - 1 }
+    south = if at + width < amounts.size { at + width } else { x }
+    north = if at >= width { at - width } else { amounts.size - width + x }
 
     here = amounts[at..][..count]
     (to_east, in_east) = (@east[at..][..count], amounts[east..][..count])
@@ -151,7 +153,7 @@ simd fn GridWeights.write_slopes(self, amounts: [F64], first: Size, edit slopes:
     (to_north, in_north) = (@south[north..][..count], amounts[north..][..count])
     edit run = slopes[done..][..count]
     for i in 0..count {
-      prove (at + i) % @width == x + i
+      prove (at + i) % width == x + i
       prove @south_of(at + i) == south + i and @north_of(at + i) == north + i
       across = to_west[i] * (in_west[i] - here[i]) - to_east[i] * (here[i] - in_east[i])
       down = to_north[i] * (in_north[i] - here[i]) - to_south[i] * (here[i] - in_south[i])
@@ -159,7 +161,7 @@ simd fn GridWeights.write_slopes(self, amounts: [F64], first: Size, edit slopes:
     }
 
     done += count
-    x = if x == @width - 1 { 0 } else { x + count }
+    x = if x == width - 1 { 0 } else { x + count }
   }
 }
 
