@@ -10,7 +10,7 @@ import ./blending
 import ./locating { Cut, Locator, Piece, Place }
 import ./points { distance }
 import ./problem { Problem }
-import ./spacing
+import ./side_cuts
 
 // A surface of this many cells takes about 2 GB to make.
 pub const most_divided_cells = 2_000_000
@@ -104,7 +104,7 @@ fn Division.divide_sides(edit self, triangles: [[Size; 3]]) -> Sides fails Probl
     var near = Set<Size>()
     for corner in facing[(from, to)] {
       for cell in [corner] + lying_on(sides, from, corner) + lying_on(sides, corner, to) {
-        if @lies_within(spacing.elbow_room, cell, from, to) { near.add(cell) }
+        if @lies_within(side_cuts.elbow_room, cell, from, to) { near.add(cell) }
       }
     }
 
@@ -175,7 +175,7 @@ fn Division.add_line(edit self, from: Size, to: Size, obstacles: [F64] = []) -> 
       fail :too_fine(@longest)
     }
 
-    shares = spacing.cuts(count, obstacles)
+    shares = side_cuts.cuts(count, obstacles)
     if shares.size > most_divided_cells - @positions.size { break }
 
     added = shares.map(share => blending.point_between(start, end, share))
@@ -197,7 +197,7 @@ fn are_within(path: [Vec3<F64>], longest: F64) -> Bool {
   every i in 1..path.size { distance(path[i - 1], path[i]) <= longest }
 }
 
-// Cuts a polygon into triangles, and returns the number of its part.
+// Cuts a polygon into triangles, and returns the number of its node in the locator.
 // allow(may-not-terminate): a cut either leaves smaller rings, or adds cells, which are limited.
 fn Division.fill(edit self, ring: [Stop]) -> Size fails Problem {
   if ring is [a, b, c] {

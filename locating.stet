@@ -10,19 +10,19 @@ pub const corner_places: [Place; 3] = [vec2(0.0, 0.0), vec2(1.0, 0.0), vec2(0.0,
 
 pub data Piece { cells: [Size; 3], places: [Place; 3] }
 
-// A line across a part of a triangle, and the numbers of the parts on its two sides.
+// A line across a polygon in a triangle, and the numbers of the nodes on its two sides.
 pub data Cut { from: Place, to: Place, left: Size, right: Size }
 
-pub type Part = piece(Piece) | cut(Cut)
+pub type Node = piece(Piece) | cut(Cut)
 
 // The cuts that divided each triangle, as a tree. Following them always leads to a piece, so
 // rounding can't drop a point between two.
-pub data Locator { roots: List<Size> = [], parts: List<Part> = [] }
+pub data Locator { roots: List<Size> = [], nodes: List<Node> = [] }
 
-// Returns the part's number.
-pub fn Locator.add(edit self, part: Part) -> Size {
-  @parts.push(part)
-  @parts.size - 1
+// Returns the node's number.
+pub fn Locator.add(edit self, node: Node) -> Size {
+  @nodes.push(node)
+  @nodes.size - 1
 }
 
 // Takes a number for each cell.
@@ -39,9 +39,9 @@ pub fn Locator.number_at(self, triangle: Size, place: Place, numbers: [F64]) -> 
 fn Locator.piece_at(self, triangle: Size, place: Place) -> Piece {
   var at = @roots[triangle]
 
-  // allow(may-not-terminate): a cut's parts come before it in the list.
+  // allow(may-not-terminate): a cut's nodes come before it in the list.
   loop {
-    match @parts[at] {
+    match @nodes[at] {
       :piece(piece) => return piece
       :cut(cut) => at = if (cut.to - cut.from).cross(place - cut.from) > 0.0 {
         cut.left

@@ -11,9 +11,9 @@ test "cuts keep clear of another side's cells, and leave no part too long" (seed
   (count, others, shift) = (2 + rng.below(20), 2 + rng.below(20), F64(rng.below(3)) * rng.float())
   obstacles = List.filled_by(others, i => (F64(i) + shift) / F64(others))
   found = cuts(count, obstacles)
-  spacing = 1.0 / F64(max(count, others))
+  gap = 1.0 / F64(max(count, others))
   for cut in found {
-    expect obstacles.all(obstacle => (cut - obstacle).abs() > 0.12 * spacing)
+    expect obstacles.all(obstacle => (cut - obstacle).abs() > 0.12 * gap)
   }
 
   all = [0.0] + found + [1.0]

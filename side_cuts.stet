@@ -1,9 +1,9 @@
 // Chooses where the new cells go along a side.
 //
-// Even spacing is best, except in a sliver. Its long sides run so close together that a cell on one
+// Even gaps are best, except in a sliver. Its long sides run so close together that a cell on one
 // could land beside a cell on the other, or right on it, and a run would then take tiny steps.
 
-// A cell is in the way if it's within this fraction of the spacing.
+// A cell is in the way if it's within this fraction of the gap between even cuts.
 pub const elbow_room = 0.125
 
 // Returns the shares of the way at which to cut a side, in order, so that no part is over 1 / count
