@@ -11,8 +11,8 @@
 // border has more of that, and a straight cut across a corner has none.
 
 import math { pi }
-import vectors { Vec3 }
 import ./contours { Arcs, Contours, Segment }
+import ./facets { Slice }
 import ./open_cells { OpenCells }
 import ./surface { Surface }
 
@@ -92,46 +92,15 @@ pub fn measure(
   threshold: F64,
   roots: [Size],
 ) -> List<Shape> {
-  var shapes = List.filled(roots.size, Shape {}), piece = List<Vec3<F64>>()
-  var outlines = Contours.new()
-  each_open_facet(surface, open, roots, (cells, points) => {
-    if cells.all(cell => roots[cell] == roots[cells[0]]) {
-      shapes[roots[cells[0]]].area += area_of(points)
-      return
-    }
-
-    (breadth, facet_length) = proportions(points)
-
-    // The contour cuts off each run of corners that are in one region.
-    count = cells.size
-    for first, cell in cells {
-      previous = (first + count - 1) % count
-      if roots[cells[previous]] == roots[cell] { continue }
-
-      piece.clear()
-      piece.push(crossing(cells, points, amounts, threshold, previous))
-      var at = first
-      while roots[cells[at]] == roots[cell] {
-        piece.push(points[at])
-        at = (at + 1) % count
-      }
-
-      last = (at + count - 1) % count
-      piece.push(crossing(cells, points, amounts, threshold, last))
-      span = piece[piece.size - 1] - piece[0]
-
-      // This is the turning of a curve that crosses the facet's sides at right angles.
-      var turning = pi
-      for k in 0..piece.size - 2 { turning -= outer_angle(points, (first + k) % count) }
-      slant = angle_between(points[previous] - points[first], span)
-      (root, beyond) = (roots[cell], roots[cells[previous]])
-      segment = Segment { root, beyond, span, slant, turning, breadth, facet_length }
-      outlines.add(segment, (cell, cells[previous]), (cells[last], cells[at]))
-
-      edit shape = shapes[root]
-      shape.area += area_of(piece)
-      shape.outline += span.length()
-      shape.turning += turning
+  var shapes = List.filled(roots.size, Shape {}), outlines = Contours.new()
+  facets.each_open(surface, open, roots, facet => {
+    if facet.only_region(roots) is some(root) {
+      shapes[root].area += facet.area()
+    } else {
+      facet.each_slice(amounts, threshold, roots, slice => {
+        shapes[slice.segment.root].add_slice(slice)
+        outlines.add(slice.segment, slice.from, slice.to)
+      })
     }
   })
 
@@ -154,73 +123,8 @@ pub fn measure(
   shapes
 }
 
-// Visits the facets that lie between open cells. Of a square with one shut corner that's the other
-// half, so that a slanting wall is a straight border and not a staircase.
-fn each_open_facet(
-  surface: Surface,
-  open: OpenCells,
-  roots: [Size],
-  visit: fn([Size], [Vec3<F64>]),
-) {
-  surface.each_facet((cells, points) => {
-    shut = cells.find_where(cell => not open.has(cell)) else return visit(cells, points)
-    if cells.size < 4 { return }
-
-    (a, b, c) = ((shut + 1) % 4, (shut + 2) % 4, (shut + 3) % 4)
-    half = [cells[a], cells[b], cells[c]]
-
-    // The ends of the diagonal don't touch, so they can be in two regions with no contour between.
-    has_three_regions = [(a, b), (b, c), (c, a)].all(((i, j)) => roots[cells[i]] != roots[cells[j]])
-    if half.all(cell => open.has(cell)) and not has_three_regions {
-      visit(half, [points[a], points[b], points[c]])
-    }
-  })
-}
-
-// Returns where the contour crosses the side of a facet that runs from this corner to the next.
-fn crossing(
-  cells: [Size],
-  points: [Vec3<F64>],
-  amounts: [F64],
-  threshold: F64,
-  corner: Int,
-) -> Vec3<F64> {
-  next = (corner + 1) % cells.size
-  (near, far) = (amounts[cells[corner]], amounts[cells[next]])
-  points[corner].mix(points[next], (threshold - near) / (far - near))
-}
-
-// Returns a facet's smallest angle and its longest side.
-fn proportions(facet: [Vec3<F64>]) -> (F64, F64) {
-  if facet.size == 4 { return (pi / 2.0, (facet[1] - facet[0]).length()) }
-
-  var shortest = 0, sides = [0.0; 3]
-  for k in 0..3 {
-    sides[k] = (facet[(k + 1) % 3] - facet[k]).length()
-    if sides[k] < sides[shortest] { shortest = k }
-  }
-
-  (pi - outer_angle(facet, (shortest + 2) % 3), max(max(sides[0], sides[1]), sides[2]))
-}
-
-// Returns how far a walk around a polygon turns at one corner.
-fn outer_angle(polygon: [Vec3<F64>], corner: Int) -> F64 {
-  (before, after) = ((corner + polygon.size - 1) % polygon.size, (corner + 1) % polygon.size)
-  angle_between(polygon[corner] - polygon[before], polygon[after] - polygon[corner])
-}
-
-fn angle_between(a: Vec3<F64>, b: Vec3<F64>) -> F64 {
-  (from, to) = (a.normalize_or_zero(), b.normalize_or_zero())
-  from.cross(to).length().atan2(from.dot(to))
-}
-
-// The polygon has to be convex.
-fn area_of(polygon: [Vec3<F64>]) -> F64 {
-  var area = 0.0
-  for k in 2..polygon.size {
-    normal = (polygon[k - 1] - polygon[0]).cross(polygon[k] - polygon[0])
-    area += normal.x.hypot(normal.y).hypot(normal.z) / 2.0
-  }
-
-  area
+fn Shape.add_slice(edit self, slice: Slice) {
+  @area += slice.area
+  @outline += slice.segment.span.length()
+  @turning += slice.segment.turning
 }
