@@ -29,7 +29,7 @@ pub type Crossing = (Size, Size)
 pub data Segment {
   // The region that it goes around, the one beyond it, and the way from its first end to its
   // second.
-  root: Size,
+  region: Size,
   beyond: Size,
   span: Vec3<F64>,
   // The angle to the span from the way out of the region, along the side that it starts on.
@@ -147,8 +147,8 @@ fn merged(row: [Segment]) -> Segment {
 
 // Sums over the contours around one region that run from a border to a border.
 pub data Arcs {
-  // The region beyond the first of them.
-  beyond: Size,
+  // The area of the region beyond the first of them.
+  area_beyond: F64 = 0.0,
   count: Size = 0,
   length: F64 = 0.0,
   // How far they would turn if they met the borders at right angles.
@@ -158,15 +158,16 @@ pub data Arcs {
   weight: F64 = 0.0,
 }
 
-// Returns how far the contours really turn, as arcs of one circle. A short one is mostly zigzag, so
-// it has little say.
-pub fn Arcs.turning(self) -> F64 {
-  if @weight == 0.0 { 0.0 } else { @moment / @weight * @length }
+// Returns how much further the contours really turn, as arcs of one circle, because they meet the
+// borders at a slant. A short one is mostly zigzag, so it has little say.
+pub fn Arcs.extra_turning(self) -> F64 {
+  turning = if @weight == 0.0 { 0.0 } else { @moment / @weight * @length }
+  turning - @squared_off
 }
 
 // Adds a contour that runs from a border to a border. Its turning comes from a least-squares line
 // through its headings, which zigzags hardly change, and nor does bending the surface.
-pub fn Arcs.add(edit self, contour: [Segment]) {
+pub fn Arcs.add(edit self, contour: [Segment], area_beyond: F64) {
   var along = 0.0, turned = 0.0, sum = 0.0, moment = 0.0
   for segment in contour {
     (length, heading) = (segment.span.length(), turned + segment.slant)
@@ -176,6 +177,7 @@ pub fn Arcs.add(edit self, contour: [Segment]) {
     turned += segment.turning
   }
 
+  if @count == 0 { @area_beyond = area_beyond }
   @count += 1
   @length += along
   @squared_off += turned

@@ -66,7 +66,7 @@ pub fn Facet.each_slice(self, amounts: [F64], threshold: F64, region_of: [Size],
     turning = @turning_around(first, corners)
     visit(Slice {
       area: area_of(polygon[..corners + 2]),
-      segment: Segment { root: region, beyond, span, slant, turning, breadth, facet_length },
+      segment: Segment { region, beyond, span, slant, turning, breadth, facet_length },
       from: (cell, cells[previous]),
       to: (cells[last], cells[next]),
     })

@@ -121,8 +121,8 @@ pub fn classify(
   blobs = regions.cells_above(is_above, roots).map(cells => Blob {
     cells,
     area: cells.sum(cell => surface.areas[cell]),
-    outline: shapes[cells[0]].outline,
-    roundness: shapes[cells[0]].roundness(),
+    outline: shapes.around(cells[0]).outline,
+    roundness: shapes.around(cells[0]).roundness(),
   })
 
   is_uniform =
@@ -130,10 +130,10 @@ pub fn classify(
   spot_share = if is_uniform {
     0.0
   } else if open.are_all {
-    share_of_spots(shapes)
+    share_of_spots(shapes.all)
   } else {
     open_roots = regions.find_roots(is_above, edges.filter(edge => open.has_edge(edge)))
-    share_of_spots(shape.measure(surface, open, amounts, threshold, open_roots))
+    share_of_spots(shape.measure(surface, open, amounts, threshold, open_roots).all)
   }
 
   label: Label = if is_uniform { :uniform } else if spot_share > 0.5 { :spots } else { :stripes }

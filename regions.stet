@@ -62,6 +62,17 @@ pub fn find_roots(is_above: [Bool], edges: [Edge]) -> List<Size> {
   sets.labels(is_above.size)
 }
 
+// Numbers the regions from 0, in order of their roots. Returns each cell's number, and the count.
+pub fn numbered(roots: [Size]) -> (List<Size>, Size) {
+  var numbers = List<Size>.filled(roots.size, 0), count: Size = 0
+  for cell, root in roots {
+    numbers[cell] = if root == cell { count } else { numbers[root] }
+    count += Int(root == cell)
+  }
+
+  (numbers, count)
+}
+
 // Returns the cells of each region that's above the threshold. Both are in order of number.
 pub fn cells_above(is_above: [Bool], roots: [Size]) -> List<List<Size>> {
   proved require are_roots(is_above, roots)

@@ -27,3 +27,5 @@ test "the cells below the threshold form regions too" {
   edges = List.filled_by(4, a => Edge { a, b: a + 1 })
   expect find_roots([false, false, true, false, false], edges) == [0, 0, 2, 3, 3]
 }
+
+expect numbered([0, 0, 2, 3, 2, 0]) == ([0, 0, 1, 2, 1, 0], 3)

@@ -14,6 +14,7 @@ import math { pi }
 import ./contours { Arcs, Contours, Segment }
 import ./facets { Slice }
 import ./open_cells { OpenCells }
+import ./regions
 import ./surface { Surface }
 
 // A spot with round ends that's three times as long as it's wide is just rounder than this.
@@ -43,32 +44,67 @@ const small_corner = 0.1
 pub data Shape {
   area: F64 = 0.0,
   outline: F64 = 0.0,
+  // How far its outline would turn if it met each border at a right angle.
   turning: F64 = 0.0,
-  // How many of its contours end at borders, and how much further they really turn because they
-  // meet those at a slant.
-  arcs: Size = 0,
-  extra_turning: F64 = 0.0,
-  // The area of the region beyond those.
-  area_beyond: F64 = 0.0,
   // How many straight segments the outline has, and its length once they've been smoothed.
   segments: Size = 0,
   smoothed: F64 = 0.0,
+  // Those of its contours that end at borders.
+  arcs: Arcs = Arcs {},
 }
 
-pub fn Shape.roundness(self) -> F64 {
-  own_turning = @turning + @extra_turning
-  is_straight = @arcs > 0 and own_turning < most_straight_turning * F64(@arcs)
-  if is_straight and @area >= small_corner * @area_beyond { return 0.0 }
+// How a region meets the borders, which decides how it's measured. The first that fits is its form.
+type Form =
+  // Its outline meets none.
+  | closed
+  // One side of a straight line from border to border. That leaves out a small corner, which takes
+  // one of the later forms.
+  | straight_cut
+  // What's behind a front that only bows a little.
+  | front
+  // The end of a stripe that comes in from a border.
+  | stub
+  // A band with round ends that fills a strip.
+  | band
+  // Any other may be a disc that borders cut or graze.
+  | cut_disc
 
-  (squared_off, own) = (@roundness_by(@turning), @roundness_by(own_turning))
-  stray = most_stray_turning * F64(@arcs)
-  is_front = squared_off == 0.0 and own_turning <= most_stray_turning
+pub fn Shape.roundness(self) -> F64 {
+  match @form() {
+    :straight_cut | :front => 0.0
+    :closed | :stub | :band => @roundness_by(@turning)
+    :cut_disc => max(@roundness_by(@turning), min(@roundness_by(@own_turning()), 1.0))
+  }
+}
+
+fn Shape.form(self) -> Form {
+  if @arcs.count == 0 { return :closed }
+  if @is_straight_cut() { return :straight_cut }
+  if @is_front() { return :front }
+  if @is_stub() { return :stub }
+  if @roundness_by(@own_turning()) <= most_roundness { :cut_disc } else { :band }
+}
+
+// Returns how far its outline really turns, at whatever slant it meets the borders.
+fn Shape.own_turning(self) -> F64 { @turning + @arcs.extra_turning() }
+
+fn Shape.is_straight_cut(self) -> Bool {
+  @own_turning() < most_straight_turning * F64(@arcs.count)
+    and @area >= small_corner * @arcs.area_beyond
+}
+
+fn Shape.is_front(self) -> Bool {
+  @roundness_by(@turning) == 0.0 and @own_turning() <= most_stray_turning
+}
+
+fn Shape.is_stub(self) -> Bool {
+  stray = most_stray_turning * F64(@arcs.count)
 
   // A stub makes half a turn. At a ragged border, squaring off can make that seem more.
-  stub_turning = min(@turning, pi * F64(@arcs))
-  is_stub = @turning > stray and own_turning <= stub_turning + stray and own < nearly_a_disc
-  may_be_disc = not is_front and not is_stub and own <= most_roundness
-  if may_be_disc { max(squared_off, min(own, 1.0)) } else { squared_off }
+  stub_turning = min(@turning, pi * F64(@arcs.count))
+  @turning > stray
+    and @own_turning() <= stub_turning + stray
+    and @roundness_by(@own_turning()) < nearly_a_disc
 }
 
 fn Shape.roundness_by(self, turning: F64) -> F64 {
@@ -83,48 +119,49 @@ fn Shape.roundness_by(self, turning: F64) -> F64 {
 
 pub fn Shape.is_round(self) -> Bool { @roundness() >= least_roundness }
 
-// Returns a list that has each region's shape at the position of its root. The surface ends where
-// the open cells do.
+// A shape for each region. There are usually far fewer of those than there are cells.
+pub type Shapes { pub readonly all: List<Shape>, region_of: List<Size> }
+
+// Returns the shape of this cell's region.
+pub fn Shapes.around(self, cell: Size) -> Shape { @all[@region_of[cell]] }
+
+// Takes the root of each cell's region. The surface ends where the open cells do.
 pub fn measure(
   surface: Surface,
   open: OpenCells,
   amounts: [F64],
   threshold: F64,
   roots: [Size],
-) -> List<Shape> {
-  var shapes = List.filled(roots.size, Shape {}), outlines = Contours.new()
-  facets.each_open(surface, open, roots, facet => {
-    if facet.only_region(roots) is some(root) {
-      shapes[root].area += facet.area()
+) -> Shapes {
+  (region_of, count) = regions.numbered(roots)
+  var all = List.filled(count, Shape {}), outlines = Contours.new()
+  facets.each_open(surface, open, region_of, facet => {
+    if facet.only_region(region_of) is some(region) {
+      all[region].area += facet.area()
     } else {
-      facet.each_slice(amounts, threshold, roots, slice => {
-        shapes[slice.segment.root].add_slice(slice)
+      facet.each_slice(amounts, threshold, region_of, slice => {
+        all[slice.segment.region].add_slice(slice)
         outlines.add(slice.segment, slice.from, slice.to)
       })
     }
   })
 
-  var arcs_around = Map<Size, Arcs>()
   outlines.each((contour, is_closed) => {
-    Segment { root, beyond, .. } = contour[0]
-    shapes[root].segments += contour.size
-    shapes[root].smoothed += contours.smoothed_length(contour, is_closed)
-    if not is_closed {
-      arcs_around.get_or_insert(root, Arcs { beyond }).add(contour)
-    }
+    area_beyond = all[contour[0].beyond].area
+    all[contour[0].region].add_contour(contour, is_closed, area_beyond)
   })
 
-  for root, arcs in arcs_around {
-    shapes[root].area_beyond = shapes[arcs.beyond].area
-    shapes[root].arcs = arcs.count
-    shapes[root].extra_turning = arcs.turning() - arcs.squared_off
-  }
-
-  shapes
+  Shapes { all, region_of }
 }
 
 fn Shape.add_slice(edit self, slice: Slice) {
   @area += slice.area
   @outline += slice.segment.span.length()
   @turning += slice.segment.turning
+}
+
+fn Shape.add_contour(edit self, contour: [Segment], is_closed: Bool, area_beyond: F64) {
+  @segments += contour.size
+  @smoothed += contours.smoothed_length(contour, is_closed)
+  if not is_closed { @arcs.add(contour, area_beyond) }
 }

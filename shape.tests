@@ -1,14 +1,12 @@
 import vectors { vec3 }
-import ./regions
 
-// Returns the shape of the first region where `depth` is positive, on a surface of 30 by 30 cells.
-fn shape_on(surface: Surface, depth: fn(F64, F64) -> F64) -> Shape {
-  amounts = List.filled_by(900, cell => depth(F64(cell % 30), F64(cell / 30)))
+// Returns the shape of the first region where `depth` is positive, on a surface of 900 cells.
+fn shape_on(surface: Surface, depth: fn(F64, F64) -> F64, width: Int = 30) -> Shape {
+  amounts = List.filled_by(900, cell => depth(F64(cell % width), F64(cell / width)))
   is_above = amounts.map(amount => amount > 0.0)
   roots = regions.find_roots(is_above, surface.edges())
-  measure(surface, OpenCells.all(900), amounts, 0.0, roots)[
-    is_above.find(true) else panic("nothing is drawn")
-  ]
+  first = is_above.find(true) else panic("nothing is drawn")
+  measure(surface, OpenCells.all(900), amounts, 0.0, roots).around(first)
 }
 
 fn flat_mesh() -> Surface {
@@ -57,4 +55,18 @@ test "a disc that crosses the sides of a wrapped grid is whole, and is measured 
     (x, y) => 8.0 - min(x, 30.0 - x).hypot(min(y, 30.0 - y)),
   )
   expect shape.area.is_near(pi * 16.0, 0.25) and shape.roundness().is_near(1.0, 0.01)
+}
+
+test "each form has a shape that takes it" {
+  surface = either_surface()
+  expect shape_on(surface, (x, y) => 8.0 - (x - 14.3).hypot(y - 15.1)).form() == :closed
+  expect shape_on(surface, (x, y) => 28.5 - x - y).form() == :straight_cut
+  expect shape_on(surface, (x, y) => 30.0 - (x + 15.0).hypot(y - 14.5)).form() == :front
+  expect shape_on(surface, (x, y) => 3.0 - (x - 14.5).hypot(max(y - 12.0, 0.0))).form() == :stub
+  expect shape_on(surface, (x, y) => 8.0 - (x - 5.0).hypot(y - 15.1)).form() == :cut_disc
+  expect shape_on(surface, (x, y) => 6.5 - x - y).form() == :cut_disc
+
+  strip = Surface.grid(150, 6)
+  band = shape_on(strip, (x, y) => 2.6 - max((x - 74.5).abs() - 15.0, 0.0).hypot(y - 2.5), 150)
+  expect band.form() == :band
 }
