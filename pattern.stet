@@ -4,7 +4,7 @@ import ./amounts { Which }
 import ./cells { Edge }
 import ./open_cells { OpenCells }
 import ./regions
-import ./shape { Shape }
+import ./shape { Shape, Shapes }
 import ./surface { Surface }
 
 pub type Threshold = F64 where it.is_finite()
@@ -114,6 +114,27 @@ pub fn classify(
       low + (high - low) / 2.0
     }
 
+  survey = Survey.new(surface, amounts, threshold)
+  (label, spot_share) = if is_flat or not survey.crosses_in(open) {
+    (Label.uniform, 0.0)
+  } else {
+    share = survey.spot_share_in(open, surface, amounts)
+    (if share > 0.5 { Label.spots } else { Label.stripes }, share)
+  }
+
+  Pattern { label, spot_share, threshold, blobs: take survey.blobs }
+}
+
+// What a threshold finds on the whole surface, which takes no notice of walls.
+data Survey {
+  threshold: F64,
+  is_above: List<Bool>,
+  edges: List<Edge>,
+  shapes: Shapes,
+  blobs: List<Blob>,
+}
+
+fn Survey.new(surface: Surface, amounts: [F64], threshold: F64) -> Survey {
   is_above = amounts.map(amount => amount > threshold)
   edges = surface.edges()
   roots = regions.find_roots(is_above, edges)
@@ -125,19 +146,21 @@ pub fn classify(
     roundness: shapes.around(cells[0]).roundness(),
   })
 
-  is_uniform =
-    is_flat or edges.all(edge => is_above[edge.a] == is_above[edge.b] or not open.has_edge(edge))
-  spot_share = if is_uniform {
-    0.0
-  } else if open.are_all {
-    share_of_spots(shapes.all)
-  } else {
-    open_roots = regions.find_roots(is_above, edges.filter(edge => open.has_edge(edge)))
-    share_of_spots(shape.measure(surface, open, amounts, threshold, open_roots).all)
-  }
+  Survey { threshold, is_above, edges, shapes, blobs }
+}
 
-  label: Label = if is_uniform { :uniform } else if spot_share > 0.5 { :spots } else { :stripes }
-  Pattern { label, spot_share, threshold, blobs }
+// Whether the amounts cross the threshold between any two open cells.
+fn Survey.crosses_in(self, open: OpenCells) -> Bool {
+  @edges.any(edge => @is_above[edge.a] != @is_above[edge.b] and open.has_edge(edge))
+}
+
+// Returns the share of spots among the open cells. If any cell is shut, they make other regions
+// than the whole surface does, and those have to be measured too.
+fn Survey.spot_share_in(self, open: OpenCells, surface: Surface, amounts: [F64]) -> F64 {
+  if open.are_all { return share_of_spots(@shapes.all) }
+
+  roots = regions.find_roots(@is_above, @edges.filter(edge => open.has_edge(edge)))
+  share_of_spots(shape.measure(surface, open, amounts, @threshold, roots).all)
 }
 
 // Going by length, a few specks can't outvote a long stripe.
