@@ -47,7 +47,7 @@ pub fn Facet.each_slice(self, amounts: [F64], threshold: F64, region_of: [Size],
   (cells, count) = (@cells, @cells.size)
   (breadth, facet_length) = proportions(@points)
   for first, cell in cells {
-    previous = (first + count - 1) % count
+    previous = corner_before(first, count)
     (region, beyond) = (region_of[cell], region_of[cells[previous]])
     if beyond == region { continue }
 
@@ -56,14 +56,14 @@ pub fn Facet.each_slice(self, amounts: [F64], threshold: F64, region_of: [Size],
     while region_of[cells[next]] == region {
       corners += 1
       polygon[corners] = @points[next]
-      next = (next + 1) % count
+      next = corner_after(next, count)
     }
 
-    last = (next + count - 1) % count
+    last = corner_before(next, count)
     polygon[corners + 1] = @crossing(amounts, threshold, last)
     span = polygon[corners + 1] - polygon[0]
-    slant = angle_between(@points[previous] - @points[first], span)
     turning = @turning_around(first, corners)
+    slant = angle_between(@points[previous] - @points[first], span)
     visit(Slice {
       area: area_of(polygon[..corners + 2]),
       segment: Segment { region, beyond, span, slant, turning, breadth, facet_length },
@@ -75,7 +75,7 @@ pub fn Facet.each_slice(self, amounts: [F64], threshold: F64, region_of: [Size],
 
 // Returns where the contour crosses the side that runs from this corner to the next.
 fn Facet.crossing(self, amounts: [F64], threshold: F64, corner: Int) -> Vec3<F64> {
-  next = (corner + 1) % @cells.size
+  next = corner_after(corner, @cells.size)
   (near, far) = (amounts[@cells[corner]], amounts[@cells[next]])
   @points[corner].mix(@points[next], (threshold - near) / (far - near))
 }
@@ -86,6 +86,14 @@ fn Facet.turning_around(self, first: Int, corners: Int) -> F64 {
   var turning = pi
   for k in 0..corners { turning -= outer_angle(@points, (first + k) % @points.size) }
   turning
+}
+
+fn corner_before(corner: Int, count: Int) -> Int {
+  if corner == 0 { count - 1 } else { corner - 1 }
+}
+
+fn corner_after(corner: Int, count: Int) -> Int {
+  if corner == count - 1 { 0 } else { corner + 1 }
 }
 
 // Returns a facet's smallest angle and its longest side.
@@ -103,7 +111,7 @@ fn proportions(facet: [Vec3<F64>]) -> (F64, F64) {
 
 // Returns how far a walk around a polygon turns at one corner.
 fn outer_angle(polygon: [Vec3<F64>], corner: Int) -> F64 {
-  (before, after) = ((corner + polygon.size - 1) % polygon.size, (corner + 1) % polygon.size)
+  (before, after) = (corner_before(corner, polygon.size), corner_after(corner, polygon.size))
   angle_between(polygon[corner] - polygon[before], polygon[after] - polygon[corner])
 }
 

@@ -113,8 +113,8 @@ fn weight_to(neighbor: Size?, cell: Size, rates: [F64]) -> F64 {
 }
 
 fn GridWeights.total_at(self, cell: Size) -> F64 {
-  to_west = if @grid.west_of(cell) is some(west) { @east[west] } else { 0.0 }
-  to_north = if @grid.north_of(cell) is some(north) { @south[north] } else { 0.0 }
+  to_west = @grid.west_of(cell).map(west => @east[west]) else 0.0
+  to_north = @grid.north_of(cell).map(north => @south[north]) else 0.0
   @east[cell] + to_west + @south[cell] + to_north
 }
 
