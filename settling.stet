@@ -41,11 +41,11 @@ pub spec fn Settling.is_calm(
   reaction: pure fn(Int, F64, F64) -> (F64, F64),
   allowed: Imbalance,
 ) -> Bool {
-  any span: F64 {
-    not (span < now.time) and every watch in @watches {
-      any activity: Pair<Activity> {
-        describes(activity, now.spreading, reaction, now.amounts, watch.cells)
-          and is_calm(activity, watch.peaks, span, now.steps, allowed)
+  any activities: List<Pair<Activity>> {
+    activities.size == @watches.size and any span: F64 {
+      not (span < now.time) and every part, watch in @watches {
+        describes(activities[part], now.spreading, reaction, now.amounts, watch.cells)
+          and is_calm(activities[part], watch.peaks, span, now.steps, allowed)
       }
     }
   }
@@ -67,6 +67,11 @@ pub fn Settling.measure(
   amounts: Amounts,
 ) -> List<Pair<Activity>> {
   require amounts.u.size == @cell_count
+
+  claim result.size == @watches.size
+  claim every part, watch in @watches {
+    describes(result[part], spreading, reaction, amounts, watch.cells)
+  }
 
   slopes = Slopes.new(spreading, amounts)
   @watches.map(watch => slopes.measure(reaction, watch.cells))
@@ -96,6 +101,13 @@ pub fn Settling.look(
   activities = @measure(now.spreading, reaction, now.amounts)
   var are_all_calm = true, doubts = List<Doubt>()
   for part, edit watch in @watches {
+    invariant every at, each in @watches { identical(each.cells, (old @watches)[at].cells) }
+    invariant if are_all_calm {
+      every done in 0..part {
+        is_calm(activities[done], @watches[done].peaks, max(now.time, step), now.steps, allowed)
+      }
+    }
+
     activity = activities[part]
     if not watch.look(activity, now.time, step, now.steps, allowed) { are_all_calm = false }
     if not are_all_calm { continue }
