@@ -1,6 +1,7 @@
 import math { tau }
 import random
 import vectors { vec3 }
+import ./fixtures/meshes
 
 fn conductance(found: Weights, a: Int, b: Int) -> F64 {
   found.links.filter(link => link.a == a and link.b == b).sum(link => link.conductance)
@@ -31,11 +32,7 @@ test "a straight slope is steady inside a flat mesh, however it's distorted" (se
     vec3(x + 1.5 * y, y, 0.0)
   })
 
-  var triangles = List<[Size; 3]>()
-  for i in 0..42 {
-    if i % 7 < 6 { triangles.extend([[i, i + 1, i + 8], [i, i + 8, i + 7]]) }
-  }
-
+  triangles = meshes.triangles_of_sheet(7, 7).map(t => [Size(t[0]), Size(t[1]), Size(t[2])])
   var pull = vec3(0.0, 0.0, 0.0)
   for link in weights(points, triangles).links {
     if link.a == 24 {

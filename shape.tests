@@ -1,4 +1,5 @@
 import vectors { vec3 }
+import ./fixtures/meshes
 
 // Returns the shape of the first region where `depth` is positive, on a surface of 900 cells.
 fn shape_on(surface: Surface, depth: fn(F64, F64) -> F64, width: Int = 30) -> Shape {
@@ -9,12 +10,10 @@ fn shape_on(surface: Surface, depth: fn(F64, F64) -> F64, width: Int = 30) -> Sh
   measure(surface, OpenCells.all(900), amounts, 0.0, roots).around(first)
 }
 
+// Its triangles wind both ways.
 fn flat_mesh() -> Surface {
-  var triangles = List<[Int; 3]>()
-  for i in 0..870 {
-    if i % 30 < 29 { triangles.extend([[i, i + 1, i + 31], [i, i + 30, i + 31]]) }
-  }
-
+  var triangles = meshes.triangles_of_sheet(30, 30)
+  for i in 1..triangles.size by 2 { triangles[i].swap(1, 2) }
   Surface.mesh(List.filled_by(900, i => vec3(F64(i % 30), 0.0, F64(i / 30))), triangles)
 }
 

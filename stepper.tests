@@ -1,5 +1,6 @@
 import random
 import vectors { vec3 }
+import ./fixtures/meshes
 import ./surface { Surface }
 
 // Takes a step on two cells that don't exchange anything.
@@ -65,16 +66,9 @@ fn moved(from: Amounts, slopes: Amounts, step: F64) -> Amounts {
 }
 
 fn sheet_mesh(width: Size, height: Size) -> Surface {
-  var triangles = List<[Int; 3]>()
-  for i in 0..width * (height - 1) {
-    if i % width > 0 {
-      triangles.extend([[i - 1, i, i + width], [i - 1, i + width, i + width - 1]])
-    }
-  }
-
   points =
     List.filled_by(width * height, i => vec3(F64(i % width), F64(i / width), F64(i % 5) / 9.0))
-  Surface.mesh(points, triangles)
+  Surface.mesh(points, meshes.triangles_of_sheet(width, height))
 }
 
 test "a step over several blocks is the plain one" {

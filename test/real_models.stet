@@ -2,6 +2,7 @@
 
 import turing { Budget, Model, Picture, Reading, Simulation, Substance, Vertex }
 import vectors { Vec3, vec3 }
+import /fixtures/exports { Export }
 
 type Wrong { what: Text }
 
@@ -28,25 +29,10 @@ fn point_on(face: Int, across: F64, down: F64) -> Vec3<F64> {
     + axes[(face + 2) % 3] * down
 }
 
-fn exported_cube() -> (List<Vertex>, List<[Int; 3]>) {
-  var vertices = List<Vertex>(), triangles = List<[Int; 3]>()
-  for face in 0..6 {
-    for (across, down) in [(0.0, 0.0), (24.0, 0.0), (24.0, 24.0), (0.0, 24.0)] {
-      vertices.push(vertex_at(face, point_on(face, across, down)))
-    }
-
-    triangles.extend([
-      [4 * face, 4 * face + 1, 4 * face + 2],
-      [4 * face, 4 * face + 2, 4 * face + 3],
-    ])
-  }
-
-  (vertices, triangles)
-}
-
-fn cube(longest_side: F64) -> Model {
-  (vertices, triangles) = exported_cube()
-  Model.new(vertices, triangles, longest_side: longest_side)
+fn textured_cube() -> Export {
+  var cube = exports.cube(24.0)
+  for i, edit vertex in cube.vertices { vertex = vertex_at(i / 4, vertex.position) }
+  cube
 }
 
 fn look_up(picture: Picture, vertex: Vertex) -> F64 {
@@ -55,7 +41,7 @@ fn look_up(picture: Picture, vertex: Vertex) -> F64 {
 }
 
 fn spots_go_around_a_cubes_edges() {
-  model = cube(1.6)
+  model = textured_cube().model(longest_side: 1.6)
   v = model.positions.map(p => if (p - vec3(0.0, 2.0, 5.0)).length() < 5.0 { 0.25 } else { 0.0 })
   var simulation = Simulation.new(
     model.surface,
@@ -124,7 +110,7 @@ fn a_large_model_is_taken_and_baked_in_time(is_repeated: Bool, allowed: Duration
 
 fn too_many_cells_are_refused_in_time(longest_side: F64, allowed: Duration) {
   start = Clock.monotonic()
-  _ = cube(longest_side) catch :too_many_cells(_) {
+  _ = textured_cube().model(longest_side: longest_side) catch :too_many_cells(_) {
     return confirm(Clock.monotonic() - start < allowed, "a refusal within {allowed}")
   }
 
@@ -132,19 +118,18 @@ fn too_many_cells_are_refused_in_time(longest_side: F64, allowed: Duration) {
 }
 
 fn the_largest_picture_is_filled_by_a_wide_margin() {
-  model = cube(1.6)
+  model = textured_cube().model(longest_side: 1.6)
   picture = model.bake(model.positions.map(p => p.x), 8192, 8192, margin: 1e4)
   confirm(picture.texels.all(texel => texel is some(x) and 0.0 <= x <= 24.0), "no empty texel")
   confirm(picture.png().size > 8192 * 8192, "a byte for each texel")
 }
 
 fn a_large_model_is_painted_in_time() {
-  (vertices, triangles) = exported_cube()
-  small = vertices.map(vertex => Vertex { ..vertex, position: vertex.position / 12.0 })
-  model = Model.new(small, triangles, longest_side: 0.02)
+  small = exports.cube(2.0)
+  model = small.model(longest_side: 0.02)
   level = Substance { rate: :everywhere(1.0), amounts: List.filled(model.positions.size, 1.0) }
   var simulation = Simulation.new(model.surface, level, level)
-  stroke = model.carry(small.map(vertex => vertex.position.x))
+  stroke = model.carry(small.vertices.map(vertex => vertex.position.x))
 
   start = Clock.monotonic()
   for _ in 0..100 { simulation.paint(:v, stroke) }

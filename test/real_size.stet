@@ -6,6 +6,7 @@ import turing {
   Budget, Ending, Label, Outcome, Reading, Simulation, Substance, Surface, Tolerances,
 }
 import vectors { vec3 }
+import /fixtures/meshes
 
 type Wrong { what: Text }
 
@@ -19,7 +20,7 @@ fn confirm(holds: Bool, what: Str) {
 
 // Returns a doughnut of `side` by `side` vertices, which are moved enough to make obtuse triangles.
 fn doughnut(side: Size) -> Surface {
-  var rng = random.new(1), triangles = List<[Int; 3]>()
+  var rng = random.new(1)
   radius = F64(side) / tau
   vertices = List.filled_by(side * side, i => {
     around = (F64(i % side) + 0.3 * rng.float()) / radius
@@ -28,13 +29,7 @@ fn doughnut(side: Size) -> Surface {
     vec3(out * around.cos(), out * around.sin(), 0.7 * radius * through.sin())
   })
 
-  for i in 0..vertices.size {
-    beside = i - i % side + (i + 1) % side
-    (below, across) = ((i + side) % vertices.size, (beside + side) % vertices.size)
-    triangles.extend([[i, beside, across], [i, across, below]])
-  }
-
-  Surface.mesh(vertices, triangles)
+  Surface.mesh(vertices, meshes.triangles_of_sheet(side, side, :both))
 }
 
 // Starts from one patch, on a surface of 48 by 48.

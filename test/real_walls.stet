@@ -3,6 +3,7 @@
 import random
 import turing { Budget, Label, Reading, Simulation, Substance, Surface, Which }
 import vectors { vec3 }
+import /fixtures/meshes
 
 type Wrong { what: Text }
 
@@ -111,13 +112,8 @@ fn a_faint_dab_grows_beyond_a_wall() {
 
 fn a_faint_dab_grows_on_another_piece() {
   points = List.filled_by(2 * 576, i => vec3(F64(i % 24), F64(i % 576 / 24), F64(10 * (i / 576))))
-  var triangles = List<[Int; 3]>()
-  for i in 0..points.size {
-    if i % 24 < 23 and i % 576 / 24 < 23 {
-      triangles.extend([[i, i + 1, i + 25], [i, i + 25, i + 24]])
-    }
-  }
-
+  first = meshes.triangles_of_sheet(24, 24)
+  triangles = first + first.map(t => [t[0] + 576, t[1] + 576, t[2] + 576])
   var simulation = bumped(Surface.mesh(points, triangles), _ => false)
   confirm_spots(edit simulation, 8)
   confirm(simulation.amounts.u[576..].all(u => u.is_near(1.0, 1e-12)), "a level second sheet")

@@ -3,7 +3,7 @@
 import random
 import turing { Model, Picture, Simulation, Substance, Vertex }
 import vectors { vec3 }
-import ./exports { Export, is_close }
+import /fixtures/exports { Export, is_close }
 
 // Returns a picture of numbers that are given by vertex, with no margin.
 fn bake(model: Model, numbers: [F64], width: Int, height: Int) -> Picture {

@@ -3,7 +3,7 @@
 import math { tau }
 import turing { Pattern, Simulation, Substance, Surface }
 import vectors { Vec3, vec3 }
-import ./shapes
+import /fixtures/meshes
 
 // An uneven sheet has straight borders, and a ragged one doesn't. A rolled sheet is bent around a
 // tube, and a two-sided one lists each face's front and back.
@@ -11,7 +11,7 @@ type Canvas = grid | sheet | uneven | ragged | rolled | two_sided
 
 // Draws a function of x and y on a square, and reads it at a threshold of 0.
 fn drawn(canvas: Canvas, side: Size, depth: fn(Vec3<F64>) -> F64, seed: u16 = 0) -> Pattern {
-  var sheet = shapes.sheet(side, if canvas is :uneven | :ragged { 0.25 } else { 0.0 }, seed)
+  var sheet = meshes.sheet(side, if canvas is :uneven | :ragged { 0.25 } else { 0.0 }, seed)
   if canvas == :uneven {
     for i, edit p in sheet.points {
       if i % side % (side - 1) == 0 { p.x = F64(i % side) }

@@ -3,7 +3,7 @@
 import random
 import turing { Budget, Substance, Vertex }
 import vectors { vec3 }
-import ./exports
+import /fixtures/exports
 
 test "a merged cell takes the least of its vertices' numbers" {
   model = exports.three_blades().model(merge_distance: 0.1)

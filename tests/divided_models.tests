@@ -3,7 +3,7 @@
 import random
 import turing { Budget, Model, Simulation, Substance, Surface }
 import vectors { vec3 }
-import ./exports { Export, count_pieces, is_close }
+import /fixtures/exports { Export, count_pieces, is_close }
 
 fn longest_edge(model: Model) -> F64 {
   lengths = model.surface.edges().map(e => (model.positions[e.a] - model.positions[e.b]).length())

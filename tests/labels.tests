@@ -3,7 +3,7 @@
 import math { tau }
 import turing { Budget, Pattern, Reading, Simulation, Substance, Surface, Wrap }
 import vectors { vec3 }
-import ./shapes
+import /fixtures/meshes
 
 fn pattern_of(surface: Surface, amounts: [F64], reading: Reading = Reading {}) -> Pattern {
   substance = Substance { rate: :everywhere(0.0), amounts }
@@ -51,11 +51,11 @@ test "specks don't outvote a stripe" {
 }
 
 test "bands around a thin tube are stripes, and dots on a globe are spots" {
-  tube = shapes.tube(40, 6)
+  tube = meshes.tube(40, 6)
   bands = pattern_of(tube.surface(), tube.points.map(p => 1.0 + wave(p.z - 5.0, 13.0)))
   expect bands.label == :stripes and bands.blobs.size == 3
 
-  globe = shapes.globe(20)
+  globe = meshes.globe(20)
   dots = pattern_of(globe.surface(), globe.points.map(p => p.x.powi(8) + p.y.powi(8) + p.z.powi(8)))
   expect dots.label == :spots and dots.blobs.size == 6
 }
@@ -89,7 +89,7 @@ test "every cell above the threshold is in exactly one blob" (
   threshold: u8,
   wrap: Wrap,
 ) {
-  surface = if each(true, false) { Surface.grid(6, 4, wrap) } else { shapes.tube(6, 4).surface() }
+  surface = if each(true, false) { Surface.grid(6, 4, wrap) } else { meshes.tube(6, 4).surface() }
   pattern =
     pattern_of(surface, levels.map(n => F64(n % 4)), Reading { threshold: F64(threshold % 4) })
   cells = pattern.blobs.flat_map(blob => blob.cells)
@@ -189,14 +189,14 @@ test "flat amounts are uniform even if a given threshold finds blobs in them" {
 }
 
 test "the long end of a slightly tapered tube isn't a spot" {
-  tube = shapes.tube(40, 6)
+  tube = meshes.tube(40, 6)
   points = tube.points.map(p => vec3(p.x * (1.0 + 0.08 * p.z), p.y * (1.0 + 0.08 * p.z), p.z))
   pattern = pattern_of(Surface.mesh(points, tube.triangles), points.map(p => F64(Int(p.z < 30.0))))
   expect pattern.label == :stripes
 }
 
 test "dots with hard edges are spots on an uneven mesh" {
-  sheet = shapes.sheet(40, 0.4, 1)
+  sheet = meshes.sheet(40, 0.4, 1)
   amounts = sheet.points.map(
     p => F64(Int((p.x.floor_mod(20.0) - 10.0).hypot(p.y.floor_mod(20.0) - 10.0) < 6.0))
   )
@@ -212,7 +212,7 @@ test "a shape's label doesn't depend on the mesh, or on how hard its edge is" (
   is_hard: Bool,
 ) {
   (half_length, label) = each((0.0, turing.Label.spots), (2.0, :spots), (13.0, :stripes))
-  sheet = shapes.sheet(38, 0.4 * F64(unevenness) / 255.0, seed)
+  sheet = meshes.sheet(38, 0.4 * F64(unevenness) / 255.0, seed)
   angle = tau * F64(direction) / 256.0
   axis = vec3(angle.cos(), angle.sin(), 0.0)
   amounts = sheet.points.map(p => {
@@ -227,7 +227,7 @@ test "a shape's label doesn't depend on the mesh, or on how hard its edge is" (
 
 test "a mesh that lists each face's front and back has the same labels" {
   (half_length, label) = each((0.0, turing.Label.spots), (12.0, :stripes))
-  sheet = shapes.sheet(30, 0.2, 1)
+  sheet = meshes.sheet(30, 0.2, 1)
   both = Surface.mesh(sheet.points, sheet.triangles.flat_map(t => List<[Int; 3]>.filled_by(2, k => [
     t[k],
     t[1 - k],

@@ -4,10 +4,10 @@ import math { pi }
 import random
 import turing { Budget, Simulation, Substance, Surface }
 import vectors { Vec3, vec3 }
-import ./shapes
+import /fixtures/meshes
 
 test "a wave on a sphere fades as the heat equation says" {
-  globe = shapes.globe(11)
+  globe = meshes.globe(11)
   surface = globe.surface()
   expect surface.areas.sum().is_near(4.0 * pi, 0.25)
 
@@ -26,7 +26,7 @@ test "a wave on a sphere fades as the heat equation says" {
 
 test "on a crumpled mesh, spreading keeps each total and makes no new peak or dip" (seed: u16) {
   var rng = random.new(seed)
-  tube = shapes.tube(3, 5)
+  tube = meshes.tube(3, 5)
   points = tube.points.map(p => p + vec3(rng.normal(), rng.normal(), rng.normal()))
 
   // The extra triangle is a fin, which makes three along one edge.
@@ -65,14 +65,14 @@ test "a triangle with no area doesn't shorten the steps" {
 
 // Modeling tools make a sphere from rings. If those span pi radians of latitude, the ring at each
 // pole is only a rounding error wide.
-fn ringed_sphere(span: F64) -> shapes.Shape {
-  tube = shapes.tube(17, 32)
+fn ringed_sphere(span: F64) -> meshes.RawMesh {
+  tube = meshes.tube(17, 32)
   points = tube.points.map(p => {
     latitude = span * (p.z / 16.0 - 0.5)
     Vec3.of(p.xy().normalize_or_zero() * latitude.cos(), latitude.sin()) * 10.0
   })
 
-  shapes.Shape { points, triangles: tube.triangles }
+  meshes.RawMesh { points, triangles: tube.triangles }
 }
 
 test "a wave isn't settled because a sphere's poles make the steps tiny" {
@@ -102,7 +102,7 @@ test "a mesh is rejected at its first pinched triangle, and only if it has one" 
   unit_digits: u8,
 ) {
   var rng = random.new(seed)
-  sheet = shapes.sheet(4, 0.1, seed)
+  sheet = meshes.sheet(4, 0.1, seed)
   (gap, unit) = (0.3 * 10.0.powi(-Int(closeness % 19)), 10.0.powi(Int(unit_digits) - 128))
   neighbor = [0, 1, 4, 6, 9, 10][rng.below(6)]
   var points = sheet.points, triangles = sheet.triangles + [[5, neighbor, 5]]

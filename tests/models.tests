@@ -2,7 +2,7 @@
 
 import turing { Budget, Model, Problem, Substance, Surface, Vertex }
 import vectors { vec3 }
-import ./exports { Export, count_pieces, is_close }
+import /fixtures/exports { Export, count_pieces, is_close }
 
 test "a cube has eight cells in any units, and a stray vertex has none" {
   unit = each(1.0, 1e-6, 1e6)
@@ -73,10 +73,10 @@ test "a triangle that collapses is dropped, with the cells that only it had" {
 test "however its vertices are split, a model keeps its cells, its area and its pieces" (
   seed: u16,
 ) {
-  shape = exports.crumpled(seed)
-  surface = exports.split(shape, seed).model().surface
+  mesh = exports.crumpled(seed)
+  surface = exports.split(mesh, seed).model().surface
   expect surface.cell_count() == 24 and count_pieces(surface) == 2
-  expect is_close(surface.areas.sum(), shape.surface().areas.sum())
+  expect is_close(surface.areas.sum(), mesh.surface().areas.sum())
 }
 
 test "a broken model is rejected" {

@@ -3,7 +3,7 @@
 import random
 import turing { Budget, Simulation, Substance, Surface }
 import vectors { vec3 }
-import ./shapes
+import /fixtures/meshes
 
 type Percent = Int where 0 <= it <= 100
 
@@ -71,15 +71,15 @@ test "a poisoned substance settles where it ends up, however far it falls first"
 
 // Returns a flat ring whose cells shrink toward its middle, where they're `pinch` times their size.
 // That shortens the steps by its square. It's gradual, or the mesh would be rejected.
-fn pinched(pinch: F64, seed: u16) -> shapes.Shape {
+fn pinched(pinch: F64, seed: u16) -> meshes.RawMesh {
   var rng = random.new(seed)
-  tube = shapes.tube(4, 6)
+  tube = meshes.tube(4, 6)
   points = tube.points.map(p => {
     radius = (1.0 + p.z + 0.2 * rng.float()) * pinch.pow(1.0 - p.z / 3.0)
     vec3(p.x, p.y, 0.0) * radius
   })
 
-  shapes.Shape { points, triangles: tube.triangles }
+  meshes.RawMesh { points, triangles: tube.triangles }
 }
 
 test "a pinched mesh is only settled once it's level, however tiny its steps are" (
@@ -135,7 +135,7 @@ test "a run isn't settled while a substance is on its way, however fast the othe
 
 // Beside a sheet lies one tiny triangle. Only the substance that spreads is stiff because of it.
 fn run_beside_a_speck(leg: F64, spreads: turing.Which, other_rate: F64) -> turing.Ending {
-  sheet = shapes.sheet(5, 0.0, 1)
+  sheet = meshes.sheet(5, 0.0, 1)
   speck = [vec3(0.0, 0.0, 9.0), vec3(leg, 0.0, 9.0), vec3(0.0, leg, 9.0)]
   surface = Surface.mesh(sheet.points + speck, sheet.triangles + [[25, 26, 27]])
   sloped = Substance {

@@ -3,7 +3,7 @@
 import math { tau }
 import turing { Budget, Pattern, Reading, Simulation, Substance, Surface }
 import vectors { Vec3, vec3 }
-import ./shapes
+import /fixtures/meshes
 
 // The rate is too low to move anything, so that a reaction alone decides the amounts.
 fn walled(surface: Surface, amounts: [F64], is_shut: fn(Int) -> Bool) -> Simulation {
@@ -73,9 +73,9 @@ test "a room is read as it would be without the shut cells around it, whatever t
 
   (whole, room) = if is_mesh {
     // The room is in the same place, since rounding decides a shape that's exactly on a limit.
-    small = shapes.sheet(6, 0.0, 0)
+    small = meshes.sheet(6, 0.0, 0)
     moved = small.points.map(p => p + vec3(1.0, 2.0, 0.0))
-    (shapes.sheet(9, 0.0, 0).surface(), Surface.mesh(moved, small.triangles))
+    (meshes.sheet(9, 0.0, 0).surface(), Surface.mesh(moved, small.triangles))
   } else {
     (Surface.grid(9, 9, :both), Surface.grid(6, 6))
   }
@@ -140,7 +140,7 @@ fn toward(direction: u8) -> Vec3<F64> {
 
 // Draws in a round dish of radius 14, from its center, and reads that at a depth of 0.
 fn in_dish(is_mesh: Bool, is_hard: Bool, wall: u8, depth: fn(Vec3<F64>) -> F64) -> Pattern {
-  sheet = shapes.sheet(30, 0.0, 0)
+  sheet = meshes.sheet(30, 0.0, 0)
   points = sheet.points.map(p => p - vec3(14.5, 14.5, 0.0))
   amounts = points.map(p => if p.length() > 14.0 {
     any_amount(wall)

@@ -1,7 +1,7 @@
 // What a stroke does to the amounts, and which strokes are refused.
 
 import turing { Budget, Pair, Problem, Simulation, Substance, Surface, Tolerances, Which }
-import ./exports
+import /fixtures/exports
 
 fn spreading(amounts: List<F64>) -> Substance { Substance { rate: :everywhere(1.0), amounts } }
 
@@ -94,11 +94,11 @@ test "with reactions off, only strokes change the totals, on a grid, a mesh or a
   seed: u16,
   turns: [Turn; 3],
 ) {
-  shape = exports.crumpled(seed)
+  mesh = exports.crumpled(seed)
   surface = match seed % 3 {
     0 => Surface.grid(6, 4, :x, 0.3)
-    1 => shape.surface()
-    else => exports.split(shape, seed).model().surface
+    1 => mesh.surface()
+    else => exports.split(mesh, seed).model().surface
   }
 
   start = spreading(List.filled(24, 1.0))

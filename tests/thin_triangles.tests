@@ -4,7 +4,7 @@ import math { tau }
 import random
 import turing { Model, Pattern, Reading, Simulation, Substance, Surface, Vertex }
 import vectors { Vec3, vec3 }
-import ./shapes
+import /fixtures/meshes
 
 // Returns an open tube of radius 10 around the y axis, from 0 to `length`, as a divided model.
 fn tube(sides: Size, length: F64) -> Model {
@@ -14,13 +14,7 @@ fn tube(sides: Size, length: F64) -> Model {
     Vertex { position, s: 0.0, t: 0.0 }
   })
 
-  var triangles = List<[Int; 3]>()
-  for i in 0..vertices.size by 2 {
-    next = (i + 2) % vertices.size
-    triangles.extend([[i, next, next + 1], [i, next + 1, i + 1]])
-  }
-
-  Model.new(vertices, triangles, longest_side: 1.6)
+  Model.new(vertices, meshes.triangles_of_sheet(2, sides, :y), longest_side: 1.6)
 }
 
 fn pattern_of(surface: Surface, amounts: [F64], reading: Reading = Reading {}) -> Pattern {
@@ -59,20 +53,14 @@ test "a hard dot is a spot wherever it is on a tube, however many sides that has
 
 // Returns a sheet that's 20 across, whose triangles are about 1 long and `1 / thinness` wide. Each
 // vertex is moved along them by up to `stagger`.
-fn slivers(thinness: Size, stagger: F64, seed: u16) -> shapes.Shape {
-  var rng = random.new(seed), triangles = List<[Int; 3]>()
+fn slivers(thinness: Size, stagger: F64, seed: u16) -> meshes.RawMesh {
+  var rng = random.new(seed)
   width = 20 * thinness + 1
   points = List.filled_by(width * 21, i => {
     vec3(F64(i % width) / F64(thinness), F64(i / width) + stagger * (2.0 * rng.float() - 1.0), 0.0)
   })
 
-  for i in 0..points.size - width {
-    if i % width < width - 1 {
-      triangles.extend([[i, i + 1, i + width + 1], [i, i + width + 1, i + width]])
-    }
-  }
-
-  shapes.Shape { points, triangles }
+  meshes.RawMesh { points, triangles: meshes.triangles_of_sheet(width, 21) }
 }
 
 // The shapes are 3 triangles wide, and as long, or half as long again, or 5.7 times as long.

@@ -3,7 +3,7 @@
 import random
 import turing { Budget, Simulation, Substance, Surface }
 import vectors { vec3 }
-import ./shapes
+import /fixtures/meshes
 
 // Spreads u at these rates, and v from the same start with no walls.
 fn spread(
@@ -25,7 +25,7 @@ fn spread(
 test "a wall along the diagonal of an uneven sheet holds, and only for its own substance" {
   rates = List.filled_by(21 * 21, i => F64(Int(i % 21 != i / 21)))
   start = List.filled_by(21 * 21, i => F64(Int(i % 21 > i / 21)))
-  end = spread(shapes.sheet(21, 0.1, 1).surface(), rates, start, Budget { time: 500.0 })
+  end = spread(meshes.sheet(21, 0.1, 1).surface(), rates, start, Budget { time: 500.0 })
   expect end.u == start
   expect end.v.all(amount => 0.4 < amount < 0.6)
 }
@@ -35,7 +35,7 @@ test "a wall with a door in it only lets a substance through the door" {
   start = List.filled_by(21 * 21, i => F64(Int(i % 21 > i / 21)))
 
   // Two steps can't carry anything from the door to the tenth row.
-  end = spread(shapes.sheet(21, 0.1, 1).surface(), rates, start, Budget { steps: 2 })
+  end = spread(meshes.sheet(21, 0.1, 1).surface(), rates, start, Budget { steps: 2 })
   expect end.u[21] > 0.0 and end.u[10 * 21..] == start[10 * 21..]
 }
 
@@ -91,7 +91,7 @@ fn reachable(start: Int, triangles: [[Int; 3]], rates: [F64]) -> List<Bool> {
 // Returns a crumpled mesh with rates of 0 and 1, and amounts that fill one of its rooms.
 fn walled_room(seed: u16) -> (Surface, List<F64>, List<F64>) {
   var rng = random.new(seed)
-  flat = if each(true, false) { shapes.sheet(6, 0.0, seed) } else { shapes.tube(6, 6) }
+  flat = if each(true, false) { meshes.sheet(6, 0.0, seed) } else { meshes.tube(6, 6) }
 
   // The shear makes many edges flip more than once, and the extra triangle is a fin.
   shear = 6.0 * rng.float() - 3.0
@@ -128,6 +128,6 @@ test "on a crumpled mesh, slow cells let through no more than their rate allows"
 test "a slow line along the diagonal of an uneven sheet holds a substance back" {
   rates = List.filled_by(21 * 21, i => if i % 21 == i / 21 { 1e-9 } else { 1.0 })
   start = List.filled_by(21 * 21, i => F64(Int(i % 21 > i / 21)))
-  end = spread(shapes.sheet(21, 0.1, 1).surface(), rates, start, Budget { time: 100.0 })
+  end = spread(meshes.sheet(21, 0.1, 1).surface(), rates, start, Budget { time: 100.0 })
   expect 0.0 < end.u[20 * 21] < 1e-6
 }
