@@ -2,17 +2,8 @@
 
 import turing { Budget, Model, Picture, Reading, Simulation, Substance, Vertex }
 import vectors { Vec3, vec3 }
+import /fixtures/confirming { Wrong, confirm }
 import /fixtures/exports { Export }
-
-type Wrong { what: Text }
-
-Wrong is Shown {
-  fn text(self) -> Text { "expected {@what}" }
-}
-
-fn confirm(holds: Bool, what: Str) {
-  if not holds { fail Wrong { what } }
-}
 
 const axes = [vec3(1.0, 0.0, 0.0), vec3(0.0, 1.0, 0.0), vec3(0.0, 0.0, 1.0)]
 

@@ -6,17 +6,8 @@ import turing {
   Budget, Ending, Label, Outcome, Reading, Simulation, Substance, Surface, Tolerances,
 }
 import vectors { vec3 }
+import /fixtures/confirming { confirm }
 import /fixtures/meshes
-
-type Wrong { what: Text }
-
-Wrong is Shown {
-  fn text(self) -> Text { "expected {@what}" }
-}
-
-fn confirm(holds: Bool, what: Str) {
-  if not holds { fail Wrong { what } }
-}
 
 // Returns a doughnut of `side` by `side` vertices, which are moved enough to make obtuse triangles.
 fn doughnut(side: Size) -> Surface {

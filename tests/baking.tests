@@ -1,9 +1,10 @@
 // Baking a number for each cell into the texels that a model covers.
 
 import random
-import turing { Model, Picture, Simulation, Substance, Vertex }
+import turing { Model, Picture, Vertex }
 import vectors { vec3 }
-import /fixtures/exports { Export, is_close }
+import ./helpers { is_close, pattern_of }
+import /fixtures/exports { Export }
 
 // Returns a picture of numbers that are given by vertex, with no margin.
 fn bake(model: Model, numbers: [F64], width: Int, height: Int) -> Picture {
@@ -41,8 +42,7 @@ test "a picture has the detail that dividing added" {
 test "amounts that read as uniform still bake at full contrast" {
   model = exports.unit_square().model()
   amounts = model.positions.map(p => if p.x == 0.0 { 1.0 } else { 1.001 })
-  faint = Substance { rate: :everywhere(0.0), amounts }
-  expect Simulation.new(model.surface, faint, faint).pattern().label == :uniform
+  expect pattern_of(model.surface, amounts).label == :uniform
 
   // A row begins with a 0, which says that it isn't filtered.
   expect model.bake(amounts, 4, 1).png().contains([0, 0, 85, 170, 255])

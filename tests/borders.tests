@@ -1,8 +1,9 @@
 // The labels of shapes that meet a border of the surface.
 
 import math { tau }
-import turing { Pattern, Simulation, Substance, Surface }
+import turing { Pattern, Reading, Surface }
 import vectors { Vec3, vec3 }
+import ./helpers { fraction, pattern_of }
 import /fixtures/meshes
 
 // An uneven sheet has straight borders, and a ragged one doesn't. A rolled sheet is bent around a
@@ -34,9 +35,8 @@ fn drawn(canvas: Canvas, side: Size, depth: fn(Vec3<F64>) -> F64, seed: u16 = 0)
     }
   }
 
-  substance = Substance { rate: :everywhere(0.0), amounts: sheet.points.map(p => 200.0 + depth(p)) }
-  Simulation.new(surface, substance, substance)
-    .pattern(turing.Reading { threshold: 200.0, least_contrast: 0.0 })
+  amounts = sheet.points.map(p => 200.0 + depth(p))
+  pattern_of(surface, amounts, Reading { threshold: 200.0, least_contrast: 0.0 })
 }
 
 fn hard(is_inside: Bool) -> F64 {
@@ -51,9 +51,6 @@ test "discs that graze a border are spots, and a band between borders is still a
   expect drawn(canvas, 48, p => hard(p.length() < 8.0)).label == :spots
   expect drawn(canvas, 48, p => hard(16.0 <= p.x <= 31.0)).label == :stripes
 }
-
-// Returns a number from 0 to 1.
-fn fraction(n: u8) -> F64 { F64(n) / 255.0 }
 
 // The disc can be cut or grazed by one border, or by two that meet. Where they are ragged, that
 // can leave too little of its edge to go by.
@@ -110,9 +107,7 @@ test "a band that fills a strip is a stripe, even with round ends" {
     60.0 - max((F64(i % 60) - 29.5).abs() - 15.0, 0.0).hypot(F64(i / 60) - 4.0)
   })
 
-  band = Substance { rate: :everywhere(0.0), amounts }
-  pattern =
-    Simulation.new(Surface.grid(60, 9), band, band).pattern(turing.Reading { threshold: 55.9 })
+  pattern = pattern_of(Surface.grid(60, 9), amounts, Reading { threshold: 55.9 })
   expect pattern.label == :stripes and pattern.blobs.size == 1
 }
 

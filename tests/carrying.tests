@@ -3,6 +3,7 @@
 import random
 import turing { Budget, Substance, Vertex }
 import vectors { vec3 }
+import ./helpers { spread }
 import /fixtures/exports
 
 test "a merged cell takes the least of its vertices' numbers" {
@@ -41,7 +42,7 @@ test "a wall that's painted on one side of a seam holds, and without it the seam
   model = exports.two_squares().model()
   amounts = model.positions.map(p => F64(Int(p.x < 9.0)))
   walled = model.carry([1.0, 0.0, 0.0, 1.0, 1.0, 1.0, 1.0, 1.0])
-  end = exports.spread(
+  end = spread(
     model.surface,
     Substance { rate: :by_cell(walled), amounts },
     Substance { rate: :by_cell(model.carry([1.0; 8])), amounts },

@@ -3,7 +3,8 @@
 import random
 import turing { Budget, Model, Simulation, Substance, Surface }
 import vectors { vec3 }
-import /fixtures/exports { Export, count_pieces, is_close }
+import ./helpers { count_pieces, is_close, spread }
+import /fixtures/exports { Export }
 
 fn longest_edge(model: Model) -> F64 {
   lengths = model.surface.edges().map(e => (model.positions[e.a] - model.positions[e.b]).length())
@@ -26,7 +27,7 @@ test "a wall along a seam holds after dividing, and without it the seam is open"
   (rate, is_walled) = each((0.0, true), (1.0, false))
   rates = model.carry([1.0, rate, rate, 1.0, 1.0, 1.0, 1.0, 1.0])
   amounts = model.positions.map(p => F64(Int(p.x < 9.0)))
-  end = exports.spread(
+  end = spread(
     model.surface,
     Substance { rate: :by_cell(rates), amounts },
     Substance { rate: :everywhere(0.0), amounts },
@@ -65,7 +66,7 @@ test "a painted wall holds on a crumpled, split and divided model" (seed: u16, s
 
   model = given.model(longest_side: 0.5 + F64(step) / 100.0)
   amounts = model.carry(List.filled_by(72, vertex => F64(Int(vertex % 24 < 5))))
-  end = exports.spread(
+  end = spread(
     model.surface,
     Substance { rate: :by_cell(model.carry(rates)), amounts },
     Substance { rate: :everywhere(1.0), amounts },

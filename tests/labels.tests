@@ -3,12 +3,8 @@
 import math { tau }
 import turing { Budget, Pattern, Reading, Simulation, Substance, Surface, Wrap }
 import vectors { vec3 }
+import ./helpers { pattern_of }
 import /fixtures/meshes
-
-fn pattern_of(surface: Surface, amounts: [F64], reading: Reading = Reading {}) -> Pattern {
-  substance = Substance { rate: :everywhere(0.0), amounts }
-  Simulation.new(surface, substance, substance).pattern(reading)
-}
 
 // Draws a function whose values are from -3 to 3 on a grid of 48 by 48.
 fn drawn(wrap: Wrap, height: fn(F64, F64) -> F64) -> Pattern {

@@ -2,7 +2,8 @@
 
 import turing { Budget, Model, Problem, Substance, Surface, Vertex }
 import vectors { vec3 }
-import /fixtures/exports { Export, count_pieces, is_close }
+import ./helpers { count_pieces, is_close, spread }
+import /fixtures/exports { Export }
 
 test "a cube has eight cells in any units, and a stray vertex has none" {
   unit = each(1.0, 1e-6, 1e6)
@@ -39,8 +40,8 @@ test "a sphere of rings spreads as it does when it's merged by hand" {
   expect model.positions == kept and model.cells == by_hand.map(cell => Size.of(cell))
 
   wave = Substance { rate: :everywhere(1.0), amounts: kept.map(p => 10.0 + p.y) }
-  found = exports.spread(model.surface, wave, wave, Budget { time: 10.0 })
-  expected = exports.spread(Surface.mesh(kept, merged), wave, wave, Budget { time: 10.0 })
+  found = spread(model.surface, wave, wave, Budget { time: 10.0 })
+  expected = spread(Surface.mesh(kept, merged), wave, wave, Budget { time: 10.0 })
   expect expected.u[0] < 19.0
   for cell in 0..482 {
     expect found.u[cell].is_near(expected.u[cell], 1e-6)

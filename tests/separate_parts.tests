@@ -2,11 +2,7 @@
 
 import turing { Budget, Simulation, Substance, Surface, Which }
 import vectors { vec3 }
-
-type Percent = Int where 0 <= it <= 100
-
-// Returns a number from low to high, evenly in its digits.
-fn between(low: F64, high: F64, part: Percent) -> F64 { low * (high / low).pow(F64(part) / 100.0) }
+import ./helpers { Percent, between }
 
 // A staggered wall is one for u beside one for v, so that neither cell is shut.
 type Divider = shut_cells | staggered_wall | gap

@@ -3,12 +3,8 @@
 import random
 import turing { Budget, Simulation, Substance, Surface }
 import vectors { vec3 }
+import ./helpers { Percent, between }
 import /fixtures/meshes
-
-type Percent = Int where 0 <= it <= 100
-
-// Returns a number from low to high, evenly in its digits.
-fn between(low: F64, high: F64, part: Percent) -> F64 { low * (high / low).pow(F64(part) / 100.0) }
 
 // In the end as much leaks out as the tap lets in, wherever the tap is.
 test "a leaky tank settles at its final level, whether it fills or drains" (

@@ -3,6 +3,7 @@
 import math { tau }
 import turing { Budget, Pattern, Reading, Simulation, Substance, Surface }
 import vectors { Vec3, vec3 }
+import ./helpers { fraction }
 import /fixtures/meshes
 
 // The rate is too low to move anything, so that a reaction alone decides the amounts.
@@ -130,9 +131,6 @@ test "a dot dies out by its own peak and its own fall, whatever the walls hold o
     }
   }
 }
-
-// Returns a number from 0 to 1.
-fn fraction(n: u8) -> F64 { F64(n) / 255.0 }
 
 fn toward(direction: u8) -> Vec3<F64> {
   vec3((tau * F64(direction) / 256.0).cos(), (tau * F64(direction) / 256.0).sin(), 0.0)

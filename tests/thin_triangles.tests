@@ -2,8 +2,9 @@
 
 import math { tau }
 import random
-import turing { Model, Pattern, Reading, Simulation, Substance, Surface, Vertex }
+import turing { Model, Pattern, Reading, Surface, Vertex }
 import vectors { Vec3, vec3 }
+import ./helpers { fraction, pattern_of }
 import /fixtures/meshes
 
 // Returns an open tube of radius 10 around the y axis, from 0 to `length`, as a divided model.
@@ -15,11 +16,6 @@ fn tube(sides: Size, length: F64) -> Model {
   })
 
   Model.new(vertices, meshes.triangles_of_sheet(2, sides, :y), longest_side: 1.6)
-}
-
-fn pattern_of(surface: Surface, amounts: [F64], reading: Reading = Reading {}) -> Pattern {
-  substance = Substance { rate: :everywhere(0.0), amounts }
-  Simulation.new(surface, substance, substance).pattern(reading)
 }
 
 fn drawn(model: Model, is_inside: fn(Vec3<F64>) -> Bool) -> Pattern {
@@ -37,9 +33,6 @@ test "on a finely sided tube, hard dots are spots, and a band and a line are str
   expect drawn(model, p => (p - vec3(10.0, p.y.clamp(10.0, 40.0), 0.0)).length() < 3.0).label
     == :stripes
 }
-
-// Returns a number from 0 to 1.
-fn fraction(n: u8) -> F64 { F64(n) / 255.0 }
 
 test "a hard dot is a spot wherever it is on a tube, however many sides that has" (seed: u16) {
   var rng = random.new(seed)

@@ -1,31 +1,26 @@
 // Cells whose rate is 0 or small, on meshes, where a substance can also flow across an edge.
 
 import random
-import turing { Budget, Simulation, Substance, Surface }
+import turing { Budget, Substance, Surface }
 import vectors { vec3 }
+import ./helpers { spread }
 import /fixtures/meshes
 
 // Spreads u at these rates, and v from the same start with no walls.
-fn spread(
+fn spread_at(
   surface: Surface,
   rates: [F64],
   amounts: [F64],
   budget: Budget,
 ) -> turing.Pair<List<F64>> {
-  var run = Simulation.new(
-    surface,
-    Substance { rate: :by_cell(rates), amounts },
-    Substance { rate: :everywhere(1.0), amounts },
-  )
-
-  _ = run.advance(turing.no_reaction, budget)
-  run.amounts
+  u = Substance { rate: :by_cell(rates), amounts }
+  spread(surface, u, Substance { rate: :everywhere(1.0), amounts }, budget)
 }
 
 test "a wall along the diagonal of an uneven sheet holds, and only for its own substance" {
   rates = List.filled_by(21 * 21, i => F64(Int(i % 21 != i / 21)))
   start = List.filled_by(21 * 21, i => F64(Int(i % 21 > i / 21)))
-  end = spread(meshes.sheet(21, 0.1, 1).surface(), rates, start, Budget { time: 500.0 })
+  end = spread_at(meshes.sheet(21, 0.1, 1).surface(), rates, start, Budget { time: 500.0 })
   expect end.u == start
   expect end.v.all(amount => 0.4 < amount < 0.6)
 }
@@ -35,7 +30,7 @@ test "a wall with a door in it only lets a substance through the door" {
   start = List.filled_by(21 * 21, i => F64(Int(i % 21 > i / 21)))
 
   // Two steps can't carry anything from the door to the tenth row.
-  end = spread(meshes.sheet(21, 0.1, 1).surface(), rates, start, Budget { steps: 2 })
+  end = spread_at(meshes.sheet(21, 0.1, 1).surface(), rates, start, Budget { steps: 2 })
   expect end.u[21] > 0.0 and end.u[10 * 21..] == start[10 * 21..]
 }
 
@@ -48,7 +43,7 @@ fn rate_across(rates: [F64]) -> F64 {
   )
 
   // The link across has a conductance of 0.75, and each of the four sides has 0.25.
-  end = spread(rhombus, rates, [0.0, 0.0, 1.0, 0.0], Budget { time: 1e-6 })
+  end = spread_at(rhombus, rates, [0.0, 0.0, 1.0, 0.0], Budget { time: 1e-6 })
   end.u[3] * rhombus.areas[3] / (0.75 * 1e-6)
 }
 
@@ -110,7 +105,7 @@ fn walled_room(seed: u16) -> (Surface, List<F64>, List<F64>) {
 
 test "on a crumpled mesh, nothing gets into a wall or past one" (seed: u16) {
   (surface, rates, start) = walled_room(seed)
-  expect spread(surface, rates, start, Budget { steps: 3 }).u == start
+  expect spread_at(surface, rates, start, Budget { steps: 3 }).u == start
 }
 
 // At a rate of 1, a step can replace most of a cell's amount. Beside a slow cell, the harmonic mean
@@ -121,13 +116,13 @@ test "on a crumpled mesh, slow cells let through no more than their rate allows"
 ) {
   (surface, rates, start) = walled_room(seed)
   slow = 10.0.powi(-1 - Int(digits % 12))
-  end = spread(surface, rates.map(rate => max(rate, slow)), start, Budget { steps: 3 })
+  end = spread_at(surface, rates.map(rate => max(rate, slow)), start, Budget { steps: 3 })
   for cell, amount in end.u { expect amount.is_near(start[cell], 3.0 * 2.0 * slow) }
 }
 
 test "a slow line along the diagonal of an uneven sheet holds a substance back" {
   rates = List.filled_by(21 * 21, i => if i % 21 == i / 21 { 1e-9 } else { 1.0 })
   start = List.filled_by(21 * 21, i => F64(Int(i % 21 > i / 21)))
-  end = spread(meshes.sheet(21, 0.1, 1).surface(), rates, start, Budget { time: 100.0 })
+  end = spread_at(meshes.sheet(21, 0.1, 1).surface(), rates, start, Budget { time: 100.0 })
   expect 0.0 < end.u[20 * 21] < 1e-6
 }
