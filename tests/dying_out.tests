@@ -95,3 +95,39 @@ test "a dot that stops fading is a spot again" (steps: u8) {
   expect simulation.pattern(reading_v).label == :uniform
   expect simulation.run(turing.no_reaction, Budget {}, reading_v).pattern.label == :spots
 }
+
+test "a substance that has died out is uniform, and the other is read by itself" {
+  dot = Substance { rate: :everywhere(0.0), amounts: List.filled_by(25, i => F64(Int(i == 12))) }
+  var simulation = Simulation.new(Surface.grid(5, 5), dot, dot)
+  outcome = simulation.run((_, _, v) => (0.0, -v), Budget {}, Reading { substance: :v })
+  expect outcome.ending == :settled and outcome.amounts.v[12] > 0.0
+  expect outcome.pattern.label == :uniform and outcome.pattern.blobs.is_empty()
+  expect simulation.pattern().label == :spots
+}
+
+test "a substance has died out at a millionth of its peak, and not before" {
+  (left, label) = each((0.05, turing.Label.spots), (2e-6, :spots), (5e-7, :uniform))
+  dot = Substance {
+    rate: :everywhere(0.0),
+    amounts: List.filled_by(25, i => 8.0 * F64(Int(i == 12))),
+  }
+
+  var simulation = Simulation.new(Surface.grid(5, 5), dot, dot)
+  outcome = simulation.run((_, u, _) => (-u, 0.0), Budget { time: -left.ln() })
+  expect outcome.amounts.u[12].is_near(8.0 * left, 0.1 * left)
+  expect outcome.pattern.label == label and outcome.pattern.blobs.size == Int(label == :spots)
+}
+
+test "a scarce substance hasn't died out because the other is plentiful" {
+  (u_scale, v_scale) = each((1.0, 1e-9), (1e-9, 1.0))
+  dot = List.filled_by(25, i => F64(Int(i == 12)))
+  var simulation = Simulation.new(
+    Surface.grid(5, 5),
+    Substance { rate: :everywhere(0.0), amounts: dot.map(x => x * u_scale) },
+    Substance { rate: :everywhere(0.0), amounts: dot.map(x => x * v_scale) },
+  )
+
+  outcome =
+    simulation.run(turing.no_reaction, reading: Reading { substance: each(turing.Which.all) })
+  expect outcome.pattern.label == :spots
+}

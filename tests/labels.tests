@@ -1,7 +1,7 @@
 // The blobs and labels of patterns that are drawn by hand.
 
 import math { tau }
-import turing { Budget, Pattern, Reading, Simulation, Substance, Surface, Wrap }
+import turing { Pattern, Reading, Surface, Wrap }
 import vectors { vec3 }
 import ./helpers { pattern_of }
 import /fixtures/meshes
@@ -97,28 +97,6 @@ test "every cell above the threshold is in exactly one blob" (
   expect pattern.blobs.all(blob => blob.roundness.is_finite() and blob.outline.is_finite())
 }
 
-test "a substance that has died out is uniform, and the other is read by itself" {
-  dot = Substance { rate: :everywhere(0.0), amounts: List.filled_by(25, i => F64(Int(i == 12))) }
-  var simulation = Simulation.new(Surface.grid(5, 5), dot, dot)
-  outcome = simulation.run((_, _, v) => (0.0, -v), Budget {}, Reading { substance: :v })
-  expect outcome.ending == :settled and outcome.amounts.v[12] > 0.0
-  expect outcome.pattern.label == :uniform and outcome.pattern.blobs.is_empty()
-  expect simulation.pattern().label == :spots
-}
-
-test "a substance has died out at a millionth of its peak, and not before" {
-  (left, label) = each((0.05, turing.Label.spots), (2e-6, :spots), (5e-7, :uniform))
-  dot = Substance {
-    rate: :everywhere(0.0),
-    amounts: List.filled_by(25, i => 8.0 * F64(Int(i == 12))),
-  }
-
-  var simulation = Simulation.new(Surface.grid(5, 5), dot, dot)
-  outcome = simulation.run((_, u, _) => (-u, 0.0), Budget { time: -left.ln() })
-  expect outcome.amounts.u[12].is_near(8.0 * left, 0.1 * left)
-  expect outcome.pattern.label == label and outcome.pattern.blobs.size == Int(label == :spots)
-}
-
 test "the default threshold is halfway between the smallest amount and the largest" {
   pattern = pattern_of(Surface.grid(5, 1), [6.9, 2.0, 7.1, 7.0, 12.0])
   expect pattern.threshold == 7.0 and pattern.blobs.map(blob => blob.cells) == [[2], [4]]
@@ -163,20 +141,6 @@ test "on a mesh, a blob's area is that of its own cells" {
   [near, far] =
     pattern_of(strip, [1.0, 1.0, 0.0, 0.0, 1.0, 1.0]).blobs else panic("there are two blobs")
   expect near.area.is_near(1.0, 1e-12) and far.area.is_near(5.0, 1e-12)
-}
-
-test "a scarce substance hasn't died out because the other is plentiful" {
-  (u_scale, v_scale) = each((1.0, 1e-9), (1e-9, 1.0))
-  dot = List.filled_by(25, i => F64(Int(i == 12)))
-  var simulation = Simulation.new(
-    Surface.grid(5, 5),
-    Substance { rate: :everywhere(0.0), amounts: dot.map(x => x * u_scale) },
-    Substance { rate: :everywhere(0.0), amounts: dot.map(x => x * v_scale) },
-  )
-
-  outcome =
-    simulation.run(turing.no_reaction, reading: Reading { substance: each(turing.Which.all) })
-  expect outcome.pattern.label == :spots
 }
 
 test "flat amounts are uniform even if a given threshold finds blobs in them" {

@@ -158,3 +158,95 @@ test "a slope isn't settled, whichever substance makes the steps tiny" (
 ) {
   expect run_beside_a_speck(between(1.0, 1e-30, size), spreads, F64(other_rate)) == :out_of_steps
 }
+
+test "spreading settles when each side of a wall is level, however slow it is" {
+  rate = each(1e-12, 1.0, 1e12)
+  var run = Simulation.new(
+    Surface.grid(5, 1),
+    Substance { rate: :by_cell([rate, rate, 0.0, rate, rate]), amounts: [4.0, 0.0, 7.0, 0.0, 2.0] },
+    Substance { rate: :everywhere(rate), amounts: [5.0, 0.0, 0.0, 0.0, 0.0] },
+  )
+
+  expect run.advance(turing.no_reaction) == :settled
+  for cell, level in [2.0, 2.0, 7.0, 1.0, 1.0] {
+    expect run.amounts.u[cell].is_near(level, 1e-9) and run.amounts.v[cell].is_near(1.0, 1e-9)
+  }
+}
+
+test "the faintest ripples grow into a pattern before a run settles" {
+  noise = each(1e-2, 1e-8)
+  var rng = random.new(1)
+  var run = Simulation.new(
+    Surface.grid(12, 1),
+    Substance {
+      rate: :everywhere(1.0),
+      amounts: List.filled_by(12, _ => 1.0 + noise * rng.float()),
+    },
+    Substance { rate: :everywhere(20.0), amounts: List.filled(12, 0.9) },
+  )
+
+  expect run.advance((_, u, v) => turing.schnakenberg(u, v, 0.1, 0.9)) == :settled
+  expect run.amounts.u.any(x => x > 1.5) and run.amounts.u.any(x => x < 0.5)
+
+  // It really has settled: it stays much the same for as long again.
+  var later = Simulation.new(
+    run.surface,
+    Substance { rate: :everywhere(1.0), amounts: run.amounts.u },
+    Substance { rate: :everywhere(20.0), amounts: run.amounts.v },
+    turing.Tolerances { imbalance: 0.0 },
+  )
+
+  _ = later.advance((_, u, v) => turing.schnakenberg(u, v, 0.1, 0.9), Budget { time: run.time })
+  for cell, amount in later.amounts.u { expect amount.is_near(run.amounts.u[cell], 0.05) }
+}
+
+test "faint ripples aren't settled while they grow, however near to balance they are" {
+  var run = Simulation.new(
+    Surface.grid(2, 1),
+    Substance { rate: :everywhere(0.25), amounts: [0.999, 1.001] },
+    Substance { rate: :everywhere(2.5), amounts: [0.9995, 1.0005] },
+  )
+
+  // With these rates, the difference between the cells only just grows: by a factor of e in 650.
+  ending =
+    run.advance((_, u, v) => (u - v, 3.49 * (u - 1.0) - 2.0 * (v - 1.0)), Budget { time: 650.0 })
+  expect ending == :out_of_time
+  expect run.amounts.u[1].is_near(1.0 + 0.001 * 1.0.exp(), 1e-5)
+}
+
+test "ripples that are plain to see aren't settled while they grow" {
+  var run = Simulation.new(
+    Surface.grid(2, 1),
+    Substance { rate: :everywhere(0.25), amounts: [0.99, 1.01] },
+    Substance { rate: :everywhere(2.5), amounts: [0.995, 1.005] },
+  )
+
+  ending =
+    run.advance((_, u, v) => (u - v, 3.49 * (u - 1.0) - 2.0 * (v - 1.0)), Budget { time: 650.0 })
+  expect ending == :out_of_time
+}
+
+// Spreading closes the gap between the cells at 2 * gap, and the reaction opens it at gap + 4. So
+// the imbalance is (4 - gap) / (2 * gap). v only keeps the steps short.
+test "a pattern settles when it has been within the caller's imbalance for half of the run" {
+  imbalance = each(0.1, 0.01, 0.0001)
+  var run = Simulation.new(
+    Surface.grid(2, 1),
+    Substance { rate: :everywhere(1.0), amounts: [9.5, 10.5] },
+    Substance { rate: :everywhere(100.0), amounts: [1.0, 1.0] },
+    turing.Tolerances { imbalance },
+  )
+
+  ending = run.advance((cell, u, _) => (u - 10.0 + F64(4 * cell - 2), 0.0), Budget { time: 30.0 })
+
+  // The gap is 4 - 3 * exp(-time).
+  balanced_at = (3.0 * (0.5 + imbalance) / (4.0 * imbalance)).ln()
+  expect ending == :settled and 2.0 * balanced_at <= run.time <= 2.0 * balanced_at + 0.25
+}
+
+test "a tank isn't settled while a tap is filling it" {
+  empty = Substance { rate: :everywhere(1.0), amounts: List.filled(400, 0.0) }
+  var run = Simulation.new(Surface.grid(20, 20), empty, empty)
+  ending = run.advance((cell, _, _) => (F64(Int(cell == 210)), 0.0), Budget { time: 100.0 })
+  expect ending == :out_of_time
+}
