@@ -8,6 +8,7 @@ import turing {
 import vectors { vec3 }
 import /fixtures/confirming { confirm }
 import /fixtures/meshes
+import /fixtures/readme { confirm_v, first_example }
 
 // Returns a doughnut of `side` by `side` vertices, which are moved enough to make obtuse triangles.
 fn doughnut(side: Size) -> Surface {
@@ -117,135 +118,17 @@ fn walls_hold(side: Size) {
   confirm(outcome.ending == :settled and outcome.amounts.u == banded.amounts, "the walls to hold")
 }
 
-fn spots(_cell: Int, u: F64, v: F64) -> (F64, F64) {
-  turing.gray_scott(u, v, feed: 0.03, kill: 0.062)
-}
-
-// Returns README.md's first example, before its first step.
-fn ragged_patch(tolerances: Tolerances = Tolerances {}) -> Simulation {
-  var rng = random.new(1)
-  v = List.filled_by(64 * 64, i => if i % 64 < 8 and i / 64 < 8 { rng.float() / 2.0 } else { 0.0 })
-  Simulation.new(
-    Surface.grid(64, 64, wrap: :both),
-    Substance { rate: :everywhere(0.16), amounts: v.map(amount => 1.0 - 2.0 * amount) },
-    Substance { rate: :everywhere(0.08), amounts: v },
-    tolerances,
-  )
-}
-
 fn worm(_cell: Int, u: F64, v: F64) -> (F64, F64) {
   turing.gray_scott(u, v, feed: 0.06, kill: 0.065)
 }
 
 // README.md warns of this, and gives the way around it.
 fn a_lone_spot_passes_for_settled_unless_the_imbalance_is_smaller() {
-  var paused = ragged_patch(), grown = ragged_patch(Tolerances { imbalance: 0.001 })
+  var paused = first_example(), grown = first_example(Tolerances { imbalance: 0.001 })
   confirm(paused.advance(worm) == :settled and paused.time < 1000.0, "a pause to pass for settled")
   confirm_v(paused, :spots, 1, "in the pause")
   confirm(grown.advance(worm) == :settled, "the stripe to settle")
   confirm_v(grown, :stripes, 1, "with a smaller imbalance")
-}
-
-// Returns the example after 1,000 steps.
-fn first_example() -> Simulation {
-  var simulation = ragged_patch()
-  _ = simulation.advance(spots, Budget { steps: 1000 })
-  simulation
-}
-
-fn an_empty_stroke_changes_nothing() {
-  var plain = first_example(), painted = first_example()
-  confirm(plain.advance(spots) == :settled, "the example to settle")
-
-  // The second stroke is on a run that has settled.
-  for _ in 0..2 {
-    painted.paint(:v, List.filled(64 * 64, 0.0))
-    confirm(painted.advance(spots) == :settled, "it to settle after an empty stroke")
-    confirm(painted.time == plain.time and painted.steps == plain.steps, "the same time and step")
-    confirm(painted.amounts == plain.amounts, "the same amounts")
-  }
-}
-
-fn rub_out_left_half(edit simulation: Simulation) {
-  v = simulation.amounts.v
-  simulation.paint(:v, List.filled_by(64 * 64, i => if i % 64 < 32 { -v[i] } else { 0.0 }))
-}
-
-fn rubbed_out_spots_heal() {
-  reading = Reading { substance: :v }
-  var simulation = first_example()
-  grown = simulation.run(spots, Budget {}, reading)
-  confirm(grown.ending == :settled and grown.pattern.blobs.size == 29, "29 settled spots")
-
-  rub_out_left_half(edit simulation)
-  confirm(simulation.amounts.v.chunks(64).all(row => row[..32].all(v => v == 0.0)), "an empty half")
-  confirm(simulation.pattern(reading).blobs.size == 17, "17 blobs to be left")
-
-  healed = simulation.run(spots, Budget { time: 10_000.0 }, reading).pattern
-  confirm(healed.label == :spots and 25 <= healed.blobs.size <= 32, "25 to 32 spots")
-
-  for _ in 0..4 {
-    confirm(simulation.advance(spots) == :settled, "each healing to fit the default budget")
-    rub_out_left_half(edit simulation)
-  }
-}
-
-fn confirm_v(simulation: Simulation, label: Label, count: Size, when: Str) {
-  pattern = simulation.pattern(Reading { substance: :v })
-  confirm(
-    pattern.label == label and pattern.blobs.size == count,
-    "{label} with {count} blobs {when}, and not {pattern.label} with {pattern.blobs.size}",
-  )
-}
-
-fn rubbed_out_spots_are_uniform() {
-  var grown = first_example()
-  _ = grown.advance(spots)
-  start = grown.amounts.v
-  for count in [3, 10, 100] {
-    var faded = copy grown
-    for _ in 0..count {
-      faded.paint(:v, List.filled_by(64 * 64, i => -min(start[i] / F64(count), faded.amounts.v[i])))
-    }
-
-    confirm(faded.amounts.v.any(v => v > 1e-17), "the rounding to be left as it is")
-    confirm_v(faded, :uniform, 0, "after {count} strokes")
-  }
-
-  grown.paint(:v, start.map(v => (1e-9 - 1.0) * v))
-  confirm_v(grown, :spots, 29, "at a billionth")
-}
-
-fn a_dab_thats_undone_leaves_nothing() {
-  var simulation = first_example()
-  _ = simulation.advance(spots)
-  _ = simulation.advance((_, u, v) => turing.gray_scott(u, v, feed: 0.03, kill: 0.08))
-  for (dab, label, count) in [(0.5, Label.spots, 1), (-0.5, :uniform, 0), (1e-30, :spots, 1)] {
-    simulation.paint(:v, [dab] + List.filled(64 * 64 - 1, 0.0))
-    confirm_v(simulation, label, count, "after adding {dab}")
-  }
-}
-
-fn maze(_cell: Int, u: F64, v: F64) -> (F64, F64) {
-  turing.gray_scott(u, v, feed: 0.029, kill: 0.057)
-}
-
-// README.md warns of this, and gives two ways around it.
-fn a_dabbed_maze_is_stripes_at_its_old_threshold_or_later() {
-  reading = Reading { substance: :v }
-  var simulation = ragged_patch()
-  before = simulation.run(maze, Budget { time: 10_000.0 }, reading).pattern
-  confirm(before.label == :stripes and before.threshold.is_near(0.18, 0.01), "a maze")
-
-  dab = List.filled_by(64 * 64, i => 0.3 * F64(Int(F64(i % 64 - 20).hypot(F64(i / 64 - 20)) < 4.0)))
-  simulation.paint(:v, dab)
-  confirm(simulation.pattern(reading).label == :spots, "the dab to lift the default threshold")
-
-  kept = simulation.pattern(Reading { substance: :v, threshold: before.threshold })
-  confirm(kept.label == :stripes, "stripes at the threshold from before the dab")
-
-  later = simulation.run(maze, Budget { time: 100.0 }, reading).pattern
-  confirm(later.label == :stripes, "stripes once the dab has spread")
 }
 
 fn main() {
@@ -255,9 +138,4 @@ fn main() {
   noise_is_conserved_and_divided_into_blobs(doughnut(400))
   walls_hold(400)
   a_lone_spot_passes_for_settled_unless_the_imbalance_is_smaller()
-  an_empty_stroke_changes_nothing()
-  rubbed_out_spots_heal()
-  rubbed_out_spots_are_uniform()
-  a_dab_thats_undone_leaves_nothing()
-  a_dabbed_maze_is_stripes_at_its_old_threshold_or_later()
 }
