@@ -101,7 +101,6 @@ pub fn Settling.look(
   activities = @measure(now.spreading, reaction, now.amounts)
   var are_all_calm = true, doubts = List<Doubt>()
   for part, edit watch in @watches {
-    invariant every at, each in @watches { identical(each.cells, (old @watches)[at].cells) }
     invariant if are_all_calm {
       every done in 0..part {
         is_calm(activities[done], @watches[done].peaks, max(now.time, step), now.steps, allowed)

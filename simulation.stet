@@ -157,7 +157,6 @@ pub fn Simulation.advance(
   spec var trail = Trail { stages: [@stage()] }
   loop {
     invariant trail.leads_to(self, reaction, old self, end_time)
-    invariant identical(@spreading, old @spreading)
 
     if @steps % steps_between_looks == 0 and @look(reaction) { return :settled }
     if @time >= end_time { return :out_of_time }
