@@ -2,8 +2,8 @@
 
 import turing { Budget, Model, Picture, Reading, Simulation, Substance, Vertex }
 import vectors { Vec3, vec3 }
-import /fixtures/confirming { Wrong, confirm }
-import /fixtures/exports { Export }
+import ../fixtures/confirming { Wrong, confirm }
+import ../fixtures/exports { Export }
 
 const axes = [vec3(1.0, 0.0, 0.0), vec3(0.0, 1.0, 0.0), vec3(0.0, 0.0, 1.0)]
 

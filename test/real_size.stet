@@ -6,9 +6,9 @@ import turing {
   Budget, Ending, Label, Outcome, Reading, Simulation, Substance, Surface, Tolerances,
 }
 import vectors { vec3 }
-import /fixtures/confirming { confirm }
-import /fixtures/meshes
-import /fixtures/readme { confirm_v, first_example }
+import ../fixtures/confirming { confirm }
+import ../fixtures/meshes
+import ../fixtures/readme { confirm_v, first_example }
 
 // Returns a doughnut of `side` by `side` vertices, which are moved enough to make obtuse triangles.
 fn doughnut(side: Size) -> Surface {

@@ -1,8 +1,8 @@
 // Strokes on README.md's first example, at its real size.
 
 import turing { Budget, Label, Reading, Simulation }
-import /fixtures/confirming { confirm }
-import /fixtures/readme { confirm_v, first_example, spots }
+import ../fixtures/confirming { confirm }
+import ../fixtures/readme { confirm_v, first_example, spots }
 
 // Returns the example after 1,000 steps.
 fn partly_grown() -> Simulation {

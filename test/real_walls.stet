@@ -3,8 +3,8 @@
 import random
 import turing { Budget, Label, Reading, Simulation, Substance, Surface, Which }
 import vectors { vec3 }
-import /fixtures/confirming { confirm }
-import /fixtures/meshes
+import ../fixtures/confirming { confirm }
+import ../fixtures/meshes
 
 fn is_in_frame(x: Int, y: Int) -> Bool { x % 63 == 0 or y % 63 == 0 }
 fn is_outside_dish(x: Int, y: Int) -> Bool { (F64(x) - 31.5).hypot(F64(y) - 31.5) > 28.0 }

@@ -3,8 +3,8 @@
 import random
 import turing { Model, Picture, Vertex }
 import vectors { vec3 }
+import ../fixtures/exports { Export }
 import ./helpers { is_close, pattern_of }
-import /fixtures/exports { Export }
 
 // Returns a picture of numbers that are given by vertex, with no margin.
 fn bake(model: Model, numbers: [F64], width: Int, height: Int) -> Picture {

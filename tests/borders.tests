@@ -3,8 +3,8 @@
 import math { tau }
 import turing { Pattern, Reading, Surface }
 import vectors { Vec3, vec3 }
+import ../fixtures/meshes
 import ./helpers { fraction, pattern_of }
-import /fixtures/meshes
 
 // An uneven sheet has straight borders, and a ragged one doesn't. A rolled sheet is bent around a
 // tube, and a two-sided one lists each face's front and back.

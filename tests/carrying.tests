@@ -3,8 +3,8 @@
 import random
 import turing { Budget, Substance, Vertex }
 import vectors { vec3 }
+import ../fixtures/exports
 import ./helpers { spread }
-import /fixtures/exports
 
 test "a merged cell takes the least of its vertices' numbers" {
   model = exports.three_blades().model(merge_distance: 0.1)

@@ -3,8 +3,8 @@
 import random
 import turing { Budget, Model, Simulation, Substance, Surface }
 import vectors { vec3 }
+import ../fixtures/exports { Export }
 import ./helpers { count_pieces, is_close, spread }
-import /fixtures/exports { Export }
 
 fn longest_edge(model: Model) -> F64 {
   lengths = model.surface.edges().map(e => (model.positions[e.a] - model.positions[e.b]).length())

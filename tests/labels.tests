@@ -3,8 +3,8 @@
 import math { tau }
 import turing { Pattern, Reading, Surface, Wrap }
 import vectors { vec3 }
+import ../fixtures/meshes
 import ./helpers { pattern_of }
-import /fixtures/meshes
 
 // Draws a function whose values are from -3 to 3 on a grid of 48 by 48.
 fn drawn(wrap: Wrap, height: fn(F64, F64) -> F64) -> Pattern {

@@ -4,7 +4,7 @@ import math { pi }
 import random
 import turing { Budget, Simulation, Substance, Surface }
 import vectors { Vec3, vec3 }
-import /fixtures/meshes
+import ../fixtures/meshes
 
 test "a wave on a sphere fades as the heat equation says" {
   globe = meshes.globe(11)

@@ -2,8 +2,8 @@
 
 import turing { Budget, Model, Problem, Substance, Surface, Vertex }
 import vectors { vec3 }
+import ../fixtures/exports { Export }
 import ./helpers { count_pieces, is_close, spread }
-import /fixtures/exports { Export }
 
 test "a cube has eight cells in any units, and a stray vertex has none" {
   unit = each(1.0, 1e-6, 1e6)

@@ -3,8 +3,8 @@
 import random
 import turing { Budget, Simulation, Substance, Surface }
 import vectors { vec3 }
+import ../fixtures/meshes
 import ./helpers { Percent, between }
-import /fixtures/meshes
 
 // In the end as much leaks out as the tap lets in, wherever the tap is.
 test "a leaky tank settles at its final level, whether it fills or drains" (

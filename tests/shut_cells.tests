@@ -3,8 +3,8 @@
 import math { tau }
 import turing { Budget, Pattern, Reading, Simulation, Substance, Surface }
 import vectors { Vec3, vec3 }
+import ../fixtures/meshes
 import ./helpers { fraction }
-import /fixtures/meshes
 
 // The rate is too low to move anything, so that a reaction alone decides the amounts.
 fn walled(surface: Surface, amounts: [F64], is_shut: fn(Int) -> Bool) -> Simulation {

@@ -1,7 +1,7 @@
 // What a stroke does to the amounts, and which strokes are refused.
 
 import turing { Budget, Pair, Problem, Simulation, Substance, Surface, Tolerances, Which }
-import /fixtures/exports
+import ../fixtures/exports
 
 fn spreading(amounts: List<F64>) -> Substance { Substance { rate: :everywhere(1.0), amounts } }
 

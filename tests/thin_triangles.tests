@@ -4,8 +4,8 @@ import math { tau }
 import random
 import turing { Model, Pattern, Reading, Surface, Vertex }
 import vectors { Vec3, vec3 }
+import ../fixtures/meshes
 import ./helpers { fraction, pattern_of }
-import /fixtures/meshes
 
 // Returns an open tube of radius 10 around the y axis, from 0 to `length`, as a divided model.
 fn tube(sides: Size, length: F64) -> Model {

@@ -3,8 +3,8 @@
 import random
 import turing { Budget, Substance, Surface }
 import vectors { vec3 }
+import ../fixtures/meshes
 import ./helpers { spread }
-import /fixtures/meshes
 
 // Spreads u at these rates, and v from the same start with no walls.
 fn spread_at(
